@@ -27,6 +27,7 @@ pub type HeaderField =
   | checksum_sum  // of all the other pages, which shows up a page from an earlier version
   | first_free_page
   | next_record  // where the unused part of the latest page of records begins
+  | node_capacity  // the most entries that a page of a tour holds
 
 pub type Error = damaged_page(Int) | stale_pages | full
 
