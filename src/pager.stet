@@ -28,6 +28,8 @@ pub type HeaderField =
   | first_free_page
   | next_record  // where the unused part of the latest page of records begins
   | node_capacity  // the most entries that a page of a tour holds
+  | places  // the root of their catalog
+  | tunnels  // the same
 
 pub type Error = damaged_page(Int) | stale_pages | full
 
