@@ -231,3 +231,30 @@ pub fn split_before(edit pager: Pager, stop: Stop) -> (Tour?, Tour?) {
 pub fn split_around(edit pager: Pager, stop: Stop) -> (Tour?, Tour?) {
   split(edit pager, stop, keeps_stop: false)
 }
+
+pub type Wanted = all | areas | spare_ends
+
+fn Wanted.is_in(self, tally: Tally) -> Bool {
+  match self {
+    :all => true
+    :areas => tally.areas > 0
+    :spare_ends => tally.spare_ends > 0
+  }
+}
+
+// Goes through the wanted stops of a tour, in order. The tour mustn't change meanwhile.
+pub type Walk { wanted: Wanted, pages: List<Address>, stops: List<Stop> = [] }
+
+pub fn walk(tour: Tour, wanted: Wanted) -> Walk { Walk { wanted, pages: [Address(tour)] } }
+
+pub fn Walk.next_stop(edit self, edit pager: Pager) -> Stop? {
+  while @stops.is_empty() {
+    node = read_node(edit pager, try @pages.pop())
+    edit pending = if node.height == 0 { @stops } else { @pages }
+    for entry in reverse node.entries {
+      if @wanted.is_in(entry.tally) { pending.push(entry.item) }
+    }
+  }
+
+  @stops.pop()
+}

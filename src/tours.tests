@@ -106,3 +106,17 @@ test "splitting and joining leaks no pages" {
   // Half-full pages would take 25 leaves and 24 branches.
   expect pager.header(:page_count) < 60
 }
+
+test "a walk visits just the wanted stops, in order" (size: u8, capacity: Capacity) {
+  var pager = new_pager(capacity)
+  (some(tour), entries) = build(edit pager, Int(size) + 1) else panic("it has a stop")
+  for (wanted, expected) in [
+    (Wanted.all, copy entries),
+    (Wanted.areas, entries.filter(entry => entry.tally.areas > 0)),
+    (Wanted.spare_ends, entries.filter(entry => entry.tally.spare_ends > 0)),
+  ] {
+    var stops = walk(tour, wanted)
+    for entry in expected { expect stops.next_stop(edit pager) == entry.item }
+    expect stops.next_stop(edit pager) is none
+  }
+}
