@@ -142,6 +142,11 @@ pub fn total(edit pager: Pager, tour: Tour) -> Tally {
   read_node(edit pager, Address(tour)).total()
 }
 
+pub fn tally_of(edit pager: Pager, stop: Stop) -> Tally {
+  leaf = read_node(edit pager, pager.get(stop))
+  leaf.entries[leaf.position(stop)].tally
+}
+
 pub fn retally(edit pager: Pager, stop: Stop, change: fn(Tally) -> Tally) {
   var leaf = read_node(edit pager, pager.get(stop))
   edit entry = leaf.entries[leaf.position(stop)]

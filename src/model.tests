@@ -1,0 +1,73 @@
+// A slow, plain mine for tests to compare with. It has no trees, and works everything out afresh.
+import random
+import ./edits { Edit, Kind, Name }
+
+pub data Passage { from: Text, to: Text, is_open: Bool }
+pub data Model { kinds: Map<Text, Kind> = Map(), tunnels: Map<Text, Passage> = Map() }
+
+// Returns false if the edit has to be refused.
+pub fn Model.apply(edit self, change: Edit) -> Bool {
+  match change {
+    :place(kind, name) => @kinds[name] = kind
+    :tunnel(name, from, to) => {
+      if from == to or not @kinds.has(from) or not @kinds.has(to) { return false }
+      known = @tunnels.get_or_insert(name, Passage { from, to, is_open: true })
+      return [from, to].has(known.from) and [from, to].has(known.to)
+    }
+    :open(name) | :close(name) => {
+      edit tunnel = @tunnels.get(name) else return false
+      tunnel.is_open = change is :open(_)
+    }
+  }
+
+  true
+}
+
+pub fn Model.reached_from(self, starts: [Text]) -> Set<Text> {
+  var reached = Set.of(starts)
+  loop {
+    size = reached.size
+    for _, tunnel in @tunnels {
+      if tunnel.is_open and (reached.has(tunnel.from) or reached.has(tunnel.to)) {
+        reached.extend([tunnel.from, tunnel.to])
+      }
+    }
+
+    if reached.size == size { return reached }
+  }
+}
+
+fn Model.places(self, kind: Kind) -> List<Text> {
+  @kinds.keys().filter(name => @kinds.get(name) == kind).sorted()
+}
+
+pub fn Model.areas(self, with_exit: Bool) -> List<Text> {
+  reached = @reached_from(@places(:exit))
+  @places(:area).filter(name => reached.has(name) == with_exit)
+}
+
+pub fn Model.closed_tunnels(self) -> List<Text> {
+  @tunnels.filter_map((name, tunnel) => if tunnel.is_open { none } else { copy name }).sorted()
+}
+
+fn some_name(edit rng: random.Rng, prefix: Str, count: Int) -> Name { "{prefix}{rng.below(count)}" }
+
+// Edits over a few names. They add every place first, and some of the rest have to be refused.
+pub fn random_edits(seed: u64, places: Int, count: Int) -> List<Edit> {
+  var rng = random.new(seed)
+  kinds = [Kind.area, :area, :area, :junction, :exit]
+  tunnels = 1 + rng.below(2 * places)
+  var edits = List.filled_by(places, i => Edit.place(kinds[rng.below(5)], "p{i}"))
+  for _ in 0..count {
+    (place, other) = (some_name(edit rng, "p", places + 1), some_name(edit rng, "p", places))
+    tunnel = some_name(edit rng, "t", tunnels)
+    edits.push(match rng.below(10) {
+      0 => :place(kinds[rng.below(5)], place)
+      1..=3 => :tunnel(tunnel, place, other)
+      4..=6 => :open(tunnel)
+      else => :close(tunnel)
+    })
+  }
+
+  edits
+}
