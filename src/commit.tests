@@ -1,0 +1,83 @@
+import system { FakeDisk }
+
+with Fs, Disk, FileInfo, FileControl = FakeDisk.new()
+
+fn pages(count: Int, byte: u8) -> List<u8> { List.filled(count * page_bytes, byte) }
+
+fn first_commit() -> Commit {
+  runs: List<Run> = [Run { first_page: 0, bytes: pages(3, 1) }]
+  Commit { journal_size: 0, entries: copy "one ".bytes, index_size: 0, pages: runs }
+}
+
+// It rewrites a page, skips one, and adds enough to reach a new block of the disk.
+fn second_commit() -> Commit {
+  runs: List<Run> = [
+    Run { first_page: 0, bytes: pages(1, 2) },
+    Run { first_page: 2, bytes: pages(20, 2) },
+  ]
+
+  Commit { journal_size: 4, entries: copy "two".bytes, index_size: 3 * page_bytes, pages: runs }
+}
+
+fn make(commit: Commit) {
+  io.make_folders("mine")
+  save("mine", commit)
+  install("mine", commit)
+}
+
+fn has_first() -> Bool {
+  io.read_text("mine/journal") == "one " and io.read("mine/index") == pages(3, 1)
+}
+
+fn has_second() -> Bool {
+  io.read_text("mine/journal") == "one two"
+    and io.read("mine/index") == pages(1, 2) + pages(1, 1) + pages(20, 2)
+}
+
+test "a power cut leaves both files old or both new, and new once the commit is saved" {
+  make(first_commit())
+  Disk.garbles_torn_writes = true
+  Disk.power_loss_after = each(0..16)
+  var is_saved = false
+  {
+    save("mine", second_commit())
+    is_saved = true
+    install("mine", second_commit())
+  } catch _ {}
+
+  Disk.restart(each(0..10))
+  recover("mine")
+  expect has_second() or (has_first() and not is_saved)
+  expect load("mine") is none
+}
+
+test "recovery repairs what a failed sync lost" {
+  make(first_commit())
+  save("mine", second_commit())
+  Disk.syncs_before_failure = each(0, 1)
+  expect install("mine", second_commit()) fails io.Error { .. }
+
+  Disk.syncs_before_failure = none
+  recover("mine")
+  io.sync("mine")
+  Disk.restart(each(0..10))
+  expect has_second()
+}
+
+test "a damaged commit isn't installed" {
+  make(first_commit())
+  save("mine", second_commit())
+  var saved = io.read("mine/commit")
+  if each(true, false) { saved[each(0, 20, 5000)] ^= 1 } else { saved.truncate(each(0, 3, 5000)) }
+  io.save("mine/commit", saved)
+  expect recover("mine") fails Error.damaged
+  expect has_first()
+}
+
+test "an old commit can't undo later ones" {
+  make(first_commit())
+  make(second_commit())
+  save("mine", first_commit())
+  expect recover("mine") fails Error.does_not_follow_journal
+  expect has_second()
+}
