@@ -23,6 +23,7 @@ pub type Page = [u8; page_bytes]
 
 // The words of page 0. Their order is part of the file format.
 pub type HeaderField =
+  | format
   | page_count
   | checksum_sum  // of all the other pages, which shows up a page from an earlier version
   | first_free_page
@@ -30,6 +31,11 @@ pub type HeaderField =
   | node_capacity  // the most entries that a page of a tour holds
   | places  // the root of their catalog
   | tunnels  // the same
+  | journal_size_low  // where the journal ended when these pages were saved
+  | journal_size_high
+  | journal_entries_low
+  | journal_entries_high
+  | journal_checksum
 
 pub type Error = damaged_page(Int) | stale_pages | full
 

@@ -1,0 +1,144 @@
+// A mine's folder: opening it under a lock, and committing a command's edits to it.
+import io
+import ./commit { Commit, commit_path, index_path, journal_path }
+import ./edits { Edit, Report }
+import ./journal { Entry, Mark }
+import ./mine
+import ./pager { HeaderField, Pager, page_bytes }
+
+// "CTF1", as the first bytes of the index.
+const format: u32 = 0x3146_5443
+
+pub type Error = no_mine | already_exists | unknown_format | index_missing | journal_differs
+
+// Saving failed, but perhaps only after the commit had taken effect.
+pub data InDoubt { cause: io.Error }
+
+// Readers share the mine with each other, and a writer has it alone.
+pub type Access = read | write
+
+// An open mine. Its edits are only in memory until they're committed.
+pub type Session {
+  pub pager: Pager,
+  folder: Path,
+  access: Access,
+  lock: io.Lock,
+  index_size: Size,  // on disk
+  start: Mark,       // where the journal ends on disk
+  end: Mark,         // where it ends with `entries`
+  entries: List<u8> = [],
+}
+
+fn read_wide(edit pager: Pager, low: HeaderField, high: HeaderField) -> Int {
+  Int(pager.header(low)) + (Int(pager.header(high)) << 32)
+}
+
+fn write_wide(edit pager: Pager, low: HeaderField, high: HeaderField, number: Int) {
+  pager.set_header(low, u32.wrap(number))
+  pager.set_header(high, u32(number >> 32))
+}
+
+// Returns the end of the journal that this index was made from.
+fn read_mark(edit pager: Pager) -> Mark {
+  if pager.header(:format) != format { fail Error.unknown_format }
+  Mark {
+    offset: read_wide(edit pager, :journal_size_low, :journal_size_high),
+    entries: read_wide(edit pager, :journal_entries_low, :journal_entries_high),
+    checksum: pager.header(:journal_checksum),
+  }
+}
+
+fn write_mark(edit pager: Pager, mark: Mark) {
+  pager.set_header(:format, format)
+  write_wide(edit pager, :journal_size_low, :journal_size_high, mark.offset)
+  write_wide(edit pager, :journal_entries_low, :journal_entries_high, mark.entries)
+  pager.set_header(:journal_checksum, mark.checksum)
+}
+
+fn open_if_present(path: Path) -> io.File? {
+  io.open(path) catch io.Error { reason: :missing, .. } { none }
+}
+
+fn has_mine_files(folder: Path) -> Bool {
+  [commit_path(folder), journal_path(folder), index_path(folder)].any(path => io.exists(path))
+}
+
+fn lock_folder(folder: Path, access: Access) -> io.Lock {
+  io.lock("{folder}/", shared: access is :read) catch io.Error { reason: :missing, .. } {
+    fail Error.no_mine
+  }
+}
+
+// If either file was restored without the other, the index would answer for the wrong moment.
+fn verify_journal_end(folder: Path, mark: Mark) {
+  file = open_if_present(journal_path(folder)) else fail Error.journal_differs
+  if file.size() != mark.offset { fail Error.journal_differs }
+  if mark.entries == 0 { return }
+  last = file.read_exact(mark.offset - journal.checksum_bytes, journal.checksum_bytes)
+  if last?.le32(0) != mark.checksum { fail Error.journal_differs }
+}
+
+// Waits for the lock. Opening to read changes no file, even after a crash.
+pub fn open(folder: Path, access: Access) -> Session {
+  lock = lock_folder(folder, access)
+  if not has_mine_files(folder) { fail Error.no_mine }
+  if access is :write { commit.recover(folder) }
+
+  pending = commit.load(folder)
+  index = open_if_present(index_path(folder))
+  if index is none and pending is none { fail Error.index_missing }
+
+  var pager = Pager.open(index, if pending is some(saved) { saved.pages[..] } else { [] })
+  mark = read_mark(edit pager)
+  if pending is none { verify_journal_end(folder, mark) }
+  index_size = Int(pager.header(:page_count)) * page_bytes
+  Session { pager, folder, access, lock, index_size, start: mark, end: mark }
+}
+
+// Returns the edit's report, or none if it changed nothing. Only a change is journaled.
+pub fn Session.apply(edit self, change: Edit) -> Report? {
+  report = try mine.apply(edit @pager, change)
+  journal.append(edit @entries, edit @end, Entry { change, report })
+  report
+}
+
+// The number of edits in the journal, including this session's.
+pub fn Session.edit_count(self) -> Int { @end.entries }
+
+// Saves and installs a commit. Once it's saved it counts, so a failure to install it is only
+// returned, and the next writer will try again.
+fn publish(folder: Path, changes: Commit) -> io.Error? {
+  claim if succeeds { commit.save returned _ }
+
+  commit.save(folder, changes) catch cause { fail InDoubt { cause } }
+  commit.install(folder, changes) catch cause { return cause }
+  none
+}
+
+// Makes the session's edits durable, and returns what kept them from being installed, if anything.
+pub fn Session.commit(take self) -> io.Error? {
+  if @access is :read { panic("only a writer commits") }
+  if @entries.is_empty() { return none }
+
+  Session { pager: edited, folder, lock: _lock, index_size, start, end, entries, .. } = take self
+  var pager = edited
+  write_mark(edit pager, end)
+  pages = pager.into_changes()
+  publish(folder, Commit { journal_size: start.offset, entries, index_size, pages })
+}
+
+// Makes an empty mine, and its folder if that's missing. Returns what `Session.commit` does.
+pub fn create(folder: Path) -> io.Error? {
+  io.make_folders(folder)
+  _lock = lock_folder(folder, :write)
+  if has_mine_files(folder) { fail Error.already_exists }
+
+  var pager = mine.new_index()
+  write_mark(edit pager, Mark {})
+  publish(folder, Commit {
+    journal_size: 0,
+    entries: [],
+    index_size: 0,
+    pages: pager.into_changes(),
+  })
+}

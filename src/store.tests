@@ -1,0 +1,90 @@
+import system { FakeDisk }
+import ./model { Model, random_edits }
+
+with Fs, Disk, FileInfo, FileControl = FakeDisk.new()
+
+fn record(folder: Path, changes: [Edit]) -> io.Error? {
+  var session = open(folder, :write)
+  for change in changes { _ = session.apply(change) }
+  session.commit()
+}
+
+fn cut_off(folder: Path) -> List<Text> {
+  var session = open(folder, :read)
+  mine.status(edit session.pager).cut_off
+}
+
+fn small_mine(folder: Path, area: edits.Name) {
+  expect create(folder) is none
+  changes = [Edit.place(:exit, "portal"), Edit.place(:area, area), Edit.tunnel("t", "portal", area)]
+  expect record(folder, changes) is none
+}
+
+test "a mine that's reopened for every few edits agrees with the model" (seed: u64) {
+  expect create("mine") is none
+  var model = Model {}
+  for batch in random_edits(seed, 20, 100).chunks(10) {
+    expect record("mine", batch.filter(change => model.apply(change))) is none
+    expect cut_off("mine") == model.areas(with_exit: false)
+  }
+}
+
+test "a session that isn't committed changes nothing" {
+  small_mine("mine", "stope")
+  var session = open("mine", :write)
+  expect session.apply(:close("t")) is not none and session.edit_count() == 4
+  _ = take session
+  expect cut_off("mine").is_empty() and open("mine", :read).edit_count() == 3
+}
+
+test "a commit that couldn't be installed is read, and the next writer installs it" {
+  small_mine("mine", "stope")
+  Disk.syncs_before_failure = 2  // Those of the save.
+  expect record("mine", [:close("t")]) is not none
+  expect cut_off("mine") == ["stope"] and io.exists("mine/commit")
+
+  Disk.syncs_before_failure = none
+  expect record("mine", []) is none
+  expect cut_off("mine") == ["stope"] and not io.exists("mine/commit")
+}
+
+test "an index is refused beside any journal but its own" {
+  small_mine("mine", "stope-1")
+  small_mine("other", "stope-2")
+  match each("older index", "older journal", "another mine's", "no journal") {
+    "older index" => {
+      older = io.read("mine/index")
+      _ = record("mine", [:close("t")])
+      io.save("mine/index", older)
+    }
+    "older journal" => {
+      older = io.read("mine/journal")
+      _ = record("mine", [:close("t")])
+      io.save("mine/journal", older)
+    }
+    "another mine's" => io.copy_file("other/journal", "mine/journal")
+    else => io.remove("mine/journal")
+  }
+
+  expect cut_off("mine") fails Error.journal_differs
+}
+
+test "a mine has to be created, and only once" {
+  expect cut_off("mine") fails Error.no_mine
+  io.make_folders("mine")
+  expect record("mine", []) fails Error.no_mine
+  small_mine("mine", "stope")
+  expect create("mine") fails Error.already_exists
+
+  io.remove("mine/index")
+  expect create("mine") fails Error.already_exists
+  expect cut_off("mine") fails Error.index_missing
+}
+
+test "a journal's end is kept whole past 4 GB" {
+  var pager = mine.new_index()
+  expect read_mark(edit pager) fails Error.unknown_format
+  mark = Mark { offset: (5 << 32) + 7, entries: (1 << 32) + 3, checksum: 9 }
+  write_mark(edit pager, mark)
+  expect read_mark(edit pager) == mark
+}
