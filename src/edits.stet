@@ -10,7 +10,7 @@ fn is_name(text: Str) -> Bool {
 pub type Kind = area | junction | exit
 
 pub type Edit =
-  | place(kind: Kind, name: Name)  // adds a place, or changes its kind
+  | place(kind: Kind, name: Name)             // adds a place, or changes its kind
   | tunnel(name: Name, from: Name, to: Name)  // adds an open tunnel
   | open(tunnel: Name)
   | close(tunnel: Name)

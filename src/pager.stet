@@ -27,10 +27,10 @@ pub type HeaderField =
   | page_count
   | checksum_sum  // of all the other pages, which shows up a page from an earlier version
   | first_free_page
-  | next_record  // where the unused part of the latest page of records begins
-  | node_capacity  // the most entries that a page of a tour holds
-  | places  // the root of their catalog
-  | tunnels  // the same
+  | next_record       // where the unused part of the latest page of records begins
+  | node_capacity     // the most entries that a page of a tour holds
+  | places            // the root of their catalog
+  | tunnels           // the same
   | journal_size_low  // where the journal ended when these pages were saved
   | journal_size_high
   | journal_entries_low

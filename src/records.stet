@@ -39,7 +39,9 @@ pub fn find_place(edit pager: Pager, name: Str) -> Place? {
   Place(try places.find(edit pager, name))
 }
 
-pub fn all_places(edit pager: Pager) -> List<Place> { places.records(edit pager).map(it => Place(it)) }
+pub fn all_places(edit pager: Pager) -> List<Place> {
+  places.records(edit pager).map(it => Place(it))
+}
 
 pub fn Place.name(self, edit pager: Pager) -> Text { places.name(edit pager, Address(self)) }
 
@@ -63,7 +65,9 @@ pub fn find_tunnel(edit pager: Pager, name: Str) -> Tunnel? {
   Tunnel(try tunnels.find(edit pager, name))
 }
 
-pub fn all_tunnels(edit pager: Pager) -> List<Tunnel> { tunnels.records(edit pager).map(it => Tunnel(it)) }
+pub fn all_tunnels(edit pager: Pager) -> List<Tunnel> {
+  tunnels.records(edit pager).map(it => Tunnel(it))
+}
 
 pub fn Tunnel.name(self, edit pager: Pager) -> Text { tunnels.name(edit pager, Address(self)) }
 

@@ -1,0 +1,69 @@
+// The text of reports and answers.
+import ./edits { Edit, Name, Outcome, Refusal, Report }
+import ./mine { Status }
+
+// An edit is shown as the words that make it.
+pub fn edit_text(change: Edit) -> Text {
+  match change {
+    :place(kind, name) => "{kind.name} {name}"
+    :tunnel(name, from, to) => "tunnel {name} {from} {to}"
+    :open(name) => "open {name}"
+    :close(name) => "close {name}"
+  }
+}
+
+fn outcome_text(outcome: Outcome) -> Text {
+  match outcome {
+    :place_added => "added"
+    :kind_changed => "kind changed"
+    :regions_joined => "regions joined"
+    :spare_opened => "ends were already connected"
+    :spare_closed => "ends still connected"
+    :replaced(by) => "ends still connected, through {by}"
+    :region_split => "region split"
+  }
+}
+
+pub fn report(change: Edit, made: Report) -> Text {
+  var text = "{edit_text(change)}: {outcome_text(made.outcome)}\n"
+  for area in made.cut_off { text.add("  cut off: {area}\n") }
+  for area in made.reconnected { text.add("  reconnected: {area}\n") }
+  text
+}
+
+pub fn journaled(number: Int, change: Edit, made: Report) -> Text {
+  "#{number} {report(change, made)}"
+}
+
+pub fn unchanged(change: Edit) -> Text {
+  state = match change {
+    :place(_, _) | :tunnel(_, _, _) => "on file"
+    :open(_) => "open"
+    :close(_) => "closed"
+  }
+
+  "{edit_text(change)}: already {state}\n"
+}
+
+pub fn connection(first: Name, second: Name, are_connected: Bool) -> Text {
+  "{first} and {second} are {if are_connected { "connected" } else { "not connected" }}\n"
+}
+
+pub fn status(found: Status) -> Text {
+  Status { with_exit, cut_off, closed_tunnels } = found
+  areas = (cut_off.size + with_exit.size).with_noun("work area", "work areas")
+  var text = "{cut_off.size} of {areas} cut off\n"
+  for area in cut_off { text.add("  cut off: {area}\n") }
+  for area in with_exit { text.add("  reaches an exit: {area}\n") }
+  for tunnel in closed_tunnels { text.add("  closed tunnel: {tunnel}\n") }
+  text
+}
+
+pub fn refusal(reason: Refusal) -> Text {
+  match reason {
+    :unknown_place(name) => "there's no place named {name}"
+    :unknown_tunnel(name) => "there's no tunnel named {name}"
+    :same_place_twice(name) => "tunnel {name} has to join two different places"
+    :tunnel_goes_elsewhere(name, from, to) => "tunnel {name} already joins {from} and {to}"
+  }
+}
