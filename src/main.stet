@@ -4,6 +4,7 @@ import io
 import system
 import ./commit
 import ./edits { Edit, Name, Refusal }
+import ./journal
 import ./mine
 import ./pager
 import ./store
@@ -27,6 +28,9 @@ type Command =
   | close(tunnel: Name)  // close a tunnel, and list the work areas cut off
   | connected(first: Name, second: Name)  // say whether open tunnels join two places
   | status  // list the work areas that are cut off, those that aren't, and the closed tunnels
+  | journal  // list every edit with its report, oldest first
+
+const output_chunk_bytes = 1 << 16
 
 table Exit       | code: u8 {
   refused        | 1
@@ -70,6 +74,17 @@ fn ask<E>(folder: Path, question: fn(edit pager.Pager) -> Text fails E) -> Text 
   question(edit session.pager)
 }
 
+fn print_journal(folder: Path) {
+  history = store.open(folder, :read).history()
+  var text = ""
+  history.each_entry((number, entry) => {
+    text.add(wording.journaled(number, entry.change, entry.report))
+    if text.size >= output_chunk_bytes { print(replace(edit text, "")) }
+  })
+
+  print(text)
+}
+
 fn run(folder: Path, command: Command) {
   match command {
     :init => warn_if_not_installed(store.create(folder))
@@ -90,6 +105,7 @@ fn run(folder: Path, command: Command) {
       )
     )
     :status => print(ask(folder, (edit index) => wording.status(mine.status(edit index))))
+    :journal => print_journal(folder)
   }
 }
 
@@ -128,6 +144,8 @@ fn main() -> u8 {
       store.Error(error) => store_failure(error)
       pager.Error(error) => pager_failure(error)
       commit.Error(error) => commit_failure(error)
+      journal.Damaged(at) =>
+        stop(:storage_failed, "the journal is damaged at edit #{at.entry}, byte {at.offset}")
       io.Error(error) => stop(:storage_failed, "{error}")
       store.InDoubt(doubt) =>
         stop(:unconfirmed, "this may or may not have been recorded: {doubt.cause}")

@@ -61,6 +61,29 @@ test "an edit that changes nothing isn't journaled" with scenarios {
   })
 }
 
+test "the journal repeats every report" with scenarios {
+  with_machine(() => {
+    prints("init", "")
+    prints("journal", "")
+    var reports = ""
+    for change in ["exit a", "area b", "tunnel t a b", "tunnel u b a", "close t", "close u"] {
+      reports.add(run_command("pit {change}").stdout)
+      prints("journal", reports)
+    }
+
+    expect reports.ends_with("#6 close u: region split\n  cut off: b\n")
+  })
+}
+
+test "a damaged journal is reported" with scenarios {
+  with_mine(() => {
+    var bytes = scenarios.read_file_bytes("pit/journal") else panic("a mine has a journal")
+    bytes[10] ^= 1
+    scenarios.write_file("pit/journal", bytes)
+    fails_with("journal", 3, "the journal is damaged at edit #1, byte 0")
+  })
+}
+
 fn mine_files() -> List<List<u8>?> {
   ["index", "journal", "commit"].map(name => scenarios.read_file_bytes("pit/{name}"))
 }
@@ -89,7 +112,7 @@ test "whatever fails, init makes a whole mine or none" with scenarios {
   with_machine(() => check_all_or_nothing("pit init", reads: ["pit status"]))
 }
 
-const reads: List<Text> = ["pit status", "pit connected portal stope"]
+const reads: List<Text> = ["pit status", "pit connected portal stope", "pit journal"]
 
 test "whatever fails, a cut is seen with its replacement or not at all" with scenarios {
   with_mine(() => check_all_or_nothing("pit close drive", reads: reads))
@@ -104,6 +127,7 @@ table Concurrent | arguments: Str {
   close_drive    | "pit close drive"
   close_airway   | "pit close airway"
   status         | "pit status"
+  journal        | "pit journal"
 }
 
 test "two commands at once act as if one ran after the other" (

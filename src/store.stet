@@ -27,7 +27,11 @@ pub type Session {
   start: Mark,       // where the journal ends on disk
   end: Mark,         // where it ends with `entries`
   entries: List<u8> = [],
+  uninstalled: List<u8>,  // the entries before `start` that are only in the commit file
 }
+
+// The committed entries of a journal. These never change, so reading them needs no lock.
+pub type History { folder: Path, in_file: Size, uninstalled: List<u8>, end: Mark }
 
 fn read_wide(edit pager: Pager, low: HeaderField, high: HeaderField) -> Int {
   Int(pager.header(low)) + (Int(pager.header(high)) << 32)
@@ -92,7 +96,8 @@ pub fn open(folder: Path, access: Access) -> Session {
   mark = read_mark(edit pager)
   if pending is none { verify_journal_end(folder, mark) }
   index_size = Int(pager.header(:page_count)) * page_bytes
-  Session { pager, folder, access, lock, index_size, start: mark, end: mark }
+  uninstalled: List<u8> = if pending is some(saved) { saved.entries } else { [] }
+  Session { pager, folder, access, lock, index_size, start: mark, end: mark, uninstalled }
 }
 
 // Returns the edit's report, or none if it changed nothing. Only a change is journaled.
@@ -104,6 +109,22 @@ pub fn Session.apply(edit self, change: Edit) -> Report? {
 
 // The number of edits in the journal, including this session's.
 pub fn Session.edit_count(self) -> Int { @end.entries }
+
+pub fn Session.history(self) -> History {
+  in_file = @start.offset - @uninstalled.size
+  History { folder: @folder, in_file, uninstalled: @uninstalled, end: @start }
+}
+
+// Calls `visit` with each entry's number and the entry, oldest first.
+pub fn History.each_entry<E>(self, visit: fn(Int, Entry) fails E) {
+  var reader = journal.Reader.new()
+  if @in_file > 0 {
+    io.open(journal_path(@folder)).read_with(max_bytes: @in_file, piece => reader.add(piece, visit))
+  }
+
+  reader.add(@uninstalled, visit)
+  if reader.finish() != @end { fail Error.journal_differs }
+}
 
 // Saves and installs a commit. Once it's saved it counts, so a failure to install it is only
 // returned, and the next writer will try again.
