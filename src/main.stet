@@ -1,12 +1,11 @@
 // The command `tunnels`: its arguments, its messages and its exit codes.
 import cli
 import io
-import system
 import ./commit
-import ./edits { Edit, Name, Refusal }
+import ./edits { Name, Refusal }
 import ./journal
-import ./mine
 import ./pager
+import ./requests { BadLine, Reply, run_one }
 import ./store
 import ./wording
 
@@ -28,16 +27,21 @@ type Command =
   | close(tunnel: Name)  // close a tunnel, and list the work areas cut off
   | connected(first: Name, second: Name)  // say whether open tunnels join two places
   | status  // list the work areas that are cut off, those that aren't, and the closed tunnels
-  | journal  // list every edit with its report, oldest first
+  // run a script, or standard input, and record all of its edits or none
+  | apply(script: cli.File?)
+  | drill(script: cli.File?)  // run a script, or standard input, and record nothing
+  | journal                   // list every edit with its report, oldest first
 
 const output_chunk_bytes = 1 << 16
 
 table Exit       | code: u8 {
   refused        | 1
+  bad_usage      | 2
   storage_failed | 3
   unconfirmed    | 4  // The edits may have been recorded.
 }
 
+data ScriptUnreadable { cause: io.Error }
 data OutputLost { cause: io.Error }
 
 fn say(message: Str) { io.print_error("tunnels: {message}") }
@@ -51,27 +55,17 @@ fn print(text: Str) {
   io.write_stdout(text) catch cause { fail OutputLost { cause } }
 }
 
-fn warn_if_not_installed(cause: io.Error?) {
-  if cause is some(error) {
+fn show(reply: Reply) {
+  if reply.not_installed is some(error) {
     say("warning: recorded, but the next edit has to finish filing it: {error}")
   }
+
+  print(reply.text)
 }
 
-fn record(folder: Path, change: Edit) {
-  var session = store.open(folder, :write)
-  text = match session.apply(change) {
-    some(report) => wording.journaled(session.edit_count(), change, report)
-    none => wording.unchanged(change)
-  }
-
-  warn_if_not_installed(session.commit())
-  print(text)
-}
-
-// The mine is unlocked before the answer is printed, so that a slow reader holds nobody up.
-fn ask<E>(folder: Path, question: fn(edit pager.Pager) -> Text fails E) -> Text {
-  var session = store.open(folder, :read)
-  question(edit session.pager)
+// The whole script is read before the mine is locked, so that a slow writer holds nobody up.
+fn read_script(file: cli.File?) -> List<u8> {
+  io.reader_or_stdin(file?.path()).read_all() catch cause { fail ScriptUnreadable { cause } }
 }
 
 fn print_journal(folder: Path) {
@@ -86,27 +80,20 @@ fn print_journal(folder: Path) {
 }
 
 fn run(folder: Path, command: Command) {
-  match command {
-    :init => warn_if_not_installed(store.create(folder))
-    :area(name) => record(folder, :place(:area, name))
-    :junction(name) => record(folder, :place(:junction, name))
-    :exit(name) => record(folder, :place(:exit, name))
-    :tunnel(name, from, to) => record(folder, :tunnel(name, from, to))
-    :open(name) => record(folder, :open(name))
-    :close(name) => record(folder, :close(name))
-    :connected(first, second) => print(
-      ask(
-        folder,
-        (edit index) => wording.connection(
-          first,
-          second,
-          mine.are_connected(edit index, first, second),
-        ),
-      )
-    )
-    :status => print(ask(folder, (edit index) => wording.status(mine.status(edit index))))
-    :journal => print_journal(folder)
-  }
+  show(match command {
+    :init => Reply { text: "", not_installed: store.create(folder) }
+    :area(name) => run_one(folder, :change(:place(:area, name)))
+    :junction(name) => run_one(folder, :change(:place(:junction, name)))
+    :exit(name) => run_one(folder, :change(:place(:exit, name)))
+    :tunnel(name, from, to) => run_one(folder, :change(:tunnel(name, from, to)))
+    :open(name) => run_one(folder, :change(:open(name)))
+    :close(name) => run_one(folder, :change(:close(name)))
+    :connected(first, second) => run_one(folder, :connected(first, second))
+    :status => run_one(folder, :status)
+    :apply(script) => requests.apply(folder, read_script(script))
+    :drill(script) => requests.drill(folder, read_script(script))
+    :journal => return print_journal(folder)
+  })
 }
 
 fn store_failure(error: store.Error) -> u8 {
@@ -141,6 +128,8 @@ fn main() -> u8 {
   run(options.mine.path(), options.command) catch failure {
     return match failure {
       Refusal(reason) => stop(:refused, wording.refusal(reason))
+      BadLine(line) => stop(:refused, "line {line.number}: {line.message}; nothing was recorded")
+      ScriptUnreadable(script) => stop(:bad_usage, "{script.cause}")
       store.Error(error) => store_failure(error)
       pager.Error(error) => pager_failure(error)
       commit.Error(error) => commit_failure(error)

@@ -102,6 +102,67 @@ test "a refused command changes nothing" with scenarios {
   })
 }
 
+fn run_script(command: Str, script: Str) -> CommandResult {
+  run_command("pit {command}", input: script)
+}
+
+test "a script's questions see its earlier edits" with scenarios {
+  with_mine(() => {
+    script =
+      "\u{feff}# Rockfall\r\nclose airway\r\n\r\nclose drive\r\nclose drive\r\nconnected plat stope"
+    scenarios.write_file("rockfall", script)
+    prints(
+      "apply rockfall",
+      """
+        #7 close airway: ends still connected
+        #8 close drive: region split
+          cut off: stope
+        close drive: already closed
+        plat and stope are not connected
+
+        """,
+    )
+    prints("connected plat stope", "plat and stope are not connected\n")
+  })
+}
+
+test "a drill reports what would happen, and changes nothing" with scenarios {
+  with_mine(() => {
+    before = mine_files()
+    expect run_script("drill", "close decline\nstatus\n") == CommandResult {
+      stdout: """
+        close decline: region split
+          cut off: stope
+        1 of 1 work area cut off
+          cut off: stope
+          closed tunnel: decline
+        This was a drill, and nothing was recorded.
+
+        """,
+    }
+
+    expect mine_files() == before
+  })
+}
+
+test "one bad line refuses a whole script" with scenarios {
+  with_mine(() => {
+    before = mine_files()
+    (line, message) = each(
+      ("close adit", "there's no tunnel named adit"),
+      ("area \u{7}", "a name must be one word, with no control characters"),
+    )
+    expect run_script(each("apply", "drill"), "close decline\n\n{line}\nclose drive\n")
+      == CommandResult {
+        exit_code: 1,
+        stderr: "tunnels: line 3: {message}; nothing was recorded\n",
+      }
+
+    fails_with("apply missing", 2, "\"missing\": no such file or folder")
+    expect mine_files() == before
+  })
+}
+
 test "only init makes a mine" with scenarios {
   with_machine(() => {
     fails_with(each("status", "exit portal"), 1, "there's no mine in that folder; `init` makes one")
@@ -120,6 +181,16 @@ test "whatever fails, a cut is seen with its replacement or not at all" with sce
 
 test "whatever fails, a split is seen whole or not at all" with scenarios {
   with_mine(() => check_all_or_nothing("pit close decline", reads: reads))
+}
+
+test "whatever fails, a script that grows both files is recorded whole or not at all"
+    with scenarios {
+  var script = "close decline\n"
+  for i in 0..40 {
+    script.add("area heading-{i}\ntunnel crosscut-{i} stope heading-{i}\n")
+  }
+
+  with_mine(() => check_all_or_nothing("pit apply", input: script, reads: reads))
 }
 
 // Either closure alone cuts nobody off, so one that's lost or half seen would show.

@@ -1,0 +1,62 @@
+// Runs a command's steps on a mine. Each function returns the text to print, and has unlocked the
+// mine by then, so that a slow reader of that text holds nobody up.
+import io
+import ./edits { Refusal }
+import ./mine
+import ./script { Step }
+import ./store { Session }
+import ./wording
+
+pub data BadLine { number: Int, message: Text }
+
+// `not_installed` is what kept edits that were recorded from reaching the index and the journal.
+pub data Reply { text: Text, not_installed: io.Error? = none }
+
+fn perform(edit session: Session, step: Step, is_drill: Bool) -> Text {
+  match step {
+    :change(change) => match session.apply(change) {
+      none => wording.unchanged(change)
+      some(report) if is_drill => wording.report(change, report)
+      some(report) => wording.journaled(session.edit_count(), change, report)
+    }
+    :connected(first, second) => {
+      wording.connection(first, second, mine.are_connected(edit session.pager, first, second))
+    }
+    :status => wording.status(mine.status(edit session.pager))
+  }
+}
+
+fn perform_all(edit session: Session, lines: [u8], is_drill: Bool) -> Text {
+  var text = "", number = 0
+  for line in (lines.strip_prefix("\u{feff}") else lines).split('\n') {
+    number += 1
+    parsed = script.parse(line) catch problem { fail BadLine { number, message: problem.message } }
+    step = parsed else continue
+    text.add(perform(edit session, step, is_drill) catch Refusal(reason) {
+      fail BadLine { number, message: wording.refusal(reason) }
+    })
+  }
+
+  text
+}
+
+pub fn run_one(folder: Path, step: Step) -> Reply {
+  is_edit = step is :change(_)
+  var session = store.open(folder, if is_edit { :write } else { :read })
+  text = perform(edit session, step, is_drill: false)
+  Reply { text, not_installed: if is_edit { session.commit() } else { none } }
+}
+
+// Records all of a script's edits, or none of them.
+pub fn apply(folder: Path, lines: [u8]) -> Reply {
+  var session = store.open(folder, :write)
+  text = perform_all(edit session, lines, is_drill: false)
+  Reply { text, not_installed: session.commit() }
+}
+
+// Says what a script would do.
+pub fn drill(folder: Path, lines: [u8]) -> Reply {
+  var session = store.open(folder, :read)
+  text = perform_all(edit session, lines, is_drill: true)
+  Reply { text: text + "This was a drill, and nothing was recorded.\n" }
+}

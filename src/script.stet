@@ -1,0 +1,31 @@
+// A script has an edit or a question on each line, in the command line's words.
+must not panic
+
+import ./edits { Edit, Kind, Name }
+
+pub type Step = change(Edit) | connected(Name, Name) | status
+
+pub table Problem | message: Str {
+  not_utf8        | "the line isn't UTF-8"
+  bad_name        | "a name must be one word, with no control characters"
+  unknown_form    | "expected area, junction, exit, open or close and a name, tunnel and three names, connected and two, or status"
+}
+
+fn name(word: Str) -> Name { Name.of(word) else fail Problem.bad_name }
+
+// Returns none for a blank line, or for a comment, which is a line that begins with #.
+pub fn parse(line: [u8]) -> Step? {
+  text = line.utf8() else fail Problem.not_utf8
+  if text.is_blank() or text.trim_start().starts_with("#") { return none }
+
+  match text.words().list() {
+    ["tunnel", tunnel, from, to] => :change(:tunnel(name(tunnel), name(from), name(to)))
+    ["open", tunnel] => :change(:open(name(tunnel)))
+    ["close", tunnel] => :change(:close(name(tunnel)))
+    ["connected", first, second] => :connected(name(first), name(second))
+    ["status"] => :status
+    [word, place] =>
+      :change(:place(Kind.from_name(word) else fail Problem.unknown_form, name(place)))
+    else => fail Problem.unknown_form
+  }
+}
