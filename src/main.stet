@@ -1,6 +1,7 @@
 // The command `tunnels`: its arguments, its messages and its exit codes.
 import cli
 import io
+import ./audit
 import ./commit
 import ./edits { Name, Refusal }
 import ./journal
@@ -31,6 +32,7 @@ type Command =
   | apply(script: cli.File?)
   | drill(script: cli.File?)  // run a script, or standard input, and record nothing
   | journal                   // list every edit with its report, oldest first
+  | check                     // read both files in full, and compare the index with the journal
 
 const output_chunk_bytes = 1 << 16
 
@@ -93,6 +95,7 @@ fn run(folder: Path, command: Command) {
     :apply(script) => requests.apply(folder, read_script(script))
     :drill(script) => requests.drill(folder, read_script(script))
     :journal => return print_journal(folder)
+    :check => requests.check_index(folder)
   })
 }
 
@@ -135,6 +138,7 @@ fn main() -> u8 {
       commit.Error(error) => commit_failure(error)
       journal.Damaged(at) =>
         stop(:storage_failed, "the journal is damaged at edit #{at.entry}, byte {at.offset}")
+      audit.Mismatch(found) => stop(:storage_failed, wording.mismatch(found))
       io.Error(error) => stop(:storage_failed, "{error}")
       store.InDoubt(doubt) =>
         stop(:unconfirmed, "this may or may not have been recorded: {doubt.cause}")

@@ -163,6 +163,36 @@ test "one bad line refuses a whole script" with scenarios {
   })
 }
 
+// Either a command notices the damage, or the damage is in a part that its answer doesn't need.
+test "a damaged file never gives a wrong answer, and check finds it" (
+  is_index: Bool,
+  position: u16,
+  bit: u8,
+  is_cut_short: Bool,
+) with scenarios {
+  with_mine(() => {
+    prints("check", "The index agrees with the journal: 6 edits, 3 places, 3 tunnels, 1 region.\n")
+    questions = ["pit status", "pit connected portal stope", "pit journal", "pit close decline"]
+    path = if is_index { "pit/index" } else { "pit/journal" }
+    sound = mine_files()
+    answers = questions.map(question => run_command(question))
+    for i, name in ["index", "journal"] {
+      scenarios.write_file("pit/{name}", sound[i] else panic("a mine has both files"))
+    }
+
+    var bytes = scenarios.read_file_bytes(path) else panic("it was just written")
+    at = Int(position) * 257 % bytes.size
+    if is_cut_short { bytes.truncate(at) } else { bytes[at] ^= 1 << (bit % 8) }
+    scenarios.write_file(path, bytes)
+
+    expect run_command("pit check").exit_code == 3
+    for i, question in questions {
+      answer = run_command(question)
+      expect answer == answers[i] or (answer.exit_code == 3 and answer.stdout == "")
+    }
+  })
+}
+
 test "only init makes a mine" with scenarios {
   with_machine(() => {
     fails_with(each("status", "exit portal"), 1, "there's no mine in that folder; `init` makes one")
@@ -173,7 +203,7 @@ test "whatever fails, init makes a whole mine or none" with scenarios {
   with_machine(() => check_all_or_nothing("pit init", reads: ["pit status"]))
 }
 
-const reads: List<Text> = ["pit status", "pit connected portal stope", "pit journal"]
+const reads: List<Text> = ["pit status", "pit connected portal stope", "pit journal", "pit check"]
 
 test "whatever fails, a cut is seen with its replacement or not at all" with scenarios {
   with_mine(() => check_all_or_nothing("pit close drive", reads: reads))

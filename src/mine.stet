@@ -81,7 +81,7 @@ fn add_tunnel(edit pager: Pager, name: Name, from: Name, to: Name) -> Report? {
   open(edit pager, records.add_tunnel(edit pager, name, start, end))
 }
 
-fn kind_of(edit pager: Pager, place: Place) -> Kind {
+pub fn kind_of(edit pager: Pager, place: Place) -> Kind {
   tally = tours.tally_of(edit pager, place.stop())
   if tally.exits > 0 { :exit } else if tally.areas > 0 { :area } else { :junction }
 }

@@ -1,6 +1,7 @@
 // Runs a command's steps on a mine. Each function returns the text to print, and has unlocked the
 // mine by then, so that a slow reader of that text holds nobody up.
 import io
+import ./audit
 import ./edits { Refusal }
 import ./mine
 import ./script { Step }
@@ -59,4 +60,9 @@ pub fn drill(folder: Path, lines: [u8]) -> Reply {
   var session = store.open(folder, :read)
   text = perform_all(edit session, lines, is_drill: true)
   Reply { text: text + "This was a drill, and nothing was recorded.\n" }
+}
+
+pub fn check_index(folder: Path) -> Reply {
+  var session = store.open(folder, :read)
+  Reply { text: wording.summary(audit.audit(edit session.pager, session.history())) }
 }

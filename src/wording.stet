@@ -1,4 +1,5 @@
 // The text of reports and answers.
+import ./audit { Mismatch, Summary }
 import ./edits { Edit, Name, Outcome, Refusal, Report }
 import ./mine { Status }
 
@@ -66,4 +67,28 @@ pub fn refusal(reason: Refusal) -> Text {
     :same_place_twice(name) => "tunnel {name} has to join two different places"
     :tunnel_goes_elsewhere(name, from, to) => "tunnel {name} already joins {from} and {to}"
   }
+}
+
+pub fn summary(found: Summary) -> Text {
+  counts = [
+    found.edits.with_noun("edit", "edits"),
+    found.places.with_noun("place", "places"),
+    found.tunnels.with_noun("tunnel", "tunnels"),
+    found.regions.with_noun("region", "regions"),
+  ]
+
+  "The index agrees with the journal: {counts.join(", ")}.\n"
+}
+
+pub fn mismatch(found: Mismatch) -> Text {
+  subject: Text = match found {
+    :places => "how many places there are"
+    :place(name) => "place {name}"
+    :tunnels => "how many tunnels there are"
+    :tunnel(name) => "tunnel {name}"
+    :regions => "which places are connected"
+    :totals(around) => "the region around {around}"
+  }
+
+  "the index and the journal disagree about {subject}"
 }

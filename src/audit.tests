@@ -1,0 +1,82 @@
+import io
+import system { FakeDisk }
+import ./model { Model, random_edits }
+import ./store { Session }
+
+with Fs, Disk, FileInfo, FileControl = FakeDisk.new()
+
+fn mine_with(changes: [Edit]) -> Session {
+  expect store.create("mine") is none
+  var session = store.open("mine", :write)
+  for change in changes { _ = session.apply(change) }
+  expect session.commit() is none
+  store.open("mine", :read)
+}
+
+// Lets the index drift from the journal, as a bug would, and then audits it.
+fn audit_after<E>(corrupt: fn(edit Pager) fails E) -> Summary {
+  var session = mine_with([
+    Edit.place(:exit, "portal"),
+    Edit.place(:area, "stope"),
+    Edit.place(:area, "sump"),
+    Edit.tunnel("drive", "portal", "stope"),
+    Edit.tunnel("winze", "stope", "sump"),
+    Edit.close("winze"),
+  ])
+
+  corrupt(edit session.pager)
+  var pager =
+    Pager.open(io.open("mine/index"), replace(edit session.pager, Pager.new()).into_changes())
+  audit(edit pager, session.history())
+}
+
+fn tunnel(edit pager: Pager, name: Str) -> records.Tunnel {
+  records.find_tunnel(edit pager, name) else panic("the test added it")
+}
+
+test "every mine that edits can make passes" (seed: u64) {
+  var model = Model {}
+  var session = mine_with(random_edits(seed, 20, 150).filter(change => model.apply(change)))
+  summary = audit(edit session.pager, session.history())
+  expect (summary.places, summary.tunnels) == (model.kinds.size, model.tunnels.size)
+}
+
+test "a sound index is summed up" {
+  expect audit_after((edit _) => {}) == Summary { edits: 6, places: 3, tunnels: 2, regions: 2 }
+}
+
+fn audit_after_edit(change: Edit) -> Summary {
+  audit_after((edit pager) => { _ = mine.apply(edit pager, change) })
+}
+
+test "an edit that wasn't journaled is found" {
+  match each(0..4) {
+    0 => expect audit_after_edit(:place(:area, "extra")) fails Mismatch.places
+    1 => expect audit_after_edit(:place(:exit, "sump")) fails Mismatch.place("sump")
+    2 => expect audit_after_edit(:tunnel("extra", "portal", "sump")) fails Mismatch.tunnels
+    else => expect audit_after_edit(:close("drive")) fails Mismatch.tunnel("drive")
+  }
+}
+
+test "tours that are apart though a tunnel is open are found" {
+  expect audit_after((edit pager) => {
+    drive = tunnel(edit pager, "drive")
+    _ = forest.close(edit pager, drive)
+    drive.set_state(edit pager, :spare)
+  }) fails Mismatch.regions
+}
+
+test "tours that are joined though a tunnel is closed are found" {
+  expect audit_after((edit pager) => {
+    winze = tunnel(edit pager, "winze")
+    _ = forest.open(edit pager, winze)
+    winze.set_state(edit pager, :closed)
+  }) fails Mismatch.regions
+}
+
+test "a wrong total is found" {
+  expect audit_after((edit pager) => {
+    (_, stope) = tunnel(edit pager, "drive").places(edit pager)
+    tours.retally(edit pager, stope.stop(), tally => Tally { ..tally, spare_ends: 1 })
+  }) fails Mismatch.totals("portal")
+}
