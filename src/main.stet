@@ -33,6 +33,7 @@ type Command =
   | drill(script: cli.File?)  // run a script, or standard input, and record nothing
   | journal                   // list every edit with its report, oldest first
   | check                     // read both files in full, and compare the index with the journal
+  | rebuild                   // make a new index from the journal
 
 const output_chunk_bytes = 1 << 16
 
@@ -96,6 +97,7 @@ fn run(folder: Path, command: Command) {
     :drill(script) => requests.drill(folder, read_script(script))
     :journal => return print_journal(folder)
     :check => requests.check_index(folder)
+    :rebuild => requests.rebuild(folder)
   })
 }
 
@@ -105,7 +107,9 @@ fn store_failure(error: store.Error) -> u8 {
     :already_exists => stop(:refused, "that folder already has a mine's files")
     :unknown_format =>
       stop(:storage_failed, "the index has a format that this version doesn't know")
-    :index_missing => stop(:storage_failed, "the index is missing")
+    :index_missing => stop(:storage_failed, "the index is missing; `rebuild` makes a new one")
+    :journal_lost_edits =>
+      stop(:storage_failed, "the journal has fewer edits than the index was made from")
     :journal_differs =>
       stop(:storage_failed, "the journal isn't the one that the index was made from")
   }
@@ -113,8 +117,8 @@ fn store_failure(error: store.Error) -> u8 {
 
 fn pager_failure(error: pager.Error) -> u8 {
   stop(:storage_failed, match error {
-    :damaged_page(number) => "page {number} of the index is damaged"
-    :stale_pages => "the index has pages from different versions"
+    :damaged_page(number) => "page {number} of the index is damaged; `rebuild` makes a new index"
+    :stale_pages => "the index has pages from different versions; `rebuild` makes a new one"
     :full => "the index has reached its largest size, 16 GB"
   })
 }

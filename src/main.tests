@@ -77,7 +77,7 @@ test "the journal repeats every report" with scenarios {
 
 test "a damaged journal is reported" with scenarios {
   with_mine(() => {
-    var bytes = scenarios.read_file_bytes("pit/journal") else panic("a mine has a journal")
+    var bytes = contents("pit/journal")
     bytes[10] ^= 1
     scenarios.write_file("pit/journal", bytes)
     fails_with("journal", 3, "the journal is damaged at edit #1, byte 0")
@@ -180,7 +180,7 @@ test "a damaged file never gives a wrong answer, and check finds it" (
       scenarios.write_file("pit/{name}", sound[i] else panic("a mine has both files"))
     }
 
-    var bytes = scenarios.read_file_bytes(path) else panic("it was just written")
+    var bytes = contents(path)
     at = Int(position) * 257 % bytes.size
     if is_cut_short { bytes.truncate(at) } else { bytes[at] ^= 1 << (bit % 8) }
     scenarios.write_file(path, bytes)
@@ -193,9 +193,53 @@ test "a damaged file never gives a wrong answer, and check finds it" (
   })
 }
 
+fn contents(path: Str) -> List<u8> {
+  scenarios.read_file_bytes(path) else panic("the file is there")
+}
+
+test "rebuild replaces an index that's missing, damaged or out of date" with scenarios {
+  with_mine(() => {
+    older = contents("pit/index")
+    prints("close drive", "#7 close drive: ends still connected, through airway\n")
+    sound = mine_files()
+    match each("missing", "damaged", "out of date") {
+      "missing" => scenarios.remove_file("pit/index")
+      "damaged" => scenarios.write_file("pit/index", List.filled(9000, u8(7)))
+      else => scenarios.write_file("pit/index", older)
+    }
+
+    expect run_command("pit status").exit_code == 3
+    prints("rebuild", "The index was rebuilt from 7 edits.\n")
+    expect mine_files() == sound
+  })
+}
+
+test "rebuild doesn't quietly drop edits that the journal has lost" with scenarios {
+  with_mine(() => {
+    older = contents("pit/journal")
+    prints("close airway", "#7 close airway: ends still connected\n")
+    scenarios.write_file("pit/journal", older)
+    fails_with("rebuild", 3, "the journal has fewer edits than the index was made from")
+
+    scenarios.remove_file("pit/index")
+    prints("rebuild", "The index was rebuilt from 6 edits.\n")
+  })
+}
+
+test "whatever fails, a rebuild happens whole or not at all" with scenarios {
+  with_mine(() => {
+    scenarios.remove_file("pit/index")
+    check_all_or_nothing("pit rebuild", reads: reads)
+  })
+}
+
 test "only init makes a mine" with scenarios {
   with_machine(() => {
-    fails_with(each("status", "exit portal"), 1, "there's no mine in that folder; `init` makes one")
+    fails_with(
+      each("status", "exit portal", "rebuild"),
+      1,
+      "there's no mine in that folder; `init` makes one",
+    )
   })
 }
 
@@ -229,6 +273,7 @@ table Concurrent | arguments: Str {
   close_airway   | "pit close airway"
   status         | "pit status"
   journal        | "pit journal"
+  rebuild        | "pit rebuild"
 }
 
 test "two commands at once act as if one ran after the other" (

@@ -66,3 +66,8 @@ pub fn check_index(folder: Path) -> Reply {
   var session = store.open(folder, :read)
   Reply { text: wording.summary(audit.audit(edit session.pager, session.history())) }
 }
+
+pub fn rebuild(folder: Path) -> Reply {
+  (edits, not_installed) = store.rebuild(folder)
+  Reply { text: "The index was rebuilt from {edits.with_noun("edit", "edits")}.\n", not_installed }
+}

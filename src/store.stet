@@ -1,7 +1,7 @@
 // A mine's folder: opening it under a lock, and committing a command's edits to it.
 import io
 import ./commit { Commit, commit_path, index_path, journal_path }
-import ./edits { Edit, Report }
+import ./edits { Edit, Refusal, Report }
 import ./journal { Entry, Mark }
 import ./mine
 import ./pager { HeaderField, Pager, page_bytes }
@@ -9,7 +9,13 @@ import ./pager { HeaderField, Pager, page_bytes }
 // "CTF1", as the first bytes of the index.
 const format: u32 = 0x3146_5443
 
-pub type Error = no_mine | already_exists | unknown_format | index_missing | journal_differs
+pub type Error =
+  | no_mine
+  | already_exists
+  | unknown_format
+  | index_missing
+  | journal_differs
+  | journal_lost_edits
 
 // Saving failed, but perhaps only after the commit had taken effect.
 pub data InDoubt { cause: io.Error }
@@ -115,15 +121,20 @@ pub fn Session.history(self) -> History {
   History { folder: @folder, in_file, uninstalled: @uninstalled, end: @start }
 }
 
-// Calls `visit` with each entry's number and the entry, oldest first.
-pub fn History.each_entry<E>(self, visit: fn(Int, Entry) fails E) {
+// Reads the start of the journal's file and then the rest of its entries, and returns their end.
+fn read_journal<E>(folder: Path, in_file: Size, rest: [u8], visit: fn(Int, Entry) fails E) -> Mark {
   var reader = journal.Reader.new()
-  if @in_file > 0 {
-    io.open(journal_path(@folder)).read_with(max_bytes: @in_file, piece => reader.add(piece, visit))
+  if in_file > 0 {
+    io.open(journal_path(folder)).read_with(max_bytes: in_file, piece => reader.add(piece, visit))
   }
 
-  reader.add(@uninstalled, visit)
-  if reader.finish() != @end { fail Error.journal_differs }
+  reader.add(rest, visit)
+  reader.finish()
+}
+
+// Calls `visit` with each entry's number and the entry, oldest first.
+pub fn History.each_entry<E>(self, visit: fn(Int, Entry) fails E) {
+  if read_journal(@folder, @in_file, @uninstalled, visit) != @end { fail Error.journal_differs }
 }
 
 // Saves and installs a commit. Once it's saved it counts, so a failure to install it is only
@@ -162,4 +173,40 @@ pub fn create(folder: Path) -> io.Error? {
     index_size: 0,
     pages: pager.into_changes(),
   })
+}
+
+// Returns how many edits the index says there have been, unless it's missing or its header is
+// damaged.
+fn edits_known_to_index(folder: Path) -> Int? {
+  var index = Pager.open(open_if_present(index_path(folder)), [])
+  some(read_mark(edit index).entries) catch pager.Error(_) { none }
+}
+
+// Makes a new index from the journal. Returns the number of edits, and what `Session.commit` does.
+pub fn rebuild(folder: Path) -> (Int, io.Error?) {
+  _lock = lock_folder(folder, :write)
+  if not has_mine_files(folder) { fail Error.no_mine }
+
+  // The old index may be in no state to install a commit in, so the new commit takes over its
+  // entries.
+  pending = commit.load(folder)
+  journal_size = pending?.journal_size else io.open(journal_path(folder)).size()
+  entries: List<u8> = if pending is some(saved) { saved.entries } else { [] }
+
+  var index = mine.new_index()
+  end = read_journal(folder, journal_size, entries, (_, entry) => {
+    _ = mine.apply(edit index, entry.change) catch Refusal(_) {
+      panic("only accepted edits are journaled")
+    }
+  })
+
+  if edits_known_to_index(folder) is some(known) and known > end.entries {
+    fail Error.journal_lost_edits
+  }
+
+  write_mark(edit index, end)
+  (
+    end.entries,
+    publish(folder, Commit { journal_size, entries, index_size: 0, pages: index.into_changes() }),
+  )
 }

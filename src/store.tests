@@ -48,6 +48,17 @@ test "a commit that couldn't be installed is read, and the next writer installs 
   expect cut_off("mine") == ["stope"] and not io.exists("mine/commit")
 }
 
+test "a rebuild keeps the edits of a commit that wasn't installed" {
+  small_mine("mine", "stope")
+  Disk.syncs_before_failure = 2
+  expect record("mine", [:close("t")]) is not none
+
+  Disk.syncs_before_failure = none
+  io.remove("mine/index")
+  expect rebuild("mine") is (4, none)
+  expect cut_off("mine") == ["stope"] and not io.exists("mine/commit")
+}
+
 test "an index is refused beside any journal but its own" {
   small_mine("mine", "stope-1")
   small_mine("other", "stope-2")
