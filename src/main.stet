@@ -5,10 +5,30 @@ import ./audit
 import ./commit
 import ./edits { Name, Refusal }
 import ./journal
+import ./mine
 import ./pager
 import ./requests { BadLine, Reply, run_one }
 import ./store
 import ./wording
+
+// Nothing is saved after an edit has failed, so a cut whose search didn't finish is never saved.
+claim before commit.save(_, _) { mine.apply never failed }
+
+// The journal and the index are only written from a commit that's already durable.
+claim before commit.install(_, changes) {
+  (any commit.save(_, saved) returned _ { saved == changes })
+    or (commit.load returned some(changes) and io.sync returned _)
+}
+
+// There's no other way to change a file.
+claim never uses files except [
+  files.read,
+  io.lock,
+  io.make_folders,
+  io.sync,
+  commit.save,
+  commit.install,
+]
 
 // Records a mine's tunnels opening and closing, and says which work areas still reach an exit.
 data Options {

@@ -110,6 +110,13 @@ fn set_place(edit pager: Pager, kind: Kind, name: Name) -> Report? {
 // Returns none if the mine was already as the edit would leave it. A refusal changes nothing, but
 // after any other failure the edit may be half done, and the pager has to be dropped.
 pub fn apply(edit pager: Pager, change: Edit) -> Report? {
+  // A split is only reported if the forest declared one, and no failure of a closing is hidden.
+  claim if succeeds and result is some(report) and report.outcome is :region_split {
+    forest.close returned :split
+  }
+
+  claim if succeeds { forest.close never failed }
+
   match change {
     :place(kind, name) => set_place(edit pager, kind, name)
     :tunnel(name, from, to) => add_tunnel(edit pager, name, from, to)

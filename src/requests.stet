@@ -2,6 +2,7 @@
 // mine by then, so that a slow reader of that text holds nobody up.
 import io
 import ./audit
+import ./commit
 import ./edits { Refusal }
 import ./mine
 import ./script { Step }
@@ -28,8 +29,12 @@ fn perform(edit session: Session, step: Step, is_drill: Bool) -> Text {
 }
 
 fn perform_all(edit session: Session, lines: [u8], is_drill: Bool) -> Text {
+  claim if succeeds { session.has_edits() or not mine.apply returned some(_) }
+
   var text = "", number = 0
   for line in (lines.strip_prefix("\u{feff}") else lines).split('\n') {
+    invariant session.has_edits() or not mine.apply returned some(_)
+
     number += 1
     parsed = script.parse(line) catch problem { fail BadLine { number, message: problem.message } }
     step = parsed else continue
@@ -42,6 +47,14 @@ fn perform_all(edit session: Session, lines: [u8], is_drill: Bool) -> Text {
 }
 
 pub fn run_one(folder: Path, step: Step) -> Reply {
+  // There's no reply for an edit that changed the mine until it has been saved.
+  claim if succeeds {
+    after mine.apply(_, _) returned some(_) { commit.save returned _ }
+  }
+
+  // A question changes no file.
+  claim if step is not :change(_) { commit.save never called and commit.install never called }
+
   is_edit = step is :change(_)
   var session = store.open(folder, if is_edit { :write } else { :read })
   text = perform(edit session, step, is_drill: false)
@@ -50,6 +63,13 @@ pub fn run_one(folder: Path, step: Step) -> Reply {
 
 // Records all of a script's edits, or none of them.
 pub fn apply(folder: Path, lines: [u8]) -> Reply {
+  // There's one save, which comes after the last line and before the reply.
+  claim commit.save.calls.size <= 1
+  claim before commit.save(_, _) { perform_all returned _ }
+  claim if succeeds {
+    after mine.apply(_, _) returned some(_) { commit.save returned _ }
+  }
+
   var session = store.open(folder, :write)
   text = perform_all(edit session, lines, is_drill: false)
   Reply { text, not_installed: session.commit() }
@@ -57,6 +77,8 @@ pub fn apply(folder: Path, lines: [u8]) -> Reply {
 
 // Says what a script would do.
 pub fn drill(folder: Path, lines: [u8]) -> Reply {
+  claim commit.save never called and commit.install never called
+
   var session = store.open(folder, :read)
   text = perform_all(edit session, lines, is_drill: true)
   Reply { text: text + "This was a drill, and nothing was recorded.\n" }

@@ -116,6 +116,8 @@ pub fn Session.apply(edit self, change: Edit) -> Report? {
 // The number of edits in the journal, including this session's.
 pub fn Session.edit_count(self) -> Int { @end.entries }
 
+pub fn Session.has_edits(self) -> Bool { not @entries.is_empty() }
+
 pub fn Session.history(self) -> History {
   in_file = @start.offset - @uninstalled.size
   History { folder: @folder, in_file, uninstalled: @uninstalled, end: @start }
@@ -150,7 +152,7 @@ fn publish(folder: Path, changes: Commit) -> io.Error? {
 // Makes the session's edits durable, and returns what kept them from being installed, if anything.
 pub fn Session.commit(take self) -> io.Error? {
   if @access is :read { panic("only a writer commits") }
-  if @entries.is_empty() { return none }
+  if not @has_edits() { return none }
 
   Session { pager: edited, folder, lock: _lock, index_size, start, end, entries, .. } = take self
   var pager = edited
