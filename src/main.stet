@@ -48,12 +48,11 @@ type Command =
   | close(tunnel: Name)  // close a tunnel, and list the work areas cut off
   | connected(first: Name, second: Name)  // say whether open tunnels join two places
   | status  // list the work areas that are cut off, those that aren't, and the closed tunnels
-  // run a script, or standard input, and record all of its edits or none
-  | apply(script: cli.File?)
-  | drill(script: cli.File?)  // run a script, or standard input, and record nothing
-  | journal                   // list every edit with its report, oldest first
-  | check                     // read both files in full, and compare the index with the journal
-  | rebuild                   // make a new index from the journal
+  | apply(script: cli.File?)  // run a script or standard input, and record all of it or none
+  | drill(script: cli.File?)  // run a script or standard input, and record nothing
+  | journal  // list every edit with its report, oldest first
+  | check  // read both files in full, and compare the index with the journal
+  | rebuild  // make a new index from the journal
 
 const output_chunk_bytes = 1 << 16
 

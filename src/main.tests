@@ -1,4 +1,5 @@
 // These tests run the real main on a simulated machine.
+import xxh
 import server/scenarios {
   CommandResult, check_all_or_nothing, check_concurrent, run_command, start_command,
 }
@@ -195,6 +196,15 @@ test "a damaged file never gives a wrong answer, and check finds it" (
 
 fn contents(path: Str) -> List<u8> {
   scenarios.read_file_bytes(path) else panic("the file is there")
+}
+
+// The index's layout depends on the order of several types' cases. If this fails, existing mines
+// may no longer be read correctly, and `store.format` has to change.
+test "the files' format hasn't changed" with scenarios {
+  with_mine(() => {
+    expect xxh.xxh32(contents("pit/index")) == 3696855091
+    expect xxh.xxh32(contents("pit/journal")) == 2880736947
+  })
 }
 
 test "rebuild replaces an index that's missing, damaged or out of date" with scenarios {
