@@ -17,3 +17,22 @@
    mine at the same time.
 6. A refused command or a drill changes nothing.
 7. A damaged file gets me an error, and never a wrong answer.
+
+## Other rules
+- An edit that changes nothing succeeds, says so, and isn't journaled.
+- A work area that's added, or a place that becomes one, is reported as cut off if it has no way
+  out. A place that stops being a work area isn't reported.
+- Making a place an exit, or taking that away, reports the areas affected, as a tunnel does.
+- A tunnel's places have to be on file already, so that a typing mistake can't invent one, and they
+  have to differ. Several tunnels may join the same two places.
+- Nothing is renamed or removed, and a tunnel's ends never change. Adding a tunnel again doesn't
+  reopen it.
+- Names are compared byte for byte, and listed in that order. They can't hold spaces or control
+  characters. A place and a tunnel may share a name. On the command line, put `--` before a name that
+  begins with a dash.
+- `connected` exits with 0 for either answer. A place is connected to itself.
+- A script that's refused prints no reports, and names its first bad line.
+- An edit waits for other commands on the same mine, however long they take, and they wait for it.
+- If a commit was saved but couldn't be copied into the other files, the command succeeds with a
+  warning. Questions still work, and edits fail until the copy does.
+- `rebuild` refuses a journal with fewer edits than a readable index has seen.
