@@ -29,6 +29,7 @@ fn perform(edit session: Session, step: Step, is_drill: Bool) -> Text {
 }
 
 fn perform_all(edit session: Session, lines: [u8], is_drill: Bool) -> Text {
+  claim if succeeds { mine.apply never failed }
   claim if succeeds { session.has_edits() or not mine.apply returned some(_) }
 
   var text = "", number = 0
@@ -65,7 +66,7 @@ pub fn run_one(folder: Path, step: Step) -> Reply {
 pub fn apply(folder: Path, lines: [u8]) -> Reply {
   // There's one save, which comes after the last line and before the reply.
   claim commit.save.calls.size <= 1
-  claim before commit.save(_, _) { perform_all returned _ }
+  claim before commit.save(_, _) { perform_all returned _ and mine.apply never failed }
   claim if succeeds {
     after mine.apply(_, _) returned some(_) { commit.save returned _ }
   }
