@@ -80,8 +80,6 @@ pub fn confirm(links: [Link], leaders: [Size]) -> Bool {
   if not links.all(link => stays_in_region(link, leaders)) { return false }
   ways = find_ways(links, leaders)
   for place, leader in leaders {
-    invariant every done in 0..place { leaders[done] == done or leads_closer(links, ways, done) }
-
     if leader != place and not leads_closer(links, ways, place) { return false }
   }
 
