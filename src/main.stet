@@ -150,6 +150,12 @@ fn commit_failure(error: commit.Error) -> u8 {
 }
 
 fn main() -> u8 {
+  // After a refusal, a wrong command line or a storage failure, nothing was recorded.
+  claim if 1 <= result <= 3 { commit.save never called }
+
+  // A save that fails is never passed off as a success.
+  claim result == 4 or commit.save never failed
+
   options = cli.read<Options>("tunnels") catch e { return cli.report(e) }
   run(options.mine.path(), options.command) catch failure {
     return match failure {

@@ -301,3 +301,24 @@ test "an edit stays recorded if its report can't be printed" with scenarios {
     prints("connected stope portal", "stope and portal are not connected\n")
   })
 }
+
+// Runs a command on a disk that fails every sync after the first few. A save syncs the commit and
+// then its folder, and installing it syncs the journal and then the index.
+fn run_on_failing_disk(good_syncs: Int, arguments: Str, input: Str = "") -> CommandResult {
+  scenarios.set_disk_fault(:error_after(good_syncs))
+  result = run_command("pit {arguments}", input)
+  scenarios.set_disk_fault(:ok)
+  result
+}
+
+test "a save that fails exits with 4, and the journal shows whether it counted" with scenarios {
+  with_mine(() => {
+    before = run_command("pit journal").stdout
+    (good_syncs, recorded) =
+      each((0, ""), (1, "#7 close decline: region split\n  cut off: stope\n"))
+    result = run_on_failing_disk(good_syncs, each("close decline", "apply"), "close decline")
+    expect result.exit_code == 4 and result.stdout == ""
+    expect result.stderr.starts_with("tunnels: this may or may not have been recorded: ")
+    prints("journal", before + recorded)
+  })
+}
