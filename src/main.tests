@@ -322,3 +322,40 @@ test "a save that fails exits with 4, and the journal shows whether it counted" 
     prints("journal", before + recorded)
   })
 }
+
+fn expect_warning(result: CommandResult, output: Str) {
+  expect result.exit_code == 0 and result.stdout == output
+  expect result.stderr.starts_with(
+    "tunnels: warning: recorded, but the next edit has to finish filing it: "
+  )
+}
+
+test "an edit that's saved but not installed succeeds with a warning" with scenarios {
+  with_mine(() => {
+    report = "#7 close decline: region split\n  cut off: stope\n"
+    command = each("close decline", "apply")
+    expect_warning(run_on_failing_disk(each(2, 3), command, "close decline"), report)
+
+    // Questions still work, and edits fail until the commit has been installed.
+    prints("connected stope portal", "stope and portal are not connected\n")
+    expect run_on_failing_disk(1, "open decline").exit_code == 3
+    expect run_command("pit journal").stdout.ends_with(report)
+    prints("open decline", "#8 open decline: regions joined\n  reconnected: stope\n")
+    prints("check", "The index agrees with the journal: 8 edits, 3 places, 3 tunnels, 1 region.\n")
+  })
+}
+
+test "a rebuild that's saved but not installed succeeds with a warning" with scenarios {
+  with_mine(() => {
+    expect_warning(run_on_failing_disk(2, "rebuild"), "The index was rebuilt from 6 edits.\n")
+    prints("check", "The index agrees with the journal: 6 edits, 3 places, 3 tunnels, 1 region.\n")
+  })
+}
+
+test "an init that's saved but not installed succeeds with a warning" with scenarios {
+  with_machine(() => {
+    // Making the folder takes a sync too.
+    expect_warning(run_on_failing_disk(3, "init"), "")
+    prints("exit portal", "#1 exit portal: added\n")
+  })
+}

@@ -53,6 +53,11 @@ pub fn run_one(folder: Path, step: Step) -> Reply {
     after mine.apply(_, _) returned some(_) { commit.save returned _ }
   }
 
+  // The reply has a warning exactly if the commit couldn't be installed.
+  claim if succeeds {
+    (result.not_installed is none) == not commit.install failed _
+  }
+
   // A question changes no file.
   claim if step is not :change(_) { commit.save never called and commit.install never called }
 
@@ -69,6 +74,11 @@ pub fn apply(folder: Path, lines: [u8]) -> Reply {
   claim before commit.save(_, _) { perform_all returned _ and mine.apply never failed }
   claim if succeeds {
     after mine.apply(_, _) returned some(_) { commit.save returned _ }
+  }
+
+  // The reply has a warning exactly if the commit couldn't be installed.
+  claim if succeeds {
+    (result.not_installed is none) == not commit.install failed _
   }
 
   var session = store.open(folder, :write)
