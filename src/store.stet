@@ -136,6 +136,11 @@ fn read_journal<E>(folder: Path, in_file: Size, rest: [u8], visit: fn(Int, Entry
 
 // Calls `visit` with each entry's number and the entry, oldest first.
 pub fn History.each_entry<E>(self, visit: fn(Int, Entry) fails E) {
+  // It only succeeds if the entries ended just where the index says that they do.
+  claim if succeeds {
+    any read_journal(_, _, _, _) returned end { end == @end }
+  }
+
   if read_journal(@folder, @in_file, @uninstalled, visit) != @end { fail Error.journal_differs }
 }
 

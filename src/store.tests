@@ -80,6 +80,30 @@ test "an index is refused beside any journal but its own" {
   expect cut_off("mine") fails Error.journal_differs
 }
 
+// The lock isn't held while a history is read, and every entry of these journals is sound.
+test "a history is refused if its journal has been replaced since the mine was opened" {
+  small_mine("mine", "stope-1")
+  small_mine("other", "stope-2")
+  older = io.read("mine/journal")
+  _ = record("mine", [:close("t")])
+  _ = record("other", [:close("t")])
+
+  history = open("mine", :read).history()
+  expect history.each_entry((_, _) => {}) succeeds
+  io.save("mine/journal", each(older, io.read("other/journal"), []))
+  expect history.each_entry((_, _) => {}) fails Error.journal_differs
+}
+
+test "a history ends where it did when the mine was opened, whatever is added later" {
+  small_mine("mine", "stope")
+  history = open("mine", :read).history()
+  _ = record("mine", [:close("t")])
+
+  var numbers = List<Int>()
+  history.each_entry((number, _) => numbers.push(number))
+  expect numbers == [1, 2, 3]
+}
+
 test "a mine has to be created, and only once" {
   expect cut_off("mine") fails Error.no_mine
   io.make_folders("mine")
