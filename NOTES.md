@@ -35,4 +35,6 @@
 - An edit waits for other commands on the same mine, however long they take, and they wait for it.
 - If a commit was saved but couldn't be copied into the other files, the command succeeds with a
   warning. Questions still work, and edits fail until the copy does.
+- An edit whose command was killed, or exited with 4, survives a power cut once a question or
+  `journal` has shown it. If the disk still can't sync, they answer anyway, and it may not.
 - `rebuild` refuses a journal with fewer edits than a readable index has seen.

@@ -95,6 +95,12 @@ pub fn open(folder: Path, access: Access) -> Session {
   if access is :write { commit.recover(folder) }
 
   pending = commit.load(folder)
+  if pending is not none {
+    // Its writer may have stopped before the commit's name was durable, and a power cut mustn't
+    // take back what a reader has seen. Questions still get answers on a disk that can't sync.
+    io.sync(folder) catch _ {}
+  }
+
   index = open_if_present(index_path(folder))
   if index is none and pending is none { fail Error.index_missing }
 

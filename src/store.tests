@@ -123,3 +123,15 @@ test "a journal's end is kept whole past 4 GB" {
   write_mark(edit pager, mark)
   expect read_mark(edit pager) == mark
 }
+
+// README.md sends the user to `journal` after a save that failed, so what it shows has to last.
+test "an edit in doubt that a reader has seen survives a power cut" {
+  small_mine("mine", "stope")
+  Disk.syncs_before_failure = 1  // The commit is renamed into place, but its name isn't durable.
+  expect record("mine", [:close("t")]) fails InDoubt { .. }
+
+  Disk.syncs_before_failure = none
+  expect cut_off("mine") == ["stope"]
+  Disk.restart(each(0..10))
+  expect cut_off("mine") == ["stope"]
+}
