@@ -1,8 +1,8 @@
 // Compares the index with what the journal says, without relying on the tours' own algorithms.
 import ./edits { Edit, Kind }
 import ./forest
+import ./index { Index }
 import ./mine
-import ./pager { Pager }
 import ./records { Place }
 import ./regions { Link }
 import ./store { History }
@@ -44,35 +44,35 @@ fn Plan.add(edit self, change: Edit) {
 }
 
 // Returns the index's record of each place, by number.
-fn match_places(edit pager: Pager, plan: Plan) -> List<Place> {
-  if records.all_places(edit pager).size != plan.places.size { fail Mismatch.places }
+fn match_places(edit index: Index, plan: Plan) -> List<Place> {
+  if index.all_places().size != plan.places.size { fail Mismatch.places }
   plan.places.map((name, planned) => {
-    place = records.find_place(edit pager, name) else fail Mismatch.place(name)
-    if mine.kind_of(edit pager, place) != planned.kind { fail Mismatch.place(name) }
+    place = index.find_place(name) else fail Mismatch.place(name)
+    if mine.kind_of(edit index, place) != planned.kind { fail Mismatch.place(name) }
     place
   })
 }
 
-fn match_tunnels(edit pager: Pager, plan: Plan, places: [Place]) {
-  if records.all_tunnels(edit pager).size != plan.tunnels.size { fail Mismatch.tunnels }
+fn match_tunnels(edit index: Index, plan: Plan, places: [Place]) {
+  if index.all_tunnels().size != plan.tunnels.size { fail Mismatch.tunnels }
   for name, PlannedTunnel { link, is_open } in plan.tunnels {
-    tunnel = records.find_tunnel(edit pager, name) else fail Mismatch.tunnel(name)
-    if tunnel.places(edit pager) != (places[link.from], places[link.to])
-        or (tunnel.state(edit pager) != :closed) != is_open {
+    tunnel = index.find_tunnel(name) else fail Mismatch.tunnel(name)
+    if index.places_of(tunnel) != (places[link.from], places[link.to])
+        or (index.state_of(tunnel) != :closed) != is_open {
       fail Mismatch.tunnel(name)
     }
   }
 }
 
 // Returns, for each place, the first place that the index has in the same region.
-fn match_regions(edit pager: Pager, places: [Place], links: [Link]) -> List<Size> {
+fn match_regions(edit index: Index, places: [Place], links: [Link]) -> List<Size> {
   claim if succeeds {
     result.size == places.size and regions.is_exact(links, result)
   }
 
   var first_in = Map<Tour, Size>(), leaders = List<Size>()
   for number, place in places {
-    leaders.push(first_in.get_or_insert(forest.region_of(edit pager, place), number))
+    leaders.push(first_in.get_or_insert(forest.region_of(edit index, place), number))
   }
 
   if not regions.confirm(links, leaders) { fail Mismatch.regions }
@@ -99,18 +99,18 @@ fn count_regions(plan: Plan, links: [Link], leaders: [Size]) -> Map<Size, Tally>
   totals
 }
 
-pub fn audit(edit pager: Pager, history: History) -> Summary {
-  pager.verify_pages()
+pub fn audit(edit index: Index, history: History) -> Summary {
+  index.verify_pages()
   var plan = Plan {}
   history.each_entry((_, entry) => plan.add(entry.change))
 
-  places = match_places(edit pager, plan)
-  match_tunnels(edit pager, plan, places)
+  places = match_places(edit index, plan)
+  match_tunnels(edit index, plan, places)
   links = plan.tunnels.filter_map((_, tunnel) => if tunnel.is_open { tunnel.link } else { none })
-  totals = count_regions(plan, links, match_regions(edit pager, places, links))
+  totals = count_regions(plan, links, match_regions(edit index, places, links))
   for leader, expected in totals {
-    if tours.total(edit pager, forest.region_of(edit pager, places[leader])) != expected {
-      fail Mismatch.totals(places[leader].name(edit pager))
+    if index.total(forest.region_of(edit index, places[leader])) != expected {
+      fail Mismatch.totals(index.place_name(places[leader]))
     }
   }
 

@@ -1,6 +1,7 @@
 import io
 import system { FakeDisk }
 import ./model { Model, random_edits }
+import ./pager { Pager }
 import ./store { Session }
 
 with Fs, Disk, FileInfo, FileControl = FakeDisk.new()
@@ -14,7 +15,7 @@ fn mine_with(changes: [Edit]) -> Session {
 }
 
 // Lets the index drift from the journal, as a bug would, and then audits it.
-fn audit_after<E>(corrupt: fn(edit Pager) fails E) -> Summary {
+fn audit_after<E>(corrupt: fn(edit Index) fails E) -> Summary {
   var session = mine_with([
     Edit.place(:exit, "portal"),
     Edit.place(:area, "stope"),
@@ -24,20 +25,20 @@ fn audit_after<E>(corrupt: fn(edit Pager) fails E) -> Summary {
     Edit.close("winze"),
   ])
 
-  corrupt(edit session.pager)
-  var pager =
-    Pager.open(io.open("mine/index"), replace(edit session.pager, Pager.new()).into_changes())
-  audit(edit pager, session.history())
+  corrupt(edit session.index)
+  changes = replace(edit session.index, Index.new()).into_pager().into_changes()
+  var index = Index.open(Pager.open(io.open("mine/index"), changes))
+  audit(edit index, session.history())
 }
 
-fn tunnel(edit pager: Pager, name: Str) -> records.Tunnel {
-  records.find_tunnel(edit pager, name) else panic("the test added it")
+fn tunnel(edit index: Index, name: Str) -> records.Tunnel {
+  index.find_tunnel(name) else panic("the test added it")
 }
 
 test "every mine that edits can make passes" (seed: u64) {
   var model = Model {}
   var session = mine_with(random_edits(seed, 20, 150).filter(change => model.apply(change)))
-  summary = audit(edit session.pager, session.history())
+  summary = audit(edit session.index, session.history())
   expect (summary.places, summary.tunnels) == (model.kinds.size, model.tunnels.size)
 }
 
@@ -46,7 +47,7 @@ test "a sound index is summed up" {
 }
 
 fn audit_after_edit(change: Edit) -> Summary {
-  audit_after((edit pager) => { _ = mine.apply(edit pager, change) })
+  audit_after((edit index) => { _ = mine.apply(edit index, change) })
 }
 
 test "an edit that wasn't journaled is found" {
@@ -59,24 +60,24 @@ test "an edit that wasn't journaled is found" {
 }
 
 test "tours that are apart though a tunnel is open are found" {
-  expect audit_after((edit pager) => {
-    drive = tunnel(edit pager, "drive")
-    _ = forest.close(edit pager, drive)
-    drive.set_state(edit pager, :spare)
+  expect audit_after((edit index) => {
+    drive = tunnel(edit index, "drive")
+    _ = forest.close(edit index, drive)
+    index.set_state(drive, :spare)
   }) fails Mismatch.regions
 }
 
 test "tours that are joined though a tunnel is closed are found" {
-  expect audit_after((edit pager) => {
-    winze = tunnel(edit pager, "winze")
-    _ = forest.open(edit pager, winze)
-    winze.set_state(edit pager, :closed)
+  expect audit_after((edit index) => {
+    winze = tunnel(edit index, "winze")
+    _ = forest.open(edit index, winze)
+    index.set_state(winze, :closed)
   }) fails Mismatch.regions
 }
 
 test "a wrong total is found" {
-  expect audit_after((edit pager) => {
-    (_, stope) = tunnel(edit pager, "drive").places(edit pager)
-    tours.retally(edit pager, stope.stop(), tally => Tally { ..tally, spare_ends: 1 })
+  expect audit_after((edit index) => {
+    (_, stope) = index.places_of(tunnel(edit index, "drive"))
+    index.retally(stope, tally => Tally { ..tally, spare_ends: 1 })
   }) fails Mismatch.totals("portal")
 }

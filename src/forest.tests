@@ -2,18 +2,17 @@ import random
 import ./tours { Capacity }
 
 data Link { tunnel: Tunnel, from: Int, to: Int, is_open: Bool = false }
-type World { pager: Pager, places: List<Place>, links: List<Link> }
+type World { index: Index, places: List<Place>, links: List<Link> }
 
 fn new_world(capacity: Capacity, size: Int, pairs: [(Int, Int)]) -> World {
-  var pager = Pager.new(), links = List<Link>()
-  pager.set_header(:node_capacity, u32(capacity))
-  places = List.filled_by(size, i => add_place(edit pager, "p{i}"))
+  var index = Index.new(capacity), links = List<Link>()
+  places = List.filled_by(size, i => index.add_place("p{i}"))
   for i, (from, to) in pairs {
-    tunnel = records.add_tunnel(edit pager, "t{i}", places[from], places[to])
+    tunnel = index.add_tunnel("t{i}", places[from], places[to])
     links.push(Link { tunnel, from, to })
   }
 
-  World { pager, places, links }
+  World { index, places, links }
 }
 
 // The plain model: spread out along the open tunnels until nothing new is reached.
@@ -28,20 +27,24 @@ fn World.reached_from(self, start: Int) -> List<Bool> {
 
 // Follows the place's tour on foot. Each step has to start where the last one ended.
 fn World.expect_round_trip(edit self, start: Place) {
-  var steps = List<(Place, Place)>(), walk = tours.walk(region_of(edit @pager, start), :all)
-  while walk.next_stop(edit @pager) is some(stop) {
+  tour = region_of(edit @index, start)
+  var pager = replace(edit @index, Index.new()).into_pager()
+  var steps = List<(Place, Place)>(), walk = tours.walk(tour, :all)
+  while walk.next_stop(edit pager) is some(stop) {
     place = records.place_at(stop)
-    end = End(stop)
+    end = records.End(stop)
     steps.push(
       if @places.has(place) {
         (place, place)
       } else {
-        (end.place(edit @pager), end.opposite(edit @pager).place(edit @pager))
+        (first, second) = end.tunnel(edit pager).ends()
+        (end.place(edit pager), (if end == first { second } else { first }).place(edit pager))
       }
     )
   }
 
-  size = tours.total(edit @pager, region_of(edit @pager, start)).places
+  @index = Index.open(pager)
+  size = @index.total(tour).places
   expect steps.size == 3 * Int(size) - 2
   for i, (_, to) in steps { expect steps[(i + 1) % steps.size].0 == to }
 }
@@ -52,18 +55,18 @@ fn World.toggle(edit self, which: Int) {
   @links[which].is_open = false
   joined_without_it = @reached_from(from)
   if is_open {
-    closing = close(edit @pager, tunnel)
+    closing = close(edit @index, tunnel)
     expect (closing is :split) == not joined_without_it[to]
     if closing is :replaced(by) { expect @links.any(it => it.tunnel == by and it.is_open) }
   } else {
-    expect (open(edit @pager, tunnel) is :joined) == not joined_without_it[to]
+    expect (open(edit @index, tunnel) is :joined) == not joined_without_it[to]
     @links[which].is_open = true
   }
 
   for start in [from, to] {
     @expect_round_trip(@places[start])
     for other, is_reached in @reached_from(start) {
-      expect are_connected(edit @pager, @places[start], @places[other]) == is_reached
+      expect are_connected(edit @index, @places[start], @places[other]) == is_reached
     }
   }
 }
@@ -103,8 +106,8 @@ test "the one spare that leads out is found among many that don't" {
   for which in 0..pairs.size { world.toggle(which) }
 
   last = world.links[pairs.size - 1].tunnel
-  expect close(edit world.pager, world.links[0].tunnel) == :replaced(last)
-  expect close(edit world.pager, last) == :split
+  expect close(edit world.index, world.links[0].tunnel) == :replaced(last)
+  expect close(edit world.index, last) == :split
 }
 
 test "it's the smaller side that's searched" {
@@ -114,5 +117,5 @@ test "it's the smaller side that's searched" {
   for which in [0, 1, 2, 3] { world.toggle(which) }
   (older, newer) = each((4, 5), (5, 4))
   for which in [older, newer] { world.toggle(which) }
-  expect close(edit world.pager, world.links[0].tunnel) == :replaced(world.links[newer].tunnel)
+  expect close(edit world.index, world.links[0].tunnel) == :replaced(world.links[newer].tunnel)
 }

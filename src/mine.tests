@@ -1,16 +1,17 @@
 import ./model { Model, random_edits }
+import ./tours { Capacity }
 
 test "each edit reports exactly the areas that it cut off or reconnected" (
   seed: u64,
   size: u8,
   capacity: Capacity,
 ) {
-  var pager = new_index(capacity), model = Model {}
+  var index = Index.new(capacity), model = Model {}
   for change in random_edits(seed, 2 + size % 14, 120) {
     before = copy model
     is_allowed = model.apply(change)
     var was_refused = false
-    report = apply(edit pager, change) catch Refusal(_) {
+    report = apply(edit index, change) catch Refusal(_) {
       was_refused = true
       none
     }
@@ -18,7 +19,7 @@ test "each edit reports exactly the areas that it cut off or reconnected" (
     expect was_refused == not is_allowed and (report is none) == (model == before)
 
     (with_exit, cut_off) = (model.areas(with_exit: true), model.areas(with_exit: false))
-    expect status(edit pager)
+    expect status(edit index)
       == Status { with_exit, cut_off, closed_tunnels: model.closed_tunnels() }
     if report is some(made) {
       was_cut_off = before.areas(with_exit: false)
@@ -30,14 +31,14 @@ test "each edit reports exactly the areas that it cut off or reconnected" (
   for first, _ in model.kinds {
     reached = model.reached_from([first])
     for second, _ in model.kinds {
-      expect are_connected(edit pager, first, second) == reached.has(second)
+      expect are_connected(edit index, first, second) == reached.has(second)
     }
   }
 }
 
 // portal --decline-- plat --drive-- stope
-fn small_mine() -> Pager {
-  var pager = new_index()
+fn small_mine() -> Index {
+  var index = Index.new()
   for change in [
     Edit.place(:exit, "portal"),
     Edit.place(:junction, "plat"),
@@ -45,50 +46,50 @@ fn small_mine() -> Pager {
     Edit.tunnel("decline", "portal", "plat"),
     Edit.tunnel("drive", "plat", "stope"),
   ] {
-    _ = apply(edit pager, change)
+    _ = apply(edit index, change)
   }
 
-  pager
+  index
 }
 
 test "a parallel tunnel replaces one that closes" {
-  var pager = small_mine()
-  expect apply(edit pager, :tunnel("airway", "stope", "plat")) == Report { outcome: :spare_opened }
-  expect apply(edit pager, :close("drive")) == Report { outcome: :replaced("airway") }
-  expect apply(edit pager, :close("airway"))
+  var index = small_mine()
+  expect apply(edit index, :tunnel("airway", "stope", "plat")) == Report { outcome: :spare_opened }
+  expect apply(edit index, :close("drive")) == Report { outcome: :replaced("airway") }
+  expect apply(edit index, :close("airway"))
     == Report { outcome: :region_split, cut_off: ["stope"] }
 }
 
 test "the larger side is the one that's cut off, if the exit is on the smaller" {
-  var pager = small_mine()
-  expect apply(edit pager, :close("decline"))
+  var index = small_mine()
+  expect apply(edit index, :close("decline"))
     == Report { outcome: :region_split, cut_off: ["stope"] }
-  expect apply(edit pager, :open("decline"))
+  expect apply(edit index, :open("decline"))
     == Report { outcome: :regions_joined, reconnected: ["stope"] }
 }
 
 test "a split cuts nobody off if each side has an exit" {
-  var pager = small_mine()
-  expect apply(edit pager, :place(:exit, "plat")) == Report { outcome: :kind_changed }
-  expect apply(edit pager, :close("decline")) == Report { outcome: :region_split }
+  var index = small_mine()
+  expect apply(edit index, :place(:exit, "plat")) == Report { outcome: :kind_changed }
+  expect apply(edit index, :close("decline")) == Report { outcome: :region_split }
 }
 
 test "adding a closed tunnel again leaves it closed" {
-  var pager = small_mine()
-  _ = apply(edit pager, :close("drive"))
-  expect apply(edit pager, :tunnel("drive", "stope", "plat")) is none
-  expect not are_connected(edit pager, "plat", "stope")
+  var index = small_mine()
+  _ = apply(edit index, :close("drive"))
+  expect apply(edit index, :tunnel("drive", "stope", "plat")) is none
+  expect not are_connected(edit index, "plat", "stope")
 }
 
 test "each refusal" {
-  var pager = small_mine()
-  expect apply(edit pager, :close("plat")) fails Refusal.unknown_tunnel("plat")
-  expect apply(edit pager, :tunnel("t", "plat", "Stope")) fails Refusal.unknown_place("Stope")
-  expect apply(edit pager, :tunnel("t", "plat", "plat")) fails Refusal.same_place_twice("t")
-  expect apply(edit pager, :tunnel("drive", "portal", "stope")) fails Refusal.tunnel_goes_elsewhere(
+  var index = small_mine()
+  expect apply(edit index, :close("plat")) fails Refusal.unknown_tunnel("plat")
+  expect apply(edit index, :tunnel("t", "plat", "Stope")) fails Refusal.unknown_place("Stope")
+  expect apply(edit index, :tunnel("t", "plat", "plat")) fails Refusal.same_place_twice("t")
+  expect apply(edit index, :tunnel("drive", "portal", "stope")) fails Refusal.tunnel_goes_elsewhere(
     "drive",
     "plat",
     "stope",
   )
-  expect are_connected(edit pager, "x", "x") fails Refusal.unknown_place("x")
+  expect are_connected(edit index, "x", "x") fails Refusal.unknown_place("x")
 }

@@ -81,22 +81,12 @@ pub fn Tunnel.ends(self) -> (End, End) {
   (End(Address(self) + 1), End(Address(self) + 1 + end_words))
 }
 
-pub fn Tunnel.places(self, edit pager: Pager) -> (Place, Place) {
-  (first, second) = @ends()
-  (first.place(edit pager), second.place(edit pager))
-}
-
 // The step of a tour that enters the tunnel at this end.
 pub fn End.stop(self) -> Stop { @at(:stop) }
 
 pub fn End.place(self, edit pager: Pager) -> Place { Place(pager.get(@at(:place))) }
 
 pub fn End.tunnel(self, edit pager: Pager) -> Tunnel { Tunnel(pager.get(@at(:tunnel))) }
-
-pub fn End.opposite(self, edit pager: Pager) -> End {
-  (first, second) = @tunnel(edit pager).ends()
-  if self == first { second } else { first }
-}
 
 // Each place has a linked list of the ends that spare tunnels have there.
 

@@ -8,15 +8,16 @@ fn spares_of(edit pager: Pager, place: Place) -> List<End> {
   ends
 }
 
-test "a tunnel knows its places, and each end knows the other" {
+test "a tunnel knows its places, and each end knows its tunnel" {
   var pager = Pager.new()
   (portal, stope) = (add_place(edit pager, "portal"), add_place(edit pager, "stope"))
   tunnel = add_tunnel(edit pager, "decline", portal, stope)
   (top, bottom) = tunnel.ends()
   expect find_tunnel(edit pager, "decline") == tunnel and tunnel.name(edit pager) == "decline"
   expect find_place(edit pager, "stope") == stope and find_place(edit pager, "decline") is none
-  expect tunnel.state(edit pager) == :closed and tunnel.places(edit pager) == (portal, stope)
-  expect top.opposite(edit pager) == bottom and bottom.opposite(edit pager) == top
+  expect tunnel.state(edit pager) == :closed
+  expect top.place(edit pager) == portal and bottom.place(edit pager) == stope
+  expect top.tunnel(edit pager) == tunnel and bottom.tunnel(edit pager) == tunnel
   expect place_at(stope.stop()).name(edit pager) == "stope"
 }
 

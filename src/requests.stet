@@ -22,9 +22,9 @@ fn perform(edit session: Session, step: Step, is_drill: Bool) -> Text {
       some(report) => wording.journaled(session.edit_count(), change, report)
     }
     :connected(first, second) => {
-      wording.connection(first, second, mine.are_connected(edit session.pager, first, second))
+      wording.connection(first, second, mine.are_connected(edit session.index, first, second))
     }
-    :status => wording.status(mine.status(edit session.pager))
+    :status => wording.status(mine.status(edit session.index))
   }
 }
 
@@ -97,7 +97,7 @@ pub fn drill(folder: Path, lines: [u8]) -> Reply {
 
 pub fn check_index(folder: Path) -> Reply {
   var session = store.open(folder, :read)
-  Reply { text: wording.summary(audit.audit(edit session.pager, session.history())) }
+  Reply { text: wording.summary(audit.audit(edit session.index, session.history())) }
 }
 
 pub fn rebuild(folder: Path) -> Reply {

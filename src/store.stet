@@ -2,6 +2,7 @@
 import io
 import ./commit { Commit, commit_path, index_path, journal_path }
 import ./edits { Edit, Refusal, Report }
+import ./index { Index }
 import ./journal { Entry, Mark }
 import ./mine
 import ./pager { HeaderField, Pager, page_bytes }
@@ -25,7 +26,7 @@ pub type Access = read | write
 
 // An open mine. Its edits are only in memory until they're committed.
 pub type Session {
-  pub pager: Pager,
+  pub index: Index,
   folder: Path,
   access: Access,
   lock: io.Lock,
@@ -101,20 +102,21 @@ pub fn open(folder: Path, access: Access) -> Session {
     io.sync(folder) catch _ {}
   }
 
-  index = open_if_present(index_path(folder))
-  if index is none and pending is none { fail Error.index_missing }
+  file = open_if_present(index_path(folder))
+  if file is none and pending is none { fail Error.index_missing }
 
-  var pager = Pager.open(index, if pending is some(saved) { saved.pages[..] } else { [] })
+  var pager = Pager.open(file, if pending is some(saved) { saved.pages[..] } else { [] })
   mark = read_mark(edit pager)
   if pending is none { verify_journal_end(folder, mark) }
   index_size = Int(pager.header(:page_count)) * page_bytes
   uninstalled: List<u8> = if pending is some(saved) { saved.entries } else { [] }
-  Session { pager, folder, access, lock, index_size, start: mark, end: mark, uninstalled }
+  index = Index.open(pager)
+  Session { index, folder, access, lock, index_size, start: mark, end: mark, uninstalled }
 }
 
 // Returns the edit's report, or none if it changed nothing. Only a change is journaled.
 pub fn Session.apply(edit self, change: Edit) -> Report? {
-  report = try mine.apply(edit @pager, change)
+  report = try mine.apply(edit @index, change)
   journal.append(edit @entries, edit @end, Entry { change, report })
   report
 }
@@ -165,8 +167,8 @@ pub fn Session.commit(take self) -> io.Error? {
   if @access is :read { panic("only a writer commits") }
   if not @has_edits() { return none }
 
-  Session { pager: edited, folder, lock: _lock, index_size, start, end, entries, .. } = take self
-  var pager = edited
+  Session { index, folder, lock: _lock, index_size, start, end, entries, .. } = take self
+  var pager = index.into_pager()
   write_mark(edit pager, end)
   pages = pager.into_changes()
   publish(folder, Commit { journal_size: start.offset, entries, index_size, pages })
@@ -178,7 +180,7 @@ pub fn create(folder: Path) -> io.Error? {
   _lock = lock_folder(folder, :write)
   if has_mine_files(folder) { fail Error.already_exists }
 
-  var pager = mine.new_index()
+  var pager = Index.new().into_pager()
   write_mark(edit pager, Mark {})
   publish(folder, Commit {
     journal_size: 0,
@@ -206,7 +208,7 @@ pub fn rebuild(folder: Path) -> (Int, io.Error?) {
   journal_size = pending?.journal_size else io.open(journal_path(folder)).size()
   entries: List<u8> = if pending is some(saved) { saved.entries } else { [] }
 
-  var index = mine.new_index()
+  var index = Index.new()
   end = read_journal(folder, journal_size, entries, (_, entry) => {
     _ = mine.apply(edit index, entry.change) catch Refusal(_) {
       panic("only accepted edits are journaled")
@@ -217,9 +219,10 @@ pub fn rebuild(folder: Path) -> (Int, io.Error?) {
     fail Error.journal_lost_edits
   }
 
-  write_mark(edit index, end)
+  var pager = index.into_pager()
+  write_mark(edit pager, end)
   (
     end.entries,
-    publish(folder, Commit { journal_size, entries, index_size: 0, pages: index.into_changes() }),
+    publish(folder, Commit { journal_size, entries, index_size: 0, pages: pager.into_changes() }),
   )
 }

@@ -11,7 +11,7 @@ fn record(folder: Path, changes: [Edit]) -> io.Error? {
 
 fn cut_off(folder: Path) -> List<Text> {
   var session = open(folder, :read)
-  mine.status(edit session.pager).cut_off
+  mine.status(edit session.index).cut_off
 }
 
 fn small_mine(folder: Path, area: edits.Name) {
@@ -117,7 +117,7 @@ test "a mine has to be created, and only once" {
 }
 
 test "a journal's end is kept whole past 4 GB" {
-  var pager = mine.new_index()
+  var pager = Index.new().into_pager()
   expect read_mark(edit pager) fails Error.unknown_format
   mark = Mark { offset: (5 << 32) + 7, entries: (1 << 32) + 3, checksum: 9 }
   write_mark(edit pager, mark)
