@@ -2,7 +2,7 @@
 //
 // A region's tour is a round trip of its tree. It has one stop at each place, and two for each
 // tunnel of the tree, one in each direction. The other open tunnels are spares.
-import ./index { End, Index, Walk }
+import ./index { End, Index }
 import ./records { Place, Tunnel }
 import ./tours { Tally, Tour }
 
@@ -34,13 +34,13 @@ fn region_size(edit index: Index, end: End) -> u32 {
 // smaller region and back.
 fn link(edit index: Index, tunnel: Tunnel) {
   (inner, outer) = ends_by_size(edit index, tunnel)
-  (inner_before, inner_rest) = index.split_before(:place(index.place_at(inner)))
+  (inner_before, inner_rest) = index.split_before(index.place_at(inner))
   way_in = index.single(outer)
   way_back = index.single(inner)
   var detour: Tour? = way_in
   for part in [inner_rest, inner_before, some(way_back)] { detour = index.join(detour, part) }
 
-  (before, rest) = index.split_before(:place(index.place_at(outer)))
+  (before, rest) = index.split_before(index.place_at(outer))
   _ = index.join(index.join(before, detour), rest)
   index.set_state(tunnel, :in_tree)
 }
@@ -48,9 +48,9 @@ fn link(edit index: Index, tunnel: Tunnel) {
 // Takes a tunnel out of its tree. What lay between its two stops becomes a tour of its own.
 fn cut(edit index: Index, tunnel: Tunnel) {
   (first, second) = (End.first(tunnel), End.second(tunnel))
-  (before, after) = index.split_around(:end(first))
+  (before, after) = index.split_around(first)
   is_second_later = after == index.tour_of(:end(second))
-  (left, right) = index.split_around(:end(second))
+  (left, right) = index.split_around(second)
   (head, tail) = if is_second_later { (before, right) } else { (left, after) }
   _ = index.join(head, tail)
   index.set_state(tunnel, :closed)
@@ -90,7 +90,7 @@ fn find_replacement(edit index: Index, side: Tour, spare_ends: u32) -> Tunnel? {
     leads_out.calls.size == spare_ends and not leads_out returned true
   }
 
-  var walk = Walk.new(side, :spare_ends), ruled_out = 0
+  var walk = index.walk(side, :spare_ends), ruled_out = 0
   while index.next_place(edit walk) is some(place) {
     var next = index.first_spare(place)
     while next is some(end) {

@@ -1,6 +1,8 @@
 // The index as the forest and the mine see it: places, tunnels and tours, with no addresses.
 //
-// The pager is private, so these methods are their only way to the pages.
+// The pager is private, so these methods are their only way to the pages. Each one notes what it
+// did and what it answered, so that a proof can compare that with the model in contents.stet.
+import ./contents { Contents }
 import ./pager { Address, Pager }
 import ./records { Place, State, Tunnel }
 import ./tours { Capacity, Tally, Tour, Wanted }
@@ -15,7 +17,45 @@ pub fn End.opposite(self) -> End { End { tunnel: @tunnel, is_first: not @is_firs
 // A tour stops at places, and at the ends where it enters a tunnel.
 pub type Stop = place(Place) | end(End)
 
-pub type Index { pager: Pager }
+// A call that only reads, with its arguments and then its result.
+pub type Answer =
+  | found_place(Text, Place?)
+  | all_places(List<Place>)
+  | place_name(Place, Text)
+  | tally(Place, Tally)
+  | found_tunnel(Text, Tunnel?)
+  | all_tunnels(List<Tunnel>)
+  | tunnel_name(Tunnel, Text)
+  | state(Tunnel, State)
+  | place_at(End, Place)
+  | first_spare(Place, End?)
+  | next_spare(End, End?)
+  | tour(Stop, Tour)
+  | total(Tour, Tally)
+  | next_place(tour: Tour, wanted: Wanted, visited: Place?, next: Place?)
+
+pub type Change =
+  | place_added(Text, Place, Tour)
+  | retallied(place: Place, before: Tally, after: Tally)
+  | tunnel_added(name: Text, tunnel: Tunnel, from: Place, to: Place)
+  | state_set(Tunnel, State)
+  | spare_added(End)
+  | spare_removed(End)
+  | single(End, Tour)
+  | joined(left: Tour?, right: Tour?, joined: Tour?)
+  | split(stop: Stop, keeps_stop: Bool, left: Tour?, right: Tour?)
+
+type Call = answer(Answer) | change(Change)
+
+pub type Index {
+  pager: Pager,
+  // What the model holds, and whether it has explained every result so far. The claims about the
+  // forest and the mine all have that as a condition.
+  pub readonly contents: ProofOnly<Contents> = proof_only(Contents {}),
+  pub readonly agrees: ProofOnly<Bool> = proof_only(true),
+  // A test can't read those two, so it has the calls kept here, and works them out again.
+  calls: List<Call>? = none,
+}
 
 // Returns the index of a mine that has nothing in it.
 pub fn Index.new(capacity: Capacity = tours.max_capacity) -> Index {
@@ -24,6 +64,8 @@ pub fn Index.new(capacity: Capacity = tours.max_capacity) -> Index {
   Index { pager }
 }
 
+// A proof can't see what earlier runs saved, so this doesn't fill in `contents`. No code can depend
+// on that field, and the claims are proved for all its values, including the one that was saved.
 pub fn Index.open(take pager: Pager) -> Index { Index { pager } }
 
 pub fn Index.into_pager(take self) -> Pager { take @pager }
@@ -48,49 +90,99 @@ fn Stop.address(self) -> Address {
   }
 }
 
+fn Index.note_answer(edit self, take answer: Answer) {
+  @agrees = proof_only(@agrees and (@contents.is_misused or @contents.explains_answer(answer)))
+  if edit @calls is some(calls) { calls.push(:answer(answer)) }
+}
+
+fn Index.note_change(edit self, take change: Change) {
+  @agrees = proof_only(@agrees and (@contents.is_misused or @contents.explains_change(change)))
+  @contents = proof_only(@contents.after(change))
+  if edit @calls is some(calls) { calls.push(:change(change)) }
+}
+
 // Places
 
 // The new place is a junction, on a tour of its own.
 pub fn Index.add_place(edit self, name: Str) -> Place {
   place = records.add_place(edit @pager, name)
-  _ = tours.single(edit @pager, place.stop(), Tally { places: 1 })
+  tour = tours.single(edit @pager, place.stop(), Tally { places: 1 })
+  @note_change(:place_added(name, place, tour))
   place
 }
 
-pub fn Index.find_place(edit self, name: Str) -> Place? { records.find_place(edit @pager, name) }
+pub fn Index.find_place(edit self, name: Str) -> Place? {
+  place = records.find_place(edit @pager, name)
+  @note_answer(:found_place(name, place))
+  place
+}
 
-pub fn Index.all_places(edit self) -> List<Place> { records.all_places(edit @pager) }
+pub fn Index.all_places(edit self) -> List<Place> {
+  places = records.all_places(edit @pager)
+  @note_answer(:all_places(places))
+  places
+}
 
-pub fn Index.place_name(edit self, place: Place) -> Text { place.name(edit @pager) }
+pub fn Index.place_name(edit self, place: Place) -> Text {
+  name = place.name(edit @pager)
+  @note_answer(:place_name(place, name))
+  name
+}
 
 pub fn Index.tally_of(edit self, place: Place) -> Tally {
-  tours.tally_of(edit @pager, place.stop())
+  tally = tours.tally_of(edit @pager, place.stop())
+  @note_answer(:tally(place, tally))
+  tally
 }
 
 pub fn Index.retally(edit self, place: Place, change: fn(Tally) -> Tally) {
-  tours.retally(edit @pager, place.stop(), change)
+  before = tours.retally(edit @pager, place.stop(), change)
+  @note_change(:retallied(place, before, change(before)))
 }
 
 // Tunnels
 
 // The new tunnel is closed.
 pub fn Index.add_tunnel(edit self, name: Str, from: Place, to: Place) -> Tunnel {
-  records.add_tunnel(edit @pager, name, from, to)
+  tunnel = records.add_tunnel(edit @pager, name, from, to)
+  @note_change(:tunnel_added(name, tunnel, from, to))
+  tunnel
 }
 
-pub fn Index.find_tunnel(edit self, name: Str) -> Tunnel? { records.find_tunnel(edit @pager, name) }
+pub fn Index.find_tunnel(edit self, name: Str) -> Tunnel? {
+  tunnel = records.find_tunnel(edit @pager, name)
+  @note_answer(:found_tunnel(name, tunnel))
+  tunnel
+}
 
-pub fn Index.all_tunnels(edit self) -> List<Tunnel> { records.all_tunnels(edit @pager) }
+pub fn Index.all_tunnels(edit self) -> List<Tunnel> {
+  tunnels = records.all_tunnels(edit @pager)
+  @note_answer(:all_tunnels(tunnels))
+  tunnels
+}
 
-pub fn Index.tunnel_name(edit self, tunnel: Tunnel) -> Text { tunnel.name(edit @pager) }
+pub fn Index.tunnel_name(edit self, tunnel: Tunnel) -> Text {
+  name = tunnel.name(edit @pager)
+  @note_answer(:tunnel_name(tunnel, name))
+  name
+}
 
-pub fn Index.state_of(edit self, tunnel: Tunnel) -> State { tunnel.state(edit @pager) }
+pub fn Index.state_of(edit self, tunnel: Tunnel) -> State {
+  state = tunnel.state(edit @pager)
+  @note_answer(:state(tunnel, state))
+  state
+}
 
 pub fn Index.set_state(edit self, tunnel: Tunnel, state: State) {
   tunnel.set_state(edit @pager, state)
+  @note_change(:state_set(tunnel, state))
 }
 
-pub fn Index.place_at(edit self, end: End) -> Place { end.record().place(edit @pager) }
+pub fn Index.place_at(edit self, end: End) -> Place {
+  place = end.record().place(edit @pager)
+  @note_answer(:place_at(end, place))
+  place
+}
 
 pub fn Index.places_of(edit self, tunnel: Tunnel) -> (Place, Place) {
   (@place_at(End.first(tunnel)), @place_at(End.second(tunnel)))
@@ -99,51 +191,87 @@ pub fn Index.places_of(edit self, tunnel: Tunnel) -> (Place, Place) {
 // Each place's list of spare ends
 
 pub fn Index.first_spare(edit self, place: Place) -> End? {
-  @end_at(place.first_spare(edit @pager))
+  first = @end_at(place.first_spare(edit @pager))
+  @note_answer(:first_spare(place, first))
+  first
 }
 
 pub fn Index.next_spare(edit self, end: End) -> End? {
-  @end_at(end.record().next_spare(edit @pager))
+  next = @end_at(end.record().next_spare(edit @pager))
+  @note_answer(:next_spare(end, next))
+  next
 }
 
-pub fn Index.add_to_spares(edit self, end: End) { end.record().add_to_spares(edit @pager) }
+pub fn Index.add_to_spares(edit self, end: End) {
+  end.record().add_to_spares(edit @pager)
+  @note_change(:spare_added(end))
+}
 
 pub fn Index.remove_from_spares(edit self, end: End) {
   end.record().remove_from_spares(edit @pager)
+  @note_change(:spare_removed(end))
 }
 
 // Tours
 
 pub fn Index.single(edit self, end: End) -> Tour {
-  tours.single(edit @pager, end.record().stop(), Tally {})
+  tour = tours.single(edit @pager, end.record().stop(), Tally {})
+  @note_change(:single(end, tour))
+  tour
 }
 
-pub fn Index.tour_of(edit self, stop: Stop) -> Tour { tours.tour_of(edit @pager, stop.address()) }
+pub fn Index.tour_of(edit self, stop: Stop) -> Tour {
+  tour = tours.tour_of(edit @pager, stop.address())
+  @note_answer(:tour(stop, tour))
+  tour
+}
 
-pub fn Index.total(edit self, tour: Tour) -> Tally { tours.total(edit @pager, tour) }
+pub fn Index.total(edit self, tour: Tour) -> Tally {
+  total = tours.total(edit @pager, tour)
+  @note_answer(:total(tour, total))
+  total
+}
 
 pub fn Index.join(edit self, left: Tour?, right: Tour?) -> Tour? {
-  tours.join(edit @pager, left, right)
+  joined = tours.join(edit @pager, left, right)
+  @note_change(:joined(left, right, joined))
+  joined
 }
 
-pub fn Index.split_before(edit self, stop: Stop) -> (Tour?, Tour?) {
-  tours.split_before(edit @pager, stop.address())
+pub fn Index.split_before(edit self, place: Place) -> (Tour?, Tour?) {
+  (left, right) = tours.split_before(edit @pager, place.stop())
+  @note_change(:split(:place(place), keeps_stop: true, left, right))
+  (left, right)
 }
 
-pub fn Index.split_around(edit self, stop: Stop) -> (Tour?, Tour?) {
-  tours.split_around(edit @pager, stop.address())
+pub fn Index.split_around(edit self, end: End) -> (Tour?, Tour?) {
+  (left, right) = tours.split_around(edit @pager, end.record().stop())
+  @note_change(:split(:end(end), keeps_stop: false, left, right))
+  (left, right)
 }
 
 // Only places have areas or spare ends, so these are the walks that never stop at an end.
 pub type WantedPlaces = Wanted where it != :all
 
-// Goes through the wanted places of a tour, in order. The tour mustn't change meanwhile.
-pub type Walk { stops: tours.Walk }
+// Goes through the wanted places of a tour, in order.
+pub type Walk {
+  stops: tours.Walk,
+  pub readonly tour: Tour,
+  pub readonly wanted: Wanted,
+  pub readonly visited: Place? = none,  // the latest
+  pub readonly began_with: ProofOnly<Contents>,
+}
 
-pub fn Walk.new(tour: Tour, wanted: WantedPlaces) -> Walk {
-  Walk { stops: tours.walk(tour, wanted) }
+pub fn Index.walk(self, tour: Tour, wanted: WantedPlaces) -> Walk {
+  Walk { stops: tours.walk(tour, wanted), tour, wanted, began_with: @contents }
 }
 
 pub fn Index.next_place(edit self, edit walk: Walk) -> Place? {
-  records.place_at(try walk.stops.next_stop(edit @pager))
+  // Nothing may change during a walk.
+  proved require identical(@contents, walk.began_with)
+
+  next = walk.stops.next_stop(edit @pager).map(stop => records.place_at(stop))
+  @note_answer(:next_place(walk.tour, walk.wanted, walk.visited, next))
+  walk.visited = next else walk.visited
+  next
 }

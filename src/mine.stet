@@ -1,7 +1,7 @@
 // A mine's edits and questions, by name, with the work areas that each edit affects.
 import ./edits { Edit, Kind, Name, Outcome, Refusal, Report }
 import ./forest
-import ./index { Index, Walk }
+import ./index { Index }
 import ./records { Place, Tunnel }
 import ./tours { Tally }
 
@@ -23,7 +23,7 @@ fn reaches_exit(edit index: Index, place: Place) -> Bool {
 
 // Returns the work areas in this place's region, in order of name.
 fn areas_around(edit index: Index, place: Place) -> List<Text> {
-  var names = List<Text>(), walk = Walk.new(forest.region_of(edit index, place), :areas)
+  var names = List<Text>(), walk = index.walk(forest.region_of(edit index, place), :areas)
   while index.next_place(edit walk) is some(area) { names.push(index.place_name(area)) }
 
   names.sort()

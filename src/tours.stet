@@ -147,11 +147,14 @@ pub fn tally_of(edit pager: Pager, stop: Stop) -> Tally {
   leaf.entries[leaf.position(stop)].tally
 }
 
-pub fn retally(edit pager: Pager, stop: Stop, change: fn(Tally) -> Tally) {
+// Returns the tally that the stop had.
+pub fn retally(edit pager: Pager, stop: Stop, change: fn(Tally) -> Tally) -> Tally {
   var leaf = read_node(edit pager, pager.get(stop))
   edit entry = leaf.entries[leaf.position(stop)]
-  entry.tally = change(entry.tally)
+  before = entry.tally
+  entry.tally = change(before)
   _ = settle(edit pager, leaf)
+  before
 }
 
 type End = front | back

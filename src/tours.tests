@@ -82,7 +82,8 @@ test "splits, joins and new tallies agree with plain lists" (seed: u64, capacity
       2 => {
         var changed = copy entries
         changed[at].tally.exits += 7
-        retally(edit pager, stop, tally => Tally { ..tally, exits: tally.exits + 7 })
+        before = retally(edit pager, stop, tally => Tally { ..tally, exits: tally.exits + 7 })
+        expect before == entries[at].tally
         model.push((tour, changed))
       }
       else => {
