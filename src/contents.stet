@@ -5,9 +5,8 @@
 import ./index { Answer, Change, End, Stop }
 import ./layout { Layout }
 import ./records { Place, State, Tunnel }
+import ./routes { Link }
 import ./tours { Tally, Tour, Wanted }
-
-pub data Link { from: Place, to: Place }
 
 pub spec data Spares { ends: List<End> }
 
