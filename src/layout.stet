@@ -22,6 +22,24 @@ pub spec fn Layout.size(self, tour: Tour?) -> Int {
   if tour is some(named) { @sizes.get(named)?.stops else 0 } else { 0 }
 }
 
+pub spec fn Layout.share_a_tour(self, first: Stop, second: Stop) -> Bool {
+  @tour_of(first) is not none and @tour_of(first) == @tour_of(second)
+}
+
+pub spec fn Layout.precedes(self, first: Stop, second: Stop) -> Bool {
+  @position(first) < @position(second)
+}
+
+// Each stop has a position of its own, within its tour.
+pub spec fn Layout.is_well_formed(self) -> Bool {
+  opaque
+  every _, count in @sizes { count.stops >= 0 }
+    and every _, spot in @spots { 0 <= spot.position < @size(spot.tour) }
+    and every first, spot in @spots {
+      every second, other in @spots { first == second or spot != other }
+    }
+}
+
 // A new tour can have the name of one that it used up, or any name that's free.
 spec fn Layout.can_name(self, tour: Tour?, size: Int, used: Tour?, also_used: Tour?) -> Bool {
   (tour is none) == (size == 0) and (@size(tour) == 0 or tour == used or tour == also_used)
@@ -54,6 +72,8 @@ spec fn moved(
 pub spec fn Layout.explains_single(self, tour: Tour) -> Bool { @size(tour) == 0 }
 
 pub spec fn Layout.after_single(self, stop: Stop, tour: Tour) -> Layout {
+  claim if @is_well_formed() and @explains_single(tour) { result.is_well_formed() }
+
   Layout { ..@with_size(tour, 1), spots: @spots.with_entry(stop, Spot { tour, position: 0 }) }
 }
 
@@ -66,6 +86,10 @@ pub spec fn Layout.explains_join(self, left: Tour?, right: Tour?, joined: Tour?)
 }
 
 pub spec fn Layout.after_join(self, left: Tour?, right: Tour?, joined: Tour?) -> Layout {
+  claim if @is_well_formed() and @can_join(left, right) and @explains_join(left, right, joined) {
+    result.is_well_formed()
+  }
+
   sized = @with_size(left, 0).with_size(right, 0).with_size(joined, @size(left) + @size(right))
   spots = moved(@spots, @spots.keys(), spot => {
     if spot.tour == left {
@@ -105,6 +129,12 @@ pub spec fn Layout.after_split(
   left: Tour?,
   right: Tour?,
 ) -> Layout {
+  claim if @is_well_formed()
+      and @spots.has(stop)
+      and @explains_split(stop, keeps_stop, left, right) {
+    result.is_well_formed()
+  }
+
   (tour, start) = (@tour_of(stop), @right_start(stop, keeps_stop))
   sized = @with_size(tour, 0).with_size(left, @position(stop)).with_size(right, @size(tour) - start)
   spots = moved(@spots, @spots.keys(), spot => {
