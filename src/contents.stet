@@ -5,7 +5,7 @@
 import ./index { Answer, Change, End, Stop }
 import ./layout { Layout }
 import ./records { Place, State, Tunnel }
-import ./routes { Link }
+import ./routes { Link, Links }
 import ./tours { Tally, Tour, Wanted }
 
 pub spec data Spares { ends: List<End> }
@@ -40,6 +40,15 @@ pub spec fn Contents.place_at(self, end: End) -> Place {
 
 pub spec fn Contents.region(self, place: Place) -> Tour? { @layout.tour_of(:place(place)) }
 
+pub spec fn Contents.open_tunnels(self) -> Links {
+  @links.filter((tunnel, _) => @state(tunnel) != :closed)
+}
+
+// There's a route of open tunnels from one place to the other.
+pub spec fn Contents.are_joined(self, first: Place, last: Place) -> Bool {
+  routes.are_joined(@open_tunnels(), first, last)
+}
+
 pub spec fn Contents.is_wanted(self, place: Place, tour: Tour, wanted: Wanted) -> Bool {
   @region(place) == tour and match wanted {
     :all => true
@@ -72,7 +81,7 @@ pub spec fn Contents.explains_answer(self, answer: Answer) -> Bool {
         if ends[i] == end { next == ends.get(i + 1) }
       }
     }
-    :tour(stop, tour) => if @layout.spots.has(stop) { @layout.tour_of(stop) == tour }
+    :tour(stop, tour) => if @layout.has(stop) { @layout.tour_of(stop) == tour }
     // The other totals only choose a side to search, or check a search.
     :total(tour, total) => if @layout.size(tour) > 0 {
       (total.exits > 0)
@@ -119,9 +128,9 @@ spec fn Contents.allows(self, change: Change) -> Bool {
     :state_set(tunnel, _) => @has_tunnel(tunnel)
     :spare_added(end) => @has_tunnel(end.tunnel) and not @spares_at(@place_at(end)).has(end)
     :spare_removed(end) => @spares_at(@place_at(end)).has(end)
-    :single(end, _) => @has_tunnel(end.tunnel) and not @layout.spots.has(:end(end))
+    :single(end, _) => @has_tunnel(end.tunnel) and not @layout.has(:end(end))
     :joined(left, right, _) => @layout.can_join(left, right)
-    :split(stop, _, _, _) => @layout.spots.has(stop)
+    :split(stop, _, _, _) => @layout.has(stop)
   }
 }
 

@@ -5,6 +5,7 @@
 import ./index { End, Index }
 import ./records { Place, Tunnel }
 import ./tours { Tally, Tour }
+import ./trees { Cut }
 
 pub type Opening = joined | already_joined
 pub type Closing = was_spare | replaced(by: Tunnel) | split
@@ -30,29 +31,89 @@ fn region_size(edit index: Index, end: End) -> u32 {
   index.total(region_of(edit index, index.place_at(end))).places
 }
 
-// Joins two regions. The larger one's tour gains a detour, which goes through the tunnel, round the
-// smaller region and back.
+fn join_three(edit index: Index, first: Tour?, second: Tour?, third: Tour?) -> Tour? {
+  spec was = old index.contents
+  claim if index.agrees { old index.agrees }
+  claim if succeeds and index.has_agreed(was) and was.layout.can_join_three(first, second, third) {
+    index.has_only_new_tours(was)
+      and was.layout.has_joined_three(index.contents.layout, first, second, third, result)
+  }
+
+  index.join(index.join(first, second), third)
+}
+
+// Returns a tour that goes through the tunnel, round the tour of `inside` from there, and back.
+fn make_detour(edit index: Index, way_in: End, inside: Place) -> Tour? {
+  spec was = old index.contents
+  claim if index.agrees { old index.agrees }
+  claim if succeeds
+      and index.has_agreed(was)
+      and was.has_tunnel(way_in.tunnel)
+      and trees.can_detour(was.layout, way_in, inside) {
+    index.has_only_new_tours(was)
+      and trees.is_detour(was.layout, index.contents.layout, way_in, inside, result)
+  }
+
+  (before, rest) = index.split_before(inside)
+  (first, last) = (index.single(way_in), index.single(way_in.opposite()))
+  index.join(join_three(edit index, first, rest, before), last)
+}
+
+fn insert_before(edit index: Index, place: Place, detour: Tour?) {
+  spec was = old index.contents
+  claim if index.agrees { old index.agrees }
+  claim if succeeds and index.has_agreed(was) and trees.can_insert(was.layout, place, detour) {
+    index.has_only_new_tours(was)
+      and trees.is_inserted(was.layout, index.contents.layout, place, detour)
+  }
+
+  (before, rest) = index.split_before(place)
+  _ = join_three(edit index, before, detour, rest)
+}
+
+// Joins two regions. It's the smaller one that becomes a detour.
 fn link(edit index: Index, tunnel: Tunnel) {
   (inner, outer) = ends_by_size(edit index, tunnel)
-  (inner_before, inner_rest) = index.split_before(index.place_at(inner))
-  way_in = index.single(outer)
-  way_back = index.single(inner)
-  var detour: Tour? = way_in
-  for part in [inner_rest, inner_before, some(way_back)] { detour = index.join(detour, part) }
-
-  (before, rest) = index.split_before(index.place_at(outer))
-  _ = index.join(index.join(before, detour), rest)
+  (inside, outside) = (index.place_at(inner), index.place_at(outer))
+  detour = make_detour(edit index, outer, inside)
+  insert_before(edit index, outside, detour)
   index.set_state(tunnel, :in_tree)
 }
 
-// Takes a tunnel out of its tree. What lay between its two stops becomes a tour of its own.
-fn cut(edit index: Index, tunnel: Tunnel) {
+// Removes a tunnel's stops. What lay between them becomes a tour of its own.
+fn remove_stops(edit index: Index, tunnel: Tunnel) {
+  spec was = old index.contents
+  claim if index.agrees { old index.agrees }
+  claim if succeeds and index.has_agreed(was) and trees.can_cut(was.layout, tunnel) {
+    index.has_only_new_tours(was)
+      and Cut { before: was.layout, after: index.contents.layout, tunnel }.is_done()
+  }
+
   (first, second) = (End.first(tunnel), End.second(tunnel))
   (before, after) = index.split_around(first)
   is_second_later = after == index.tour_of(:end(second))
   (left, right) = index.split_around(second)
-  (head, tail) = if is_second_later { (before, right) } else { (left, after) }
-  _ = index.join(head, tail)
+  (head, _between, tail) = if is_second_later {
+    (before, left, right)
+  } else {
+    (left, right, after)
+  }
+
+  _rest = index.join(head, tail)
+
+  proof if index.has_agreed(was) and trees.can_cut(was.layout, tunnel) {
+    was.layout.tells_apart(:end(first), :end(second))
+    prove is_second_later == was.layout.precedes(:end(first), :end(second))
+    cases is_second_later
+    Cut { before: was.layout, after: index.contents.layout, tunnel }.is_done_by_moving(
+      _between, _rest,
+    )
+  }
+}
+
+// Takes a tunnel out of its tree.
+fn cut(edit index: Index, tunnel: Tunnel) {
+  remove_stops(edit index, tunnel)
   index.set_state(tunnel, :closed)
 }
 

@@ -56,6 +56,9 @@ pub type Index {
   // A test can't read those two, so it has the calls kept here, and works them out again.
   calls: List<Call>? = none,
 }
+  claim every pub method {
+    if @agrees { old @agrees }
+  }
 
 // Returns the index of a mine that has nothing in it.
 pub fn Index.new(capacity: Capacity = tours.max_capacity) -> Index {
@@ -88,6 +91,18 @@ fn Stop.address(self) -> Address {
     :place(place) => place.stop()
     :end(end) => end.record().stop()
   }
+}
+
+pub spec fn Index.has_agreed(self, before: Contents) -> Bool { @agrees and not before.is_misused }
+
+pub spec fn Index.has_only_new_tours(self, before: Contents) -> Bool {
+  identical(@contents, Contents { ..before, layout: @contents.layout })
+    and @contents.layout.is_well_formed()
+}
+
+spec fn Index.has_made(self, before: Contents, change: Change) -> Bool {
+  identical(@contents, before.after(change))
+    and if @agrees and not before.is_misused { before.explains_change(change) }
 }
 
 fn Index.note_answer(edit self, take answer: Answer) {
@@ -215,12 +230,16 @@ pub fn Index.remove_from_spares(edit self, end: End) {
 // Tours
 
 pub fn Index.single(edit self, end: End) -> Tour {
+  claim if succeeds { @has_made(old @contents, :single(end, result)) }
+
   tour = tours.single(edit @pager, end.record().stop(), Tally {})
   @note_change(:single(end, tour))
   tour
 }
 
 pub fn Index.tour_of(edit self, stop: Stop) -> Tour {
+  claim if succeeds and @has_agreed(@contents) { @contents.explains_answer(:tour(stop, result)) }
+
   tour = tours.tour_of(edit @pager, stop.address())
   @note_answer(:tour(stop, tour))
   tour
@@ -233,18 +252,28 @@ pub fn Index.total(edit self, tour: Tour) -> Tally {
 }
 
 pub fn Index.join(edit self, left: Tour?, right: Tour?) -> Tour? {
+  claim if succeeds { @has_made(old @contents, :joined(left, right, result)) }
+
   joined = tours.join(edit @pager, left, right)
   @note_change(:joined(left, right, joined))
   joined
 }
 
 pub fn Index.split_before(edit self, place: Place) -> (Tour?, Tour?) {
+  claim if succeeds {
+    @has_made(old @contents, :split(:place(place), true, result.0, result.1))
+  }
+
   (left, right) = tours.split_before(edit @pager, place.stop())
   @note_change(:split(:place(place), keeps_stop: true, left, right))
   (left, right)
 }
 
 pub fn Index.split_around(edit self, end: End) -> (Tour?, Tour?) {
+  claim if succeeds {
+    @has_made(old @contents, :split(:end(end), false, result.0, result.1))
+  }
+
   (left, right) = tours.split_around(edit @pager, end.record().stop())
   @note_change(:split(:end(end), keeps_stop: false, left, right))
   (left, right)

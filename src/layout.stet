@@ -12,15 +12,25 @@ pub spec data Layout {
   sizes: SpecMap<Tour, Count> = SpecMap<Tour, Count>(),
 }
 
-pub spec fn Layout.tour_of(self, stop: Stop) -> Tour? {
-  if @spots.get(stop) is some(spot) { spot.tour } else { none }
+// A stop that isn't on any tour has none.
+pub spec fn Layout.spot(self, stop: Stop) -> Spot {
+  opaque
+  @spots.get(stop) else Spot { tour: none, position: 0 }
 }
-
-pub spec fn Layout.position(self, stop: Stop) -> Int { @spots.get(stop)?.position else 0 }
 
 pub spec fn Layout.size(self, tour: Tour?) -> Int {
+  opaque
+
+  claim if tour is none { result == 0 }
+
   if tour is some(named) { @sizes.get(named)?.stops else 0 } else { 0 }
 }
+
+pub spec fn Layout.tour_of(self, stop: Stop) -> Tour? { @spot(stop).tour }
+
+pub spec fn Layout.position(self, stop: Stop) -> Int { @spot(stop).position }
+
+pub spec fn Layout.has(self, stop: Stop) -> Bool { @tour_of(stop) is not none }
 
 pub spec fn Layout.share_a_tour(self, first: Stop, second: Stop) -> Bool {
   @tour_of(first) is not none and @tour_of(first) == @tour_of(second)
@@ -33,10 +43,14 @@ pub spec fn Layout.precedes(self, first: Stop, second: Stop) -> Bool {
 // Each stop has a position of its own, within its tour.
 pub spec fn Layout.is_well_formed(self) -> Bool {
   opaque
-  every _, count in @sizes { count.stops >= 0 }
-    and every _, spot in @spots { 0 <= spot.position < @size(spot.tour) }
-    and every first, spot in @spots {
-      every second, other in @spots { first == second or spot != other }
+  every tour: Tour? { @size(tour) >= 0 }
+    and every stop: Stop {
+      if @has(stop) { 0 <= @position(stop) < @size(@tour_of(stop)) }
+    }
+    and every first: Stop {
+      every second: Stop {
+        if @has(first) and @spot(first) == @spot(second) { first == second }
+      }
     }
 }
 
@@ -72,7 +86,16 @@ spec fn moved(
 pub spec fn Layout.explains_single(self, tour: Tour) -> Bool { @size(tour) == 0 }
 
 pub spec fn Layout.after_single(self, stop: Stop, tour: Tour) -> Layout {
+  opaque
+
   claim if @is_well_formed() and @explains_single(tour) { result.is_well_formed() }
+  claim every other: Stop {
+    result.spot(other) == if other == stop { Spot { tour, position: 0 } } else { @spot(other) }
+  }
+
+  claim every other: Tour? {
+    result.size(other) == if other == tour { 1 } else { @size(other) }
+  }
 
   Layout { ..@with_size(tour, 1), spots: @spots.with_entry(stop, Spot { tour, position: 0 }) }
 }
@@ -85,28 +108,45 @@ pub spec fn Layout.explains_join(self, left: Tour?, right: Tour?, joined: Tour?)
   @can_name(joined, @size(left) + @size(right), left, right)
 }
 
+spec fn Layout.spot_after_join(self, left: Tour?, right: Tour?, joined: Tour?, spot: Spot) -> Spot {
+  if spot.tour is none or (spot.tour != left and spot.tour != right) { return spot }
+  Spot { tour: joined, position: spot.position + if spot.tour == left { 0 } else { @size(left) } }
+}
+
 pub spec fn Layout.after_join(self, left: Tour?, right: Tour?, joined: Tour?) -> Layout {
+  opaque
+
+  claim every stop: Stop {
+    result.spot(stop) == @spot_after_join(left, right, joined, @spot(stop))
+  }
+
+  claim every tour: Tour {
+    result.size(tour)
+      == if tour == joined {
+        @size(left) + @size(right)
+      } else if tour == left or tour == right {
+        0
+      } else {
+        @size(tour)
+      }
+  }
+
   claim if @is_well_formed() and @can_join(left, right) and @explains_join(left, right, joined) {
     result.is_well_formed()
   }
 
   sized = @with_size(left, 0).with_size(right, 0).with_size(joined, @size(left) + @size(right))
-  spots = moved(@spots, @spots.keys(), spot => {
-    if spot.tour == left {
-      Spot { tour: joined, position: spot.position }
-    } else if spot.tour == right {
-      Spot { tour: joined, position: @size(left) + spot.position }
-    } else {
-      spot
-    }
-  })
-
+  spots = moved(@spots, @spots.keys(), spot => @spot_after_join(left, right, joined, spot))
   Layout { ..sized, spots }
 }
 
 // Where the right-hand part of a split begins.
 spec fn Layout.right_start(self, stop: Stop, keeps_stop: Bool) -> Int {
   @position(stop) + if keeps_stop { 0 } else { 1 }
+}
+
+spec fn Layout.right_size(self, stop: Stop, keeps_stop: Bool) -> Int {
+  @size(@tour_of(stop)) - @right_start(stop, keeps_stop)
 }
 
 pub spec fn Layout.explains_split(
@@ -118,8 +158,22 @@ pub spec fn Layout.explains_split(
 ) -> Bool {
   tour = @tour_of(stop)
   @can_name(left, @position(stop), tour, none)
-    and @can_name(right, @size(tour) - @right_start(stop, keeps_stop), tour, none)
+    and @can_name(right, @right_size(stop, keeps_stop), tour, none)
     and (left is none or left != right)
+}
+
+spec fn Layout.spot_after_split(
+  self,
+  stop: Stop,
+  keeps_stop: Bool,
+  left: Tour?,
+  right: Tour?,
+  spot: Spot,
+) -> Spot {
+  start = @right_start(stop, keeps_stop)
+  if spot.tour is none or spot.tour != @tour_of(stop) { return spot }
+  if spot.position < @position(stop) { return Spot { tour: left, position: spot.position } }
+  Spot { tour: if spot.position < start { none } else { right }, position: spot.position - start }
 }
 
 pub spec fn Layout.after_split(
@@ -129,23 +183,82 @@ pub spec fn Layout.after_split(
   left: Tour?,
   right: Tour?,
 ) -> Layout {
-  claim if @is_well_formed()
-      and @spots.has(stop)
-      and @explains_split(stop, keeps_stop, left, right) {
+  opaque
+
+  claim every other: Stop {
+    result.spot(other) == @spot_after_split(stop, keeps_stop, left, right, @spot(other))
+  }
+
+  claim every tour: Tour {
+    result.size(tour)
+      == if tour == right {
+        @right_size(stop, keeps_stop)
+      } else if tour == left {
+        @position(stop)
+      } else if tour == @tour_of(stop) {
+        0
+      } else {
+        @size(tour)
+      }
+  }
+
+  claim if @is_well_formed() and @has(stop) and @explains_split(stop, keeps_stop, left, right) {
     result.is_well_formed()
   }
 
-  (tour, start) = (@tour_of(stop), @right_start(stop, keeps_stop))
-  sized = @with_size(tour, 0).with_size(left, @position(stop)).with_size(right, @size(tour) - start)
-  spots = moved(@spots, @spots.keys(), spot => {
-    if spot.tour != tour {
-      spot
-    } else if spot.position < start {
-      Spot { tour: left, position: spot.position }
-    } else {
-      Spot { tour: right, position: spot.position - start }
-    }
-  })
+  emptied = @with_size(@tour_of(stop), 0)
+  sized = emptied.with_size(left, @position(stop)).with_size(right, @right_size(stop, keeps_stop))
+  spots =
+    moved(@spots, @spots.keys(), spot => @spot_after_split(stop, keeps_stop, left, right, spot))
+  Layout { ..sized, spots }
+}
 
-  Layout { ..sized, spots: if keeps_stop { spots } else { spots.without(stop) } }
+pub proof fn Layout.bounds(self, stop: Stop) {
+  about @is_well_formed(), @spot(stop)
+  claim if @is_well_formed() and @has(stop) { 0 <= @position(stop) < @size(@tour_of(stop)) }
+}
+
+pub proof fn Layout.tells_apart(self, first: Stop, second: Stop) {
+  require @is_well_formed()
+  claim if @has(first) and @spot(first) == @spot(second) { first == second }
+}
+
+pub spec fn Layout.can_join_three(self, first: Tour?, second: Tour?, third: Tour?) -> Bool {
+  @is_well_formed()
+    and @can_join(first, second)
+    and @can_join(first, third)
+    and @can_join(second, third)
+}
+
+pub spec fn Layout.has_joined_three(
+  self,
+  after: Layout,
+  first: Tour?,
+  second: Tour?,
+  third: Tour?,
+  joined: Tour?,
+) -> Bool {
+  size = @size(first) + @size(second) + @size(third)
+  after.size(joined) == size
+    and (@size(joined) == 0 or joined == first or joined == second or joined == third)
+    and every tour: Tour {
+      tour == joined
+        or after.size(tour)
+          == if tour == first or tour == second or tour == third { 0 } else { @size(tour) }
+    }
+    and every stop: Stop {
+      Spot { tour, position } = @spot(stop)
+      after.spot(stop)
+        == if tour is none {
+          @spot(stop)
+        } else if tour == first {
+          Spot { tour: joined, position }
+        } else if tour == second {
+          Spot { tour: joined, position: @size(first) + position }
+        } else if tour == third {
+          Spot { tour: joined, position: @size(first) + @size(second) + position }
+        } else {
+          @spot(stop)
+        }
+    }
 }

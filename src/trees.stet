@@ -48,7 +48,7 @@ spec fn tours_are_joined(layout: Layout, tree: Links) -> Bool {
 // Each tour stands for one of the trees that these links make.
 pub spec fn are_tours_of(layout: Layout, tree: Links) -> Bool {
   layout.is_well_formed()
-    and every end: End { layout.spots.has(:end(end)) == tree.has(end.tunnel) }
+    and every end: End { layout.has(:end(end)) == tree.has(end.tunnel) }
     and every tunnel, link in tree { is_on_one_tour(layout, tunnel, link) }
     and all_nest(layout, tree)
     and tours_are_joined(layout, tree)
@@ -76,25 +76,94 @@ pub proof fn tours_are_exact(layout: Layout, tree: Links, first: Place, last: Pl
   routes_stay_on_a_tour(layout, tree, first, last)
 }
 
+pub spec fn can_detour(layout: Layout, way_in: End, inside: Place) -> Bool {
+  layout.is_well_formed()
+    and layout.has(:place(inside))
+    and not layout.has(:end(way_in))
+    and not layout.has(:end(way_in.opposite()))
+}
+
+// The tour of `inside` has been turned to start there, and has the tunnel's stops at each end.
+pub spec fn is_detour(
+  before: Layout,
+  after: Layout,
+  way_in: End,
+  inside: Place,
+  detour: Tour?,
+) -> Bool {
+  (inner, turn) = (before.tour_of(:place(inside)), before.position(:place(inside)))
+  size = before.size(inner)
+  (detour == inner or before.size(detour) == 0)
+    and after.size(detour) == size + 2
+    and every tour: Tour {
+      tour == detour or after.size(tour) == if tour == inner { 0 } else { before.size(tour) }
+    }
+    and every stop: Stop {
+      spot = before.spot(stop)
+      after.spot(stop)
+        == if stop == :end(way_in) {
+          Spot { tour: detour, position: 0 }
+        } else if stop == :end(way_in.opposite()) {
+          Spot { tour: detour, position: size + 1 }
+        } else if spot.tour == inner {
+          Spot {
+            tour: detour,
+            position: 1 + spot.position - turn + if spot.position < turn { size } else { 0 },
+          }
+        } else {
+          spot
+        }
+    }
+}
+
+pub spec fn can_insert(layout: Layout, place: Place, detour: Tour?) -> Bool {
+  layout.is_well_formed()
+    and layout.has(:place(place))
+    and layout.size(detour) > 0
+    and layout.tour_of(:place(place)) != detour
+}
+
+pub spec fn is_inserted(before: Layout, after: Layout, place: Place, detour: Tour?) -> Bool {
+  (outer, start) = (before.tour_of(:place(place)), before.position(:place(place)))
+  tour = after.tour_of(:place(place))
+  tour is not none
+    and (tour == outer or tour == detour or before.size(tour) == 0)
+    and every stop: Stop {
+      spot = before.spot(stop)
+      after.spot(stop)
+        == if spot.tour == detour {
+          Spot { tour, position: start + spot.position }
+        } else if spot.tour == outer {
+          Spot {
+            tour,
+            position: spot.position + if spot.position < start { 0 } else { before.size(detour) },
+          }
+        } else {
+          spot
+        }
+    }
+}
+
 // The tour of `inside`, turned to start there, becomes a detour that ends just before `outside`.
 pub spec data Splice { before: Layout, after: Layout, way_in: End, inside: Place, outside: Place }
 
-pub spec fn Splice.new_spot(self, stop: Stop) -> Spot? {
+pub spec fn Splice.moves(self, stop: Stop) -> Bool {
   (inner, turn) = (@before.tour_of(:place(@inside)), @before.position(:place(@inside)))
   (outer, start) = (@before.tour_of(:place(@outside)), @before.position(:place(@outside)))
-  (tour, size) = (@after.tour_of(:end(@way_in)), @before.size(inner))
-  if stop == :end(@way_in) { return Spot { tour, position: start } }
-  if stop == :end(@way_in.opposite()) { return Spot { tour, position: start + size + 1 } }
-
-  spot = try @before.spots.get(stop)
-  if spot.tour == inner {
-    steps = spot.position - turn + if spot.position < turn { size } else { 0 }
-    Spot { tour, position: start + 1 + steps }
+  (spot, size) = (@before.spot(stop), @before.size(inner))
+  position = if stop == :end(@way_in) {
+    start
+  } else if stop == :end(@way_in.opposite()) {
+    start + size + 1
+  } else if spot.tour == inner {
+    start + 1 + spot.position - turn + if spot.position < turn { size } else { 0 }
   } else if spot.tour == outer {
-    Spot { tour, position: spot.position + if spot.position < start { 0 } else { size + 2 } }
+    spot.position + if spot.position < start { 0 } else { size + 2 }
   } else {
-    spot
+    return @after.spot(stop) == spot
   }
+
+  @after.spot(stop) == Spot { tour: @after.tour_of(:end(@way_in)), position }
 }
 
 // The two tours are different ones, and don't have the tunnel's stops yet.
@@ -104,8 +173,8 @@ pub spec fn can_splice(layout: Layout, way_in: End, inside: Place, outside: Plac
     and inner is not none
     and outer is not none
     and inner != outer
-    and not layout.spots.has(:end(way_in))
-    and not layout.spots.has(:end(way_in.opposite()))
+    and not layout.has(:end(way_in))
+    and not layout.has(:end(way_in.opposite()))
 }
 
 pub spec fn Splice.is_done(self) -> Bool {
@@ -113,8 +182,9 @@ pub spec fn Splice.is_done(self) -> Bool {
   is_used_up = tour == @before.tour_of(:place(@inside)) or tour == @before.tour_of(:place(@outside))
   can_splice(@before, @way_in, @inside, @outside)
     and @after.is_well_formed()
+    and tour is not none
     and (is_used_up or @before.size(tour) == 0)
-    and every stop: Stop { @after.spots.get(stop) == @new_spot(stop) }
+    and every stop: Stop { @moves(stop) }
 }
 
 spec fn Splice.is_inner(self, stop: Stop) -> Bool { @before.share_a_tour(:place(@inside), stop) }
@@ -139,7 +209,7 @@ proof fn Splice.moves_sides(self, divider: Tunnel, stop: Stop) {
 }
 
 proof fn Splice.encloses_detour(self, stop: Stop) {
-  require @is_done(), @before.spots.has(stop)
+  require @is_done(), @before.has(stop)
   claim is_between(@after, @way_in.tunnel, stop) == @is_inner(stop)
 
   unfold @before.is_well_formed()
@@ -189,7 +259,7 @@ pub proof fn Splice.adds_a_link(self, fewer: Links, more: Links) {
     has_one_more(fewer, more, @way_in.tunnel, @link())
   claim are_tours_of(@after, more)
 
-  prove every end: End { @after.spots.has(:end(end)) == more.has(end.tunnel) }
+  prove every end: End { @after.has(:end(end)) == more.has(end.tunnel) }
   prove every tunnel, link in more { is_on_one_tour(@after, tunnel, link) }
   prove every divider, _ in more {
     every tunnel, link in more { is_nested(@after, divider, tunnel, link) }
@@ -225,20 +295,58 @@ pub spec fn Cut.keeps_order(self, first: Stop, second: Stop) -> Bool {
 
 pub spec fn Cut.keeps_all_in_order(self) -> Bool {
   opaque
-  every first, _ in @after.spots {
-    every second, _ in @after.spots { @keeps_order(first, second) }
+  every first: Stop {
+    every second: Stop {
+      if @after.has(first) and @after.has(second) { @keeps_order(first, second) }
+    }
   }
 }
 
 pub spec fn Cut.is_done(self) -> Bool {
   (first, second) = (Stop.end(End.first(@tunnel)), Stop.end(End.second(@tunnel)))
   @after.is_well_formed() and @keeps_all_in_order() and every stop: Stop {
-    @after.spots.has(stop) == (@before.spots.has(stop) and stop != first and stop != second)
+    @after.has(stop) == (@before.has(stop) and stop != first and stop != second)
   }
 }
 
+// Where the stops go, if `inner` is the tour of those that lay between, and `outer` that of the
+// rest.
+pub spec fn Cut.moves_stops(self, inner: Tour?, outer: Tour?) -> Bool {
+  (first, second) =
+    (@before.spot(:end(End.first(@tunnel))), @before.spot(:end(End.second(@tunnel))))
+  (low, high) = (min(first.position, second.position), max(first.position, second.position))
+  (inner is none or inner != outer)
+    and (inner == first.tour or @before.size(inner) == 0)
+    and (outer == first.tour or @before.size(outer) == 0)
+    and every stop: Stop {
+      (spot, moved) = (@before.spot(stop), @after.spot(stop))
+      if spot.tour != first.tour {
+        moved == spot
+      } else if spot.position == low or spot.position == high {
+        moved.tour is none
+      } else if low < spot.position < high {
+        inner is not none and moved == Spot { tour: inner, position: spot.position - low - 1 }
+      } else {
+        position = spot.position - if spot.position < low { 0 } else { high - low + 1 }
+        outer is not none and moved == Spot { tour: outer, position }
+      }
+    }
+}
+
+pub spec fn can_cut(layout: Layout, tunnel: Tunnel) -> Bool {
+  layout.is_well_formed() and layout.share_a_tour(:end(End.first(tunnel)), :end(End.second(tunnel)))
+}
+
+pub proof fn Cut.is_done_by_moving(self, inner: Tour?, outer: Tour?) {
+  require can_cut(@before, @tunnel), @after.is_well_formed(), @moves_stops(inner, outer)
+  claim @is_done()
+
+  unfold @before.is_well_formed()
+  unfold @keeps_all_in_order()
+}
+
 proof fn Cut.parts_sides(self, first: Stop, second: Stop) {
-  require @keeps_all_in_order(), @after.spots.has(first), @after.spots.has(second)
+  require @keeps_all_in_order(), @after.has(first), @after.has(second)
   claim @keeps_order(first, second)
 }
 
@@ -246,7 +354,7 @@ proof fn Cut.parts_sides(self, first: Stop, second: Stop) {
 proof fn Cut.moves_sides(self, divider: Tunnel, stop: Stop) {
   spec (first, second) = (Stop.end(End.first(divider)), Stop.end(End.second(divider)))
 
-  require @keeps_all_in_order(), @after.share_a_tour(first, second), @after.spots.has(stop)
+  require @keeps_all_in_order(), @after.share_a_tour(first, second), @after.has(stop)
 
   claim is_between(@after, divider, stop)
     == (is_between(@before, divider, stop) and @side(stop) == @side(first))
@@ -295,7 +403,7 @@ pub proof fn Cut.removes_a_link(self, more: Links, fewer: Links, removed: Link) 
   claim not @after.share_a_tour(:place(removed.from), :place(removed.to))
 
   @parts_one_link(more, @tunnel, removed)
-  prove every end: End { @after.spots.has(:end(end)) == fewer.has(end.tunnel) }
+  prove every end: End { @after.has(:end(end)) == fewer.has(end.tunnel) }
   prove every tunnel, link in fewer { is_on_one_tour(@after, tunnel, link) } by {
     @parts_one_link(more, tunnel, link)
   }
@@ -327,9 +435,7 @@ pub proof fn Cut.removes_a_link(self, more: Links, fewer: Links, removed: Link) 
 
 // A place that's on no tour is in no tree either, so it can start one of its own.
 pub proof fn adds_a_place(layout: Layout, tree: Links, place: Place, tour: Tour) {
-  require are_tours_of(layout, tree),
-    layout.explains_single(tour),
-    not layout.spots.has(:place(place))
+  require are_tours_of(layout, tree), layout.explains_single(tour), not layout.has(:place(place))
 
   spec after = layout.after_single(:place(place), tour)
   claim are_tours_of(after, tree)
@@ -340,9 +446,7 @@ pub proof fn adds_a_place(layout: Layout, tree: Links, place: Place, tour: Tour)
     two_nest(layout, tree, divider, tunnel, link)
   }
 
-  prove every stop, _ in layout.spots { layout.tour_of(stop) != tour } by {
-    unfold layout.is_well_formed()
-  }
+  prove every stop: Stop { layout.tour_of(stop) != tour } by { unfold layout.is_well_formed() }
 
   routes.joined_to_itself(tree, place)
   unfold all_nest(after, tree)
