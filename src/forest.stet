@@ -2,10 +2,15 @@
 //
 // A region's tour is a round trip of its tree. It has one stop at each place, and two for each
 // tunnel of the tree, one in each direction. The other open tunnels are spares.
+part proofs/forest
+
+import ./contents { Contents }
 import ./index { End, Index }
-import ./records { Place, Tunnel }
+import ./layout { Layout }
+import ./records { Place, State, Tunnel }
+import ./soundness { is_forest, is_parted_at, is_sound, sets_state }
 import ./tours { Tally, Tour }
-import ./trees { Cut }
+import ./trees { Cut, Splice }
 
 pub type Opening = joined | already_joined
 pub type Closing = was_spare | replaced(by: Tunnel) | split
@@ -14,11 +19,28 @@ pub type Closing = was_spare | replaced(by: Tunnel) | split
 pub fn region_of(edit index: Index, place: Place) -> Tour { index.tour_of(:place(place)) }
 
 pub fn are_connected(edit index: Index, first: Place, second: Place) -> Bool {
+  spec mine = old index.contents
+  claim if index.agrees { old index.agrees }
+  claim if succeeds
+      and index.agrees
+      and is_sound(mine)
+      and mine.has_place(first)
+      and mine.has_place(second) {
+    result == mine.are_joined(first, second)
+  } by {
+    soundness.regions_are_exact(mine, first, second)
+  }
+
   region_of(edit index, first) == region_of(edit index, second)
 }
 
 // Returns the end that's in the smaller region, and then the other.
 fn ends_by_size(edit index: Index, tunnel: Tunnel) -> (End, End) {
+  claim if index.agrees { old index.agrees }
+  claim if succeeds {
+    result.1.tunnel == tunnel and result.0 == result.1.opposite()
+  }
+
   (first, second) = (End.first(tunnel), End.second(tunnel))
   if region_size(edit index, first) <= region_size(edit index, second) {
     (first, second)
@@ -73,11 +95,32 @@ fn insert_before(edit index: Index, place: Place, detour: Tour?) {
 
 // Joins two regions. It's the smaller one that becomes a detour.
 fn link(edit index: Index, tunnel: Tunnel) {
+  spec was = old index.contents
+  claim if index.agrees { old index.agrees }
+  claim if succeeds and index.agrees and is_parted_at(was, tunnel) {
+    is_sound(index.contents) and sets_state(was, index.contents, tunnel, :in_tree)
+  }
+
   (inner, outer) = ends_by_size(edit index, tunnel)
   (inside, outside) = (index.place_at(inner), index.place_at(outer))
   detour = make_detour(edit index, outer, inside)
+  spec between = index.contents.layout
   insert_before(edit index, outside, detour)
   index.set_state(tunnel, :in_tree)
+
+  proof if index.agrees and is_parted_at(was, tunnel) {
+    parts_can_be_spliced(was, outer)
+    layout = index.contents.layout
+    Splice {
+      before: was.layout,
+      after: layout,
+      way_in: outer,
+      inside,
+      outside,
+    }.is_done_by_inserting(between, detour)
+
+    linking_is_sound(was, outer, layout)
+  }
 }
 
 // Removes a tunnel's stops. What lay between them becomes a tour of its own.
@@ -113,8 +156,18 @@ fn remove_stops(edit index: Index, tunnel: Tunnel) {
 
 // Takes a tunnel out of its tree.
 fn cut(edit index: Index, tunnel: Tunnel) {
+  spec was = old index.contents
+  claim if index.agrees { old index.agrees }
+  claim if succeeds and index.agrees and is_sound(was) and was.state(tunnel) == :in_tree {
+    is_parted_at(index.contents, tunnel) and sets_state(was, index.contents, tunnel, :closed)
+  }
+
   remove_stops(edit index, tunnel)
   index.set_state(tunnel, :closed)
+  proof if index.agrees and is_sound(was) and was.state(tunnel) == :in_tree {
+    tree_can_be_cut(was, tunnel)
+    cutting_parts_a_region(was, tunnel, index.contents.layout)
+  }
 }
 
 fn add_spare(edit index: Index, tunnel: Tunnel) {

@@ -100,9 +100,13 @@ pub spec fn Index.has_only_new_tours(self, before: Contents) -> Bool {
     and @contents.layout.is_well_formed()
 }
 
+spec fn Index.has_answered(self, answer: Answer) -> Bool {
+  if @has_agreed(@contents) { @contents.explains_answer(answer) }
+}
+
 spec fn Index.has_made(self, before: Contents, change: Change) -> Bool {
   identical(@contents, before.after(change))
-    and if @agrees and not before.is_misused { before.explains_change(change) }
+    and if @has_agreed(before) { before.explains_change(change) }
 }
 
 fn Index.note_answer(edit self, take answer: Answer) {
@@ -120,6 +124,10 @@ fn Index.note_change(edit self, take change: Change) {
 
 // The new place is a junction, on a tour of its own.
 pub fn Index.add_place(edit self, name: Str) -> Place {
+  claim if succeeds {
+    any tour: Tour { @has_made(old @contents, :place_added(name, result, tour)) }
+  }
+
   place = records.add_place(edit @pager, name)
   tour = tours.single(edit @pager, place.stop(), Tally { places: 1 })
   @note_change(:place_added(name, place, tour))
@@ -127,24 +135,32 @@ pub fn Index.add_place(edit self, name: Str) -> Place {
 }
 
 pub fn Index.find_place(edit self, name: Str) -> Place? {
+  claim if succeeds { @has_answered(:found_place(name, result)) }
+
   place = records.find_place(edit @pager, name)
   @note_answer(:found_place(name, place))
   place
 }
 
 pub fn Index.all_places(edit self) -> List<Place> {
+  claim if succeeds { @has_answered(:all_places(result)) }
+
   places = records.all_places(edit @pager)
   @note_answer(:all_places(places))
   places
 }
 
 pub fn Index.place_name(edit self, place: Place) -> Text {
+  claim if succeeds { @has_answered(:place_name(place, result)) }
+
   name = place.name(edit @pager)
   @note_answer(:place_name(place, name))
   name
 }
 
 pub fn Index.tally_of(edit self, place: Place) -> Tally {
+  claim if succeeds { @has_answered(:tally(place, result)) }
+
   tally = tours.tally_of(edit @pager, place.stop())
   @note_answer(:tally(place, tally))
   tally
@@ -159,41 +175,57 @@ pub fn Index.retally(edit self, place: Place, change: fn(Tally) -> Tally) {
 
 // The new tunnel is closed.
 pub fn Index.add_tunnel(edit self, name: Str, from: Place, to: Place) -> Tunnel {
+  claim if succeeds {
+    @has_made(old @contents, :tunnel_added(name, result, from, to))
+  }
+
   tunnel = records.add_tunnel(edit @pager, name, from, to)
   @note_change(:tunnel_added(name, tunnel, from, to))
   tunnel
 }
 
 pub fn Index.find_tunnel(edit self, name: Str) -> Tunnel? {
+  claim if succeeds { @has_answered(:found_tunnel(name, result)) }
+
   tunnel = records.find_tunnel(edit @pager, name)
   @note_answer(:found_tunnel(name, tunnel))
   tunnel
 }
 
 pub fn Index.all_tunnels(edit self) -> List<Tunnel> {
+  claim if succeeds { @has_answered(:all_tunnels(result)) }
+
   tunnels = records.all_tunnels(edit @pager)
   @note_answer(:all_tunnels(tunnels))
   tunnels
 }
 
 pub fn Index.tunnel_name(edit self, tunnel: Tunnel) -> Text {
+  claim if succeeds { @has_answered(:tunnel_name(tunnel, result)) }
+
   name = tunnel.name(edit @pager)
   @note_answer(:tunnel_name(tunnel, name))
   name
 }
 
 pub fn Index.state_of(edit self, tunnel: Tunnel) -> State {
+  claim if succeeds { @has_answered(:state(tunnel, result)) }
+
   state = tunnel.state(edit @pager)
   @note_answer(:state(tunnel, state))
   state
 }
 
 pub fn Index.set_state(edit self, tunnel: Tunnel, state: State) {
+  claim if succeeds { @has_made(old @contents, :state_set(tunnel, state)) }
+
   tunnel.set_state(edit @pager, state)
   @note_change(:state_set(tunnel, state))
 }
 
 pub fn Index.place_at(edit self, end: End) -> Place {
+  claim if succeeds { @has_answered(:place_at(end, result)) }
+
   place = end.record().place(edit @pager)
   @note_answer(:place_at(end, place))
   place
@@ -206,23 +238,31 @@ pub fn Index.places_of(edit self, tunnel: Tunnel) -> (Place, Place) {
 // Each place's list of spare ends
 
 pub fn Index.first_spare(edit self, place: Place) -> End? {
+  claim if succeeds { @has_answered(:first_spare(place, result)) }
+
   first = @end_at(place.first_spare(edit @pager))
   @note_answer(:first_spare(place, first))
   first
 }
 
 pub fn Index.next_spare(edit self, end: End) -> End? {
+  claim if succeeds { @has_answered(:next_spare(end, result)) }
+
   next = @end_at(end.record().next_spare(edit @pager))
   @note_answer(:next_spare(end, next))
   next
 }
 
 pub fn Index.add_to_spares(edit self, end: End) {
+  claim if succeeds { @has_made(old @contents, :spare_added(end)) }
+
   end.record().add_to_spares(edit @pager)
   @note_change(:spare_added(end))
 }
 
 pub fn Index.remove_from_spares(edit self, end: End) {
+  claim if succeeds { @has_made(old @contents, :spare_removed(end)) }
+
   end.record().remove_from_spares(edit @pager)
   @note_change(:spare_removed(end))
 }
@@ -238,7 +278,7 @@ pub fn Index.single(edit self, end: End) -> Tour {
 }
 
 pub fn Index.tour_of(edit self, stop: Stop) -> Tour {
-  claim if succeeds and @has_agreed(@contents) { @contents.explains_answer(:tour(stop, result)) }
+  claim if succeeds { @has_answered(:tour(stop, result)) }
 
   tour = tours.tour_of(edit @pager, stop.address())
   @note_answer(:tour(stop, tour))
@@ -246,6 +286,8 @@ pub fn Index.tour_of(edit self, stop: Stop) -> Tour {
 }
 
 pub fn Index.total(edit self, tour: Tour) -> Tally {
+  claim if succeeds { @has_answered(:total(tour, result)) }
+
   total = tours.total(edit @pager, tour)
   @note_answer(:total(tour, total))
   total
@@ -298,6 +340,10 @@ pub fn Index.walk(self, tour: Tour, wanted: WantedPlaces) -> Walk {
 pub fn Index.next_place(edit self, edit walk: Walk) -> Place? {
   // Nothing may change during a walk.
   proved require identical(@contents, walk.began_with)
+  claim if succeeds {
+    @has_answered(:next_place(walk.tour, walk.wanted, old walk.visited, result))
+      and walk.visited == (result else old walk.visited)
+  }
 
   next = walk.stops.next_stop(edit @pager).map(stop => records.place_at(stop))
   @note_answer(:next_place(walk.tour, walk.wanted, walk.visited, next))

@@ -47,6 +47,7 @@ spec fn tours_are_joined(layout: Layout, tree: Links) -> Bool {
 
 // Each tour stands for one of the trees that these links make.
 pub spec fn are_tours_of(layout: Layout, tree: Links) -> Bool {
+  opaque
   layout.is_well_formed()
     and every end: End { layout.has(:end(end)) == tree.has(end.tunnel) }
     and every tunnel, link in tree { is_on_one_tour(layout, tunnel, link) }
@@ -185,6 +186,13 @@ pub spec fn Splice.is_done(self) -> Bool {
     and tour is not none
     and (is_used_up or @before.size(tour) == 0)
     and every stop: Stop { @moves(stop) }
+}
+
+pub proof fn Splice.is_done_by_inserting(self, between: Layout, detour: Tour?) {
+  require can_splice(@before, @way_in, @inside, @outside), between.is_well_formed()
+  require is_detour(@before, between, @way_in, @inside, detour)
+  claim can_insert(between, @outside, detour)
+  claim if @after.is_well_formed() and is_inserted(between, @after, @outside, detour) { @is_done() }
 }
 
 spec fn Splice.is_inner(self, stop: Stop) -> Bool { @before.share_a_tour(:place(@inside), stop) }
@@ -431,6 +439,26 @@ pub proof fn Cut.removes_a_link(self, more: Links, fewer: Links, removed: Link) 
 
   unfold all_nest(@after, fewer)
   unfold tours_are_joined(@after, fewer)
+}
+
+// Two places that it parts each end up with one of the tunnel's own.
+pub proof fn Cut.makes_two_tours(self, tree: Links, removed: Link, first: Place, second: Place) {
+  require @is_done(), are_tours_of(@before, tree), tree.get(@tunnel) == removed
+  require @before.share_a_tour(:place(first), :place(second)),
+    not @after.share_a_tour(:place(first), :place(second))
+  claim every place in [first, second] {
+    @after.share_a_tour(:place(place), :place(removed.from))
+      or @after.share_a_tour(:place(place), :place(removed.to))
+  }
+
+  prove is_on_one_tour(@before, @tunnel, removed)
+
+  two_nest(@before, tree, @tunnel, @tunnel, removed)
+  @parts_sides(:place(first), :place(second))
+  @parts_sides(:place(first), :place(removed.from))
+  @parts_sides(:place(first), :place(removed.to))
+  @parts_sides(:place(second), :place(removed.from))
+  @parts_sides(:place(second), :place(removed.to))
 }
 
 // A place that's on no tour is in no tree either, so it can start one of its own.
