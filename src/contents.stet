@@ -32,6 +32,8 @@ pub spec fn Contents.spares_at(self, place: Place) -> [End] { @spares.get(place)
 
 pub spec fn Contents.state(self, tunnel: Tunnel) -> State { @states.get(tunnel) else :closed }
 
+pub spec fn Contents.is_open(self, tunnel: Tunnel) -> Bool { @state(tunnel) != :closed }
+
 // No place is at address 0.
 pub spec fn Contents.place_at(self, end: End) -> Place {
   link = @links.get(end.tunnel) else return Place(0)
@@ -40,13 +42,15 @@ pub spec fn Contents.place_at(self, end: End) -> Place {
 
 pub spec fn Contents.region(self, place: Place) -> Tour? { @layout.tour_of(:place(place)) }
 
-pub spec fn Contents.open_tunnels(self) -> Links {
-  @links.filter((tunnel, _) => @state(tunnel) != :closed)
-}
+pub spec fn Contents.open_tunnels(self) -> Links { @links.filter((tunnel, _) => @is_open(tunnel)) }
 
 // There's a route of open tunnels from one place to the other.
 pub spec fn Contents.are_joined(self, first: Place, last: Place) -> Bool {
   routes.are_joined(@open_tunnels(), first, last)
+}
+
+pub spec fn Contents.joins_ends_of(self, tunnel: Tunnel) -> Bool {
+  @are_joined(@place_at(End.first(tunnel)), @place_at(End.second(tunnel)))
 }
 
 pub spec fn Contents.is_wanted(self, place: Place, tour: Tour, wanted: Wanted) -> Bool {

@@ -8,7 +8,7 @@ import ./contents { Contents }
 import ./index { End, Index }
 import ./layout { Layout }
 import ./records { Place, State, Tunnel }
-import ./soundness { is_forest, is_parted_at, is_sound, sets_state }
+import ./soundness { is_forest, is_parted_at, is_sound, sets_open, sets_state }
 import ./tours { Tally, Tour }
 import ./trees { Cut, Splice }
 
@@ -170,60 +170,191 @@ fn cut(edit index: Index, tunnel: Tunnel) {
   }
 }
 
-fn add_spare(edit index: Index, tunnel: Tunnel) {
-  (first, second) = (End.first(tunnel), End.second(tunnel))
-  for end in [first, second] {
-    index.add_to_spares(end)
-    place = index.place_at(end)
-    index.retally(place, tally => Tally { ..tally, spare_ends: tally.spare_ends + 1 })
+fn list_spare_end(edit index: Index, end: End) {
+  spec was = old index.contents
+  spec place = was.place_at(end)
+  claim if index.agrees { old index.agrees }
+  claim if succeeds
+      and index.agrees
+      and is_listable(was, end)
+      and not was.spares_at(place).has(end) {
+    relists(was, index.contents, end, true)
   }
 
+  index.add_to_spares(end)
+  index.retally(index.place_at(end), tally => Tally { ..tally, spare_ends: tally.spare_ends + 1 })
+}
+
+fn unlist_spare_end(edit index: Index, end: End) {
+  spec was = old index.contents
+  spec place = was.place_at(end)
+  claim if index.agrees { old index.agrees }
+  claim if succeeds and index.agrees and is_listable(was, end) and was.spares_at(place).has(end) {
+    relists(was, index.contents, end, false)
+  }
+
+  index.remove_from_spares(end)
+  index.retally(index.place_at(end), tally => Tally { ..tally, spare_ends: tally.spare_ends - 1 })
+}
+
+fn add_spare(edit index: Index, tunnel: Tunnel) {
+  spec was = old index.contents
+  claim if index.agrees { old index.agrees }
+  claim if succeeds
+      and index.agrees
+      and is_forest(was)
+      and was.has_tunnel(tunnel)
+      and was.state(tunnel) == :closed {
+    moves_spare(was, index.contents, tunnel, :spare)
+  }
+
+  list_spare_end(edit index, End.first(tunnel))
+  list_spare_end(edit index, End.second(tunnel))
   index.set_state(tunnel, :spare)
 }
 
 fn remove_spare(edit index: Index, tunnel: Tunnel) {
-  (first, second) = (End.first(tunnel), End.second(tunnel))
-  for end in [first, second] {
-    index.remove_from_spares(end)
-    place = index.place_at(end)
-    index.retally(place, tally => Tally { ..tally, spare_ends: tally.spare_ends - 1 })
+  spec was = old index.contents
+  claim if index.agrees { old index.agrees }
+  claim if succeeds and index.agrees and is_forest(was) and was.state(tunnel) == :spare {
+    moves_spare(was, index.contents, tunnel, :closed)
   }
 
+  unlist_spare_end(edit index, End.first(tunnel))
+  unlist_spare_end(edit index, End.second(tunnel))
   index.set_state(tunnel, :closed)
 }
 
 fn leads_out(edit index: Index, end: End, side: Tour) -> Bool {
+  spec mine = old index.contents
+  claim if index.agrees { old index.agrees }
+  claim if succeeds
+      and index.agrees
+      and soundness.has_records(mine)
+      and mine.has_tunnel(end.tunnel) {
+    result == (mine.region(mine.place_at(end.opposite())) != side)
+  }
+
   region_of(edit index, index.place_at(end.opposite())) != side
+}
+
+// Exactly one of the tunnel's two places is on this side.
+spec fn leaves(mine: Contents, tunnel: Tunnel, side: Tour) -> Bool {
+  (mine.region(mine.place_at(End.first(tunnel))) == side)
+    != (mine.region(mine.place_at(End.second(tunnel))) == side)
 }
 
 // Looks for a spare tunnel that leads out of one side of a cut. Both ends of a spare were in one
 // region before the cut, so it can only lead to the other side.
 fn find_replacement(edit index: Index, side: Tour, spare_ends: u32) -> Tunnel? {
+  spec mine = old index.contents
+
   // It only gives up after as many tries as the side has spare ends, none of which led out.
   claim if succeeds and result is none {
     leads_out.calls.size == spare_ends and not leads_out returned true
   }
 
+  // It finds a spare that leads out, unless there's none.
+  claim if index.agrees { old index.agrees }
+  claim if succeeds and index.agrees and can_search(mine, side) {
+    match result {
+      some(found) => mine.state(found) == :spare and leaves(mine, found, side)
+      none => every tunnel: Tunnel {
+        mine.state(tunnel) != :spare or not leaves(mine, tunnel, side)
+      }
+    }
+  }
+
   var walk = index.walk(side, :spare_ends), ruled_out = 0
+  spec var last_visited: Place? = none
   while index.next_place(edit walk) is some(place) {
+    invariant if index.agrees { old index.agrees }
+    invariant walk.visited == last_visited
+    invariant if index.agrees and can_search(mine, side) { has_searched(mine, side, walk.visited) }
+
     var next = index.first_spare(place)
+    spec ends = mine.spares_at(place)
+    spec agreed = index.agrees
+    spec var tried = 0
     while next is some(end) {
+      invariant if index.agrees { agreed }
+      invariant if index.agrees and can_search(mine, side) {
+        0 <= tried <= ends.size
+          and next == ends.get(tried)
+          and every i in 0..tried { not leaves(mine, ends[i].tunnel, side) }
+      }
+
       if leads_out(edit index, end, side) { return end.tunnel }
       ruled_out += 1
+      spec tried += 1
       next = index.next_spare(end)
     }
+
+    proof if index.agrees and can_search(mine, side) {
+      search_moves_on(mine, side, last_visited, place)
+    }
+
+    spec last_visited = place
   }
 
   if ruled_out != spare_ends { panic("a tour's total counts every spare end in its lists") }
   none
 }
 
+// Searches the smaller side of a cut, and returns the spare that now takes the tunnel's place.
+fn mend(edit index: Index, tunnel: Tunnel) -> Tunnel? {
+  spec was = old index.contents
+  claim if index.agrees { old index.agrees }
+  claim if succeeds and index.agrees and is_parted_at(was, tunnel) {
+    is_sound(index.contents)
+      and sets_open(was, index.contents, tunnel, false)
+      and (result is none) == not index.contents.joins_ends_of(tunnel)
+  }
+
+  (smaller, _) = ends_by_size(edit index, tunnel)
+  side = region_of(edit index, index.place_at(smaller))
+  spare_ends = index.total(side).spare_ends
+  found = find_replacement(edit index, side, spare_ends)
+  proof if index.agrees and is_parted_at(was, tunnel) {
+    parts_can_be_searched(was, smaller, side)
+    if found is none { split_is_sound(was, smaller, side) }
+  }
+
+  replacement = try found
+  remove_spare(edit index, replacement)
+  spec without_it = index.contents
+  link(edit index, replacement)
+  proof if index.agrees and is_parted_at(was, tunnel) {
+    replacement_can_be_linked(was, without_it, smaller, side, replacement)
+    replacement_joins_the_parts(was, index.contents, smaller, side, replacement)
+  }
+
+  replacement
+}
+
 // The tunnel has to be closed.
 pub fn open(edit index: Index, tunnel: Tunnel) -> Opening {
+  spec was = old index.contents
+  claim if index.agrees { old index.agrees }
+  claim if succeeds and index.agrees and is_sound(was) and was.has_tunnel(tunnel) {
+    is_sound(index.contents)
+      and sets_open(was, index.contents, tunnel, true)
+      and (result is :joined) == not was.joins_ends_of(tunnel)
+  }
+
   if index.state_of(tunnel) != :closed { panic("only a closed tunnel is opened") }
   (from, to) = index.places_of(tunnel)
-  if are_connected(edit index, from, to) {
+  is_spare = are_connected(edit index, from, to)
+  proof if index.agrees and is_sound(was) and was.has_tunnel(tunnel) {
+    closed_tunnel_can_open(was, tunnel)
+  }
+
+  if is_spare {
     add_spare(edit index, tunnel)
+    proof if index.agrees and is_sound(was) and was.has_tunnel(tunnel) {
+      spare_inside_is_sound(was, index.contents, tunnel, :spare)
+    }
+
     :already_joined
   } else {
     link(edit index, tunnel)
@@ -233,6 +364,16 @@ pub fn open(edit index: Index, tunnel: Tunnel) -> Opening {
 
 // The tunnel has to be open.
 pub fn close(edit index: Index, tunnel: Tunnel) -> Closing {
+  spec was = old index.contents
+  claim if index.agrees { old index.agrees }
+
+  // A region is declared split exactly when no route of open tunnels is left between its sides.
+  claim if succeeds and index.agrees and is_sound(was) and was.has_tunnel(tunnel) {
+    is_sound(index.contents)
+      and sets_open(was, index.contents, tunnel, false)
+      and (result is :split) == not index.contents.joins_ends_of(tunnel)
+  }
+
   // A region is only declared split once the search has come up empty.
   claim if succeeds and result is :split { find_replacement returned none }
 
@@ -245,16 +386,15 @@ pub fn close(edit index: Index, tunnel: Tunnel) -> Closing {
     :closed => panic("only an open tunnel is closed")
     :spare => {
       remove_spare(edit index, tunnel)
+      proof if index.agrees and is_sound(was) and was.has_tunnel(tunnel) {
+        spare_inside_is_sound(was, index.contents, tunnel, :closed)
+      }
+
       :was_spare
     }
     :in_tree => {
       cut(edit index, tunnel)
-      (smaller, _) = ends_by_size(edit index, tunnel)
-      side = region_of(edit index, index.place_at(smaller))
-      spare_ends = index.total(side).spare_ends
-      replacement = find_replacement(edit index, side, spare_ends) else return :split
-      remove_spare(edit index, replacement)
-      link(edit index, replacement)
+      replacement = mend(edit index, tunnel) else return :split
       :replaced(replacement)
     }
   }

@@ -77,6 +77,12 @@ pub spec fn sets_state(before: Contents, after: Contents, tunnel: Tunnel, state:
   }
 }
 
+pub spec fn sets_open(before: Contents, after: Contents, tunnel: Tunnel, is_open: Bool) -> Bool {
+  keeps_records(before, after) and every other: Tunnel {
+    after.is_open(other) == if other == tunnel { is_open } else { before.is_open(other) }
+  }
+}
+
 // The place is in a region that one of the tunnel's ends is in.
 pub spec fn is_beside(contents: Contents, tunnel: Tunnel, place: Place) -> Bool {
   region = contents.region(place)

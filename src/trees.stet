@@ -481,3 +481,28 @@ pub proof fn adds_a_place(layout: Layout, tree: Links, place: Place, tour: Tour)
   unfold tours_are_joined(layout, tree)
   unfold tours_are_joined(after, tree)
 }
+
+pub proof fn same_links_have_same_tours(layout: Layout, tree: Links, same: Links) {
+  require are_tours_of(layout, tree), every tunnel: Tunnel { same.get(tunnel) == tree.get(tunnel) }
+  claim are_tours_of(layout, same)
+
+  unfold are_tours_of(layout, tree)
+  prove every divider, _ in same {
+    every tunnel, link in same { is_nested(layout, divider, tunnel, link) }
+  } by {
+    two_nest(layout, tree, divider, tunnel, link)
+  }
+
+  prove every first: Place {
+    every last: Place {
+      if layout.share_a_tour(:place(first), :place(last)) { are_joined(same, first, last) }
+    }
+  } by {
+    tours_are_exact(layout, tree, first, last)
+    routes.more_links_join_more(tree, same, first, last)
+  }
+
+  unfold all_nest(layout, same)
+  unfold tours_are_joined(layout, same)
+  unfold are_tours_of(layout, same)
+}
