@@ -98,7 +98,7 @@ pub spec fn Contents.explains_answer(self, answer: Answer) -> Bool {
 }
 
 spec fn lists_keys<K: Key, V>(keys: [K], map: SpecMap<K, V>) -> Bool {
-  every key in keys { map.has(key) } and every key, _ in map { keys.has(key) }
+  every key in keys { map.has(key) } and every key, _ in map { keys.count_of(key) == 1 }
 }
 
 // A walk goes on to a later place that's wanted, and passes none on its way.

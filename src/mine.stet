@@ -1,9 +1,15 @@
 // A mine's edits and questions, by name, with the work areas that each edit affects.
+part proofs/mine
+
+import ./contents { Contents }
 import ./edits { Edit, Kind, Name, Outcome, Refusal, Report }
 import ./forest
 import ./index { Index }
+import ./meaning { has_way_out, is_in_order, lists }
 import ./records { Place, Tunnel }
-import ./tours { Tally }
+import ./soundness
+import ./tours { Tally, Tour }
+import ./trees
 
 fn place_named(edit index: Index, name: Name) -> Place {
   index.find_place(name) else fail Refusal.unknown_place(name)
@@ -14,11 +20,38 @@ fn tunnel_named(edit index: Index, name: Name) -> Tunnel {
 }
 
 pub fn are_connected(edit index: Index, first: Name, second: Name) -> Bool {
+  spec mine = old index.contents
+  claim if index.agrees { old index.agrees }
+
+  // Two places are reported connected exactly when a route of open tunnels joins them.
+  claim if succeeds and index.agrees and is_in_order(mine) {
+    mine.places.get(first) is some(from)
+      and mine.places.get(second) is some(to)
+      and result == mine.are_joined(from, to)
+  }
+
+  // Only a name that isn't on file is refused.
+  claim if fails Refusal and index.agrees and is_in_order(mine) {
+    not mine.places.has(first) or not mine.places.has(second)
+  }
+
   forest.are_connected(edit index, place_named(edit index, first), place_named(edit index, second))
 }
 
 fn reaches_exit(edit index: Index, place: Place) -> Bool {
-  index.total(forest.region_of(edit index, place)).exits > 0
+  spec mine = old index.contents
+  claim if index.agrees { old index.agrees }
+  claim if succeeds and index.agrees and is_in_order(mine) and mine.has_place(place) {
+    result == has_way_out(mine, place)
+  }
+
+  region = forest.region_of(edit index, place)
+  total = index.total(region)
+  proof if is_in_order(mine) and mine.has_place(place) {
+    exit_totals_are_exact(mine, place, region, total)
+  }
+
+  total.exits > 0
 }
 
 // Returns the work areas in this place's region, in order of name.
@@ -73,6 +106,12 @@ fn add_tunnel(edit index: Index, name: Name, from: Name, to: Name) -> Report? {
 }
 
 pub fn kind_of(edit index: Index, place: Place) -> Kind {
+  spec mine = old index.contents
+  claim if index.agrees { old index.agrees }
+  claim if succeeds and index.has_agreed(mine) and mine.has_place(place) {
+    result == meaning.kind_of(mine, place)
+  }
+
   tally = index.tally_of(place)
   if tally.exits > 0 { :exit } else if tally.areas > 0 { :area } else { :junction }
 }
@@ -120,19 +159,81 @@ pub fn apply(edit index: Index, change: Edit) -> Report? {
 pub data Status { with_exit: List<Text>, cut_off: List<Text>, closed_tunnels: List<Text> }
 
 pub fn status(edit index: Index) -> Status {
-  var status = Status { with_exit: [], cut_off: [], closed_tunnels: [] }
-  for place in index.all_places() {
+  spec mine = old index.contents
+  claim if index.agrees { old index.agrees }
+  claim if succeeds and index.agrees and is_in_order(mine) {
+    lists(result.with_exit, name => meaning.has_exit(mine, name))
+      and lists(result.cut_off, name => meaning.is_cut_off(mine, name))
+      and lists(result.closed_tunnels, name => meaning.is_closed(mine, name))
+  }
+
+  (with_exit, cut_off) = all_areas(edit index)
+  Status { with_exit, cut_off, closed_tunnels: closed_tunnels(edit index) }
+}
+
+// Returns the work areas that have a way out, and then those that don't.
+fn all_areas(edit index: Index) -> (List<Text>, List<Text>) {
+  spec mine = old index.contents
+  claim if index.agrees { old index.agrees }
+  claim if succeeds and index.agrees and is_in_order(mine) {
+    lists(result.0, name => meaning.has_exit(mine, name))
+      and lists(result.1, name => meaning.is_cut_off(mine, name))
+  }
+
+  places = index.all_places()
+  spec agreed = index.agrees
+  var with_exit = List<Text>(), cut_off = List<Text>()
+  for done, place in places {
+    invariant if index.agrees { agreed }
+    invariant if index.agrees and is_in_order(mine) {
+      every name: Text {
+        times = if meaning.area_named(mine, name) is some(area) {
+          places[..done].count_of(area)
+        } else {
+          0
+        }
+
+        with_exit.count_of(name) == if meaning.has_exit(mine, name) { times } else { 0 }
+          and cut_off.count_of(name) == if meaning.is_cut_off(mine, name) { times } else { 0 }
+      }
+    }
+
     if kind_of(edit index, place) != :area { continue }
-    edit names = if reaches_exit(edit index, place) { status.with_exit } else { status.cut_off }
+    edit names = if reaches_exit(edit index, place) { with_exit } else { cut_off }
     names.push(index.place_name(place))
   }
 
-  for tunnel in index.all_tunnels() {
-    if index.state_of(tunnel) == :closed { status.closed_tunnels.push(index.tunnel_name(tunnel)) }
+  with_exit.sort()
+  cut_off.sort()
+  (with_exit, cut_off)
+}
+
+fn closed_tunnels(edit index: Index) -> List<Text> {
+  spec mine = old index.contents
+  claim if index.agrees { old index.agrees }
+  claim if succeeds and index.agrees and is_in_order(mine) {
+    lists(result, name => meaning.is_closed(mine, name))
   }
 
-  status.with_exit.sort()
-  status.cut_off.sort()
-  status.closed_tunnels.sort()
-  status
+  tunnels = index.all_tunnels()
+  spec agreed = index.agrees
+  var names = List<Text>()
+  for done, tunnel in tunnels {
+    invariant if index.agrees { agreed }
+    invariant if index.agrees and is_in_order(mine) {
+      every name: Text {
+        names.count_of(name)
+          == if meaning.is_closed(mine, name) {
+            tunnels[..done].count_of(mine.tunnels[name])
+          } else {
+            0
+          }
+      }
+    }
+
+    if index.state_of(tunnel) == :closed { names.push(index.tunnel_name(tunnel)) }
+  }
+
+  names.sort()
+  names
 }

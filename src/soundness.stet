@@ -44,6 +44,9 @@ pub spec fn is_forest(contents: Contents) -> Bool {
 
 pub spec fn is_sound(contents: Contents) -> Bool {
   opaque
+
+  claim if result { has_records(contents) and contents.layout.is_well_formed() }
+
   is_forest(contents) and every tunnel, _ in contents.links {
     if contents.state(tunnel) == :spare { is_inside_a_region(contents, tunnel) }
   }
@@ -107,4 +110,21 @@ pub spec fn is_parted_at(contents: Contents, tunnel: Tunnel) -> Bool {
         is_beside(contents, tunnel, link.from) and is_beside(contents, tunnel, link.to)
       }
     }
+}
+
+// Each name stands for a record of its own, and no place is both a work area and an exit.
+pub spec fn has_names(contents: Contents) -> Bool {
+  are_distinct(contents.places)
+    and are_distinct(contents.tunnels)
+    and every _, place in contents.places { contents.has_place(place) }
+    and every _, tunnel in contents.tunnels { contents.has_tunnel(tunnel) }
+    and every place: Place {
+      contents.tally(place).areas == 0 or contents.tally(place).exits == 0
+    }
+}
+
+pub spec fn are_distinct<T: Key>(names: SpecMap<Text, T>) -> Bool {
+  every name, record in names {
+    every other, other_record in names { name == other or record != other_record }
+  }
 }
