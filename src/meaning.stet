@@ -1,7 +1,7 @@
 // What the mine's edits, answers and reports mean, in terms of names and routes of open tunnels.
 // The claims in mine.stet are written in these words.
 import ./contents { Contents }
-import ./edits { Kind }
+import ./edits { Kind, Report }
 import ./records { Place }
 import ./soundness
 
@@ -44,4 +44,12 @@ pub spec fn lists(names: [Text], is_listed: fn(Text) -> Bool) -> Bool {
   every name: Text {
     names.count_of(name) == if is_listed(name) { 1 } else { 0 }
   }
+}
+
+// The report names just the work areas that were cut off from every exit, or reconnected to one.
+// An edit that has no report changed nothing.
+pub spec fn is_report_of(before: Contents, after: Contents, report: Report?) -> Bool {
+  Report { cut_off, reconnected, .. } = report else return identical(after, before)
+  lists(cut_off, name => is_cut_off(after, name) and not is_cut_off(before, name))
+    and lists(reconnected, name => has_exit(after, name) and is_cut_off(before, name))
 }

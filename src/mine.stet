@@ -4,12 +4,12 @@ part proofs/mine
 import ./contents { Contents }
 import ./edits { Edit, Kind, Name, Outcome, Refusal, Report }
 import ./forest
-import ./index { Index }
+import ./index { End, Index }
 import ./meaning { has_way_out, is_in_order, lists }
 import ./records { Place, Tunnel }
+import ./routes
 import ./soundness
 import ./tours { Tally, Tour }
-import ./trees
 
 fn place_named(edit index: Index, name: Name) -> Place {
   index.find_place(name) else fail Refusal.unknown_place(name)
@@ -56,8 +56,25 @@ fn reaches_exit(edit index: Index, place: Place) -> Bool {
 
 // Returns the work areas in this place's region, in order of name.
 fn areas_around(edit index: Index, place: Place) -> List<Text> {
-  var names = List<Text>(), walk = index.walk(forest.region_of(edit index, place), :areas)
-  while index.next_place(edit walk) is some(area) { names.push(index.place_name(area)) }
+  spec mine = old index.contents
+  claim if index.agrees { old index.agrees }
+  claim if succeeds and index.agrees and is_in_order(mine) and mine.has_place(place) {
+    lists(result, name => is_area_around(mine, place, name))
+  } by {
+    region_is_exact(mine, place)
+  }
+
+  region = forest.region_of(edit index, place)
+  spec agreed = index.agrees
+  var names = List<Text>(), walk = index.walk(region, :areas)
+  while index.next_place(edit walk) is some(area) {
+    invariant if index.agrees { agreed }
+    invariant if index.agrees and is_in_order(mine) and mine.has_place(place) {
+      has_listed(mine, region, walk.visited, names)
+    }
+
+    names.push(index.place_name(area))
+  }
 
   names.sort()
   names
@@ -66,6 +83,12 @@ fn areas_around(edit index: Index, place: Place) -> List<Text> {
 // Returns the work areas whose only way out would be this closed tunnel. They are the ones that
 // its closing has cut off, and that its opening would reconnect.
 fn areas_depending_on(edit index: Index, tunnel: Tunnel) -> List<Text> {
+  spec mine = old index.contents
+  claim if index.agrees { old index.agrees }
+  claim if succeeds and index.agrees and is_in_order(mine) and mine.has_tunnel(tunnel) {
+    lists(result, name => is_area_depending_on(mine, tunnel, name))
+  }
+
   (from, to) = index.places_of(tunnel)
   match (reaches_exit(edit index, from), reaches_exit(edit index, to)) {
     (true, false) => areas_around(edit index, to)
@@ -75,17 +98,49 @@ fn areas_depending_on(edit index: Index, tunnel: Tunnel) -> List<Text> {
 }
 
 fn open(edit index: Index, tunnel: Tunnel) -> Report? {
+  spec was = old index.contents
+  claim if index.agrees { old index.agrees }
+  claim if succeeds and index.agrees and is_in_order(was) and was.has_tunnel(tunnel) {
+    is_in_order(index.contents)
+      and soundness.sets_open(was, index.contents, tunnel, true)
+      and meaning.is_report_of(was, index.contents, result)
+      and (result is none) == was.is_open(tunnel)
+      and not (result?.outcome is some(:region_split))
+  }
+
   if index.state_of(tunnel) != :closed { return none }
   reconnected = areas_depending_on(edit index, tunnel)
-  match forest.open(edit index, tunnel) {
+  opening = forest.open(edit index, tunnel)
+  proof if differ_by(was, index.contents, tunnel) {
+    tunnel_decides_its_areas(was, index.contents, tunnel)
+  }
+
+  match opening {
     :joined => Report { outcome: :regions_joined, reconnected }
     :already_joined => Report { outcome: :spare_opened }
   }
 }
 
 fn close(edit index: Index, tunnel: Tunnel) -> Report? {
+  spec was = old index.contents
+  claim if index.agrees { old index.agrees }
+  claim if succeeds and index.agrees and is_in_order(was) and was.has_tunnel(tunnel) {
+    is_in_order(index.contents)
+      and soundness.sets_open(was, index.contents, tunnel, false)
+      and meaning.is_report_of(was, index.contents, result)
+      and (result is none) == not was.is_open(tunnel)
+      and if result is some(report) {
+        (report.outcome is :region_split) == not index.contents.joins_ends_of(tunnel)
+      }
+  }
+
   if index.state_of(tunnel) == :closed { return none }
-  match forest.close(edit index, tunnel) {
+  closing = forest.close(edit index, tunnel)
+  proof if differ_by(index.contents, was, tunnel) {
+    tunnel_decides_its_areas(index.contents, was, tunnel)
+  }
+
+  match closing {
     :was_spare => Report { outcome: :spare_closed }
     :replaced(by) => Report { outcome: :replaced(index.tunnel_name(by)) }
     :split => Report { outcome: :region_split, cut_off: areas_depending_on(edit index, tunnel) }
