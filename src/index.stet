@@ -62,6 +62,8 @@ pub type Index {
 
 // Returns the index of a mine that has nothing in it.
 pub fn Index.new(capacity: Capacity = tours.max_capacity) -> Index {
+  claim if succeeds { result.agrees and identical(result.contents, Contents {}) }
+
   var pager = Pager.new()
   pager.set_header(:node_capacity, u32(capacity))
   Index { pager }

@@ -1,13 +1,23 @@
 // What the mine's edits, answers and reports mean, in terms of names and routes of open tunnels.
 // The claims in mine.stet are written in these words.
 import ./contents { Contents }
-import ./edits { Kind, Report }
+import ./edits { Edit, Kind, Report }
 import ./records { Place }
+import ./routes { Link }
 import ./soundness
+import ./trees
 
 // A new index is in order, and every edit keeps it so.
 pub spec fn is_in_order(mine: Contents) -> Bool {
   soundness.is_sound(mine) and soundness.has_names(mine)
+}
+
+pub proof fn empty_mine_is_in_order() {
+  claim is_in_order(Contents {})
+
+  unfold soundness.is_sound(Contents {})
+  unfold soundness.lists_spares(Contents {})
+  trees.no_tours_for_no_links(soundness.tree(Contents {}))
 }
 
 pub spec fn kind_of(mine: Contents, place: Place) -> Kind {
@@ -52,4 +62,78 @@ pub spec fn is_report_of(before: Contents, after: Contents, report: Report?) -> 
   Report { cut_off, reconnected, .. } = report else return identical(after, before)
   lists(cut_off, name => is_cut_off(after, name) and not is_cut_off(before, name))
     and lists(reconnected, name => has_exit(after, name) and is_cut_off(before, name))
+}
+
+// The edit names something that isn't on file, or gives a tunnel places that it can't have.
+pub spec fn is_refused(mine: Contents, change: Edit) -> Bool {
+  match change {
+    :place(_, _) => false
+    :tunnel(name, from, to) => {
+      (some(start), some(end)) = (mine.places.get(from), mine.places.get(to)) else return true
+      known = mine.tunnels.get(name) else return from == to
+      from == to
+        or (mine.links.get(known) != Link { from: start, to: end }
+          and mine.links.get(known) != Link { from: end, to: start })
+    }
+    :open(name) | :close(name) => not mine.tunnels.has(name)
+  }
+}
+
+// The edit has been made, and nothing else has changed but the trees.
+pub spec fn is_made(before: Contents, after: Contents, change: Edit) -> Bool {
+  match change {
+    :place(kind, name) => sets_kind(before, after, name, kind)
+    :tunnel(name, from, to) => {
+      if before.tunnels.has(name) { return identical(after, before) }
+      (some(start), some(end)) = (before.places.get(from), before.places.get(to)) else return false
+      tunnel = after.tunnels.get(name) else return false
+      not before.has_tunnel(tunnel)
+        and soundness.sets_open(
+          before.after(:tunnel_added(name, tunnel, start, end)),
+          after,
+          tunnel,
+          true,
+        )
+    }
+    :open(name) | :close(name) => before.tunnels.get(name) is some(tunnel)
+      and soundness.sets_open(before, after, tunnel, change is :open(_))
+  }
+}
+
+// The place is added if it's new.
+pub spec fn sets_kind(before: Contents, after: Contents, name: Text, kind: Kind) -> Bool {
+  place = after.places.get(name) else return false
+  kind_of(after, place) == kind
+    and if before.places.has(name) {
+      before.places.get(name) == place
+    } else {
+      not before.has_place(place)
+    }
+    and every other: Text {
+      other == name or after.places.get(other) == before.places.get(other)
+    }
+    and every other: Place {
+      other == place or kind_of(after, other) == kind_of(before, other)
+    }
+    and identical(
+      (after.tunnels, after.links, after.states),
+      (before.tunnels, before.links, before.states),
+    )
+}
+
+// The edit closed a tunnel, and no route is left between its ends.
+pub spec fn is_split(before: Contents, after: Contents, change: Edit) -> Bool {
+  change is :close(name)
+    and before.tunnels.get(name) is some(tunnel)
+    and before.is_open(tunnel)
+    and not after.joins_ends_of(tunnel)
+}
+
+// All that holds once an edit has succeeded.
+pub spec fn is_applied(before: Contents, after: Contents, change: Edit, report: Report?) -> Bool {
+  not is_refused(before, change)
+    and is_made(before, after, change)
+    and is_in_order(after)
+    and is_report_of(before, after, report)
+    and (report?.outcome is some(:region_split)) == is_split(before, after, change)
 }

@@ -5,11 +5,12 @@ import ./contents { Contents }
 import ./edits { Edit, Kind, Name, Outcome, Refusal, Report }
 import ./forest
 import ./index { End, Index }
-import ./meaning { has_way_out, is_in_order, lists }
+import ./meaning { has_way_out, is_applied, is_in_order, lists }
 import ./records { Place, Tunnel }
 import ./routes
 import ./soundness
 import ./tours { Tally, Tour }
+import ./trees
 
 fn place_named(edit index: Index, name: Name) -> Place {
   index.find_place(name) else fail Refusal.unknown_place(name)
@@ -149,6 +150,17 @@ fn close(edit index: Index, tunnel: Tunnel) -> Report? {
 
 // Adding a tunnel again changes nothing, and so doesn't reopen one that has closed since.
 fn add_tunnel(edit index: Index, name: Name, from: Name, to: Name) -> Report? {
+  spec was = old index.contents
+  spec change = Edit.tunnel(name, from, to)
+  claim if index.agrees { old index.agrees }
+  claim if succeeds and index.agrees and is_in_order(was) {
+    is_applied(was, index.contents, change, result)
+  }
+
+  claim if fails Refusal and index.agrees and is_in_order(was) {
+    meaning.is_refused(was, change) and identical(index.contents, was)
+  }
+
   (start, end) = (place_named(edit index, from), place_named(edit index, to))
   if start == end { fail Refusal.same_place_twice(name) }
   if index.find_tunnel(name) is some(known) {
@@ -157,7 +169,12 @@ fn add_tunnel(edit index: Index, name: Name, from: Name, to: Name) -> Report? {
     fail Refusal.tunnel_goes_elsewhere(name, index.place_name(first), index.place_name(second))
   }
 
-  open(edit index, index.add_tunnel(name, start, end))
+  tunnel = index.add_tunnel(name, start, end)
+  proof if index.agrees and is_in_order(was) {
+    closed_tunnel_changes_nothing(was, name, tunnel, start, end)
+  }
+
+  open(edit index, tunnel)
 }
 
 pub fn kind_of(edit index: Index, place: Place) -> Kind {
@@ -172,9 +189,23 @@ pub fn kind_of(edit index: Index, place: Place) -> Kind {
 }
 
 fn set_kind(edit index: Index, place: Place, kind: Kind, take outcome: Outcome) -> Report {
+  spec was = old index.contents
+  spec is_new_kind = kind != :area or meaning.kind_of(was, place) != :area
+  claim if index.agrees { old index.agrees }
+  claim if succeeds { result.outcome == outcome }
+  claim if succeeds and index.agrees and is_in_order(was) and was.has_place(place) and is_new_kind {
+    identical(index.contents, with_kind(was, place, kind))
+      and is_in_order(index.contents)
+      and meaning.is_report_of(was, index.contents, result)
+  }
+
   had_exit = reaches_exit(edit index, place)
   (areas, exits) = (u32(Int(kind == :area)), u32(Int(kind == :exit)))
   index.retally(place, tally => Tally { ..tally, areas, exits })
+  proof if index.agrees and is_in_order(was) and was.has_place(place) {
+    kind_affects_one_region(was, place, kind)
+    prove identical(index.contents, with_kind(was, place, kind))
+  }
 
   match (had_exit, reaches_exit(edit index, place)) {
     (true, false) => Report { outcome, cut_off: areas_around(edit index, place) }
@@ -184,10 +215,34 @@ fn set_kind(edit index: Index, place: Place, kind: Kind, take outcome: Outcome) 
   }
 }
 
-fn set_place(edit index: Index, kind: Kind, name: Name) -> Report? {
-  known = index.find_place(name)
-    else return set_kind(edit index, index.add_place(name), kind, :place_added)
+// The new place is a junction, and a region of its own.
+fn add_place(edit index: Index, name: Name) -> Place {
+  spec was = old index.contents
+  claim if index.agrees { old index.agrees }
+  claim if succeeds and index.agrees and is_in_order(was) and not was.places.has(name) {
+    is_in_order(index.contents)
+      and index.contents.places.get(name) == result
+      and meaning.sets_kind(was, index.contents, name, :junction)
+      and has_same_areas(was, index.contents)
+  }
 
+  place = index.add_place(name)
+  proof if index.agrees and is_in_order(was) and not was.places.has(name) {
+    junction_changes_nothing(was, name, place, index.contents.region(place) else never)
+  }
+
+  place
+}
+
+fn set_place(edit index: Index, kind: Kind, name: Name) -> Report? {
+  spec was = old index.contents
+  claim if index.agrees { old index.agrees }
+  claim if succeeds and index.agrees and is_in_order(was) {
+    is_applied(was, index.contents, :place(kind, name), result)
+  }
+
+  known = index.find_place(name)
+    else return set_kind(edit index, add_place(edit index, name), kind, :place_added)
   if kind_of(edit index, known) == kind { return none }
   set_kind(edit index, known, kind, :kind_changed)
 }
@@ -195,6 +250,17 @@ fn set_place(edit index: Index, kind: Kind, name: Name) -> Report? {
 // Returns none if the mine was already as the edit would leave it. A refusal changes nothing, but
 // after any other failure the edit may be half done, and the index has to be dropped.
 pub fn apply(edit index: Index, change: Edit) -> Report? {
+  spec was = old index.contents
+  claim if index.agrees { old index.agrees }
+  claim if succeeds and index.agrees and is_in_order(was) {
+    is_applied(was, index.contents, change, result)
+  }
+
+  // An edit is only refused for a reason, and then it changes nothing.
+  claim if fails Refusal and index.agrees and is_in_order(was) {
+    meaning.is_refused(was, change) and identical(index.contents, was)
+  }
+
   // A split is only reported if the forest declared one, and no failure of a closing is hidden.
   claim if succeeds and result is some(report) and report.outcome is :region_split {
     forest.close returned :split

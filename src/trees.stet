@@ -506,3 +506,8 @@ pub proof fn same_links_have_same_tours(layout: Layout, tree: Links, same: Links
   unfold tours_are_joined(layout, same)
   unfold are_tours_of(layout, same)
 }
+
+pub proof fn no_tours_for_no_links(tree: Links) {
+  require every tunnel: Tunnel { not tree.has(tunnel) }
+  claim are_tours_of(Layout {}, tree)
+}

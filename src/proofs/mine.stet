@@ -115,3 +115,134 @@ proof fn tunnel_decides_its_areas(closed: Contents, opened: Contents, tunnel: Tu
     joined_places_share_ways_out(closed, closed.links[tunnel].from, closed.links[tunnel].to)
   }
 }
+
+// Adding places and tunnels
+
+spec fn has_same_areas(before: Contents, after: Contents) -> Bool {
+  every name: Text {
+    meaning.is_cut_off(after, name) == meaning.is_cut_off(before, name)
+      and meaning.has_exit(after, name) == meaning.has_exit(before, name)
+  }
+}
+
+proof fn ways_out_stay(before: Contents, after: Contents, place: Place) {
+  spec (fewer, more) = (before.open_tunnels(), after.open_tunnels())
+
+  require every tunnel: Tunnel { more.get(tunnel) == fewer.get(tunnel) }
+  require every exit: Place {
+    if before.are_joined(place, exit) {
+      (meaning.kind_of(after, exit) == :exit) == (meaning.kind_of(before, exit) == :exit)
+    }
+  }
+
+  claim has_way_out(after, place) == has_way_out(before, place)
+
+  prove every exit: Place {
+    after.are_joined(place, exit) == before.are_joined(place, exit)
+  } by {
+    routes.more_links_join_more(fewer, more, place, exit)
+    routes.more_links_join_more(more, fewer, place, exit)
+  }
+
+  unfold has_way_out(after, place)
+  unfold has_way_out(before, place)
+}
+
+proof fn closed_tunnel_changes_nothing(
+  was: Contents,
+  name: Text,
+  tunnel: Tunnel,
+  from: Place,
+  to: Place,
+) {
+  require is_in_order(was),
+    not was.tunnels.has(name),
+    not was.has_tunnel(tunnel),
+    was.has_place(from),
+    was.has_place(to)
+
+  spec now = was.after(:tunnel_added(name, tunnel, from, to))
+  claim is_in_order(now), has_same_areas(was, now)
+
+  unfold soundness.is_sound(was)
+  trees.same_links_have_same_tours(was.layout, soundness.tree(was), soundness.tree(now))
+  prove soundness.lists_spares(now) by {
+    unfold soundness.lists_spares(was)
+    unfold soundness.lists_spares(now)
+  }
+
+  prove soundness.is_sound(now) by { unfold soundness.is_sound(now) }
+  prove every place: Place { has_way_out(now, place) == has_way_out(was, place) } by {
+    ways_out_stay(was, now, place)
+  }
+}
+
+proof fn junction_changes_nothing(was: Contents, name: Text, place: Place, tour: Tour) {
+  require is_in_order(was),
+    not was.places.has(name),
+    was.explains_change(:place_added(name, place, tour))
+
+  spec now = was.after(:place_added(name, place, tour))
+  claim is_in_order(now), has_same_areas(was, now)
+
+  unfold soundness.is_sound(was)
+  trees.adds_a_place(was.layout, soundness.tree(was), place, tour)
+  trees.same_links_have_same_tours(now.layout, soundness.tree(was), soundness.tree(now))
+  prove soundness.lists_spares(now) by {
+    unfold soundness.lists_spares(was)
+    unfold soundness.lists_spares(now)
+  }
+
+  prove soundness.is_sound(now) by { unfold soundness.is_sound(now) }
+  prove every other: Place { has_way_out(now, other) == has_way_out(was, other) } by {
+    ways_out_stay(was, now, other)
+  }
+}
+
+// Changing a place's kind
+
+spec fn with_kind(mine: Contents, place: Place, kind: Kind) -> Contents {
+  tally = Tally {
+    ..mine.tally(place),
+    areas: u32(Int(kind == :area)),
+    exits: u32(Int(kind == :exit)),
+  }
+
+  Contents { ..mine, tallies: mine.tallies.with_entry(place, tally) }
+}
+
+// Only the place's own region can gain or lose its way out.
+proof fn kind_affects_one_region(was: Contents, place: Place, kind: Kind) {
+  require is_in_order(was), was.has_place(place)
+
+  spec now = with_kind(was, place, kind)
+  claim is_in_order(now)
+  claim if kind == :exit { has_way_out(now, place) }
+  claim if kind != :exit and has_way_out(now, place) { has_way_out(was, place) }
+  claim every other: Place {
+    if now.are_joined(place, other) {
+      has_way_out(was, other) == has_way_out(was, place)
+        and has_way_out(now, other) == has_way_out(now, place)
+    } else {
+      other != place and has_way_out(now, other) == has_way_out(was, other)
+    }
+  } by {
+    joined_places_share_ways_out(was, place, other)
+    joined_places_share_ways_out(now, place, other)
+    routes.joined_both_ways(was.open_tunnels(), place, other)
+    if not was.are_joined(place, other) { ways_out_stay(was, now, other) }
+  }
+
+  unfold soundness.is_sound(was)
+  trees.same_links_have_same_tours(was.layout, soundness.tree(was), soundness.tree(now))
+  prove soundness.lists_spares(now) by {
+    unfold soundness.lists_spares(was)
+    unfold soundness.lists_spares(now)
+  }
+
+  prove soundness.is_sound(now) by { unfold soundness.is_sound(now) }
+  prove identical(now.open_tunnels(), was.open_tunnels())
+  routes.joined_to_itself(was.open_tunnels(), place)
+  unfold has_way_out(now, place)
+  unfold has_way_out(was, place)
+}
