@@ -15,6 +15,29 @@ pub data BadLine { number: Int, message: Text }
 pub data Reply { text: Text, not_installed: io.Error? = none }
 
 fn perform(edit session: Session, step: Step, is_drill: Bool) -> Text {
+  // The text is worded from what the mine said about this very step.
+  claim if succeeds {
+    match step {
+      :change(change) => any mine.apply(_, asked) returned made {
+        asked == change
+          and result == match made {
+            none => wording.unchanged(change)
+            some(report) if is_drill => wording.report(change, report)
+            some(report) => wording.journaled(session.edit_count(), change, report)
+          }
+      }
+      :connected(first, second) => any mine.are_connected(_, from, to) returned answer {
+        from == first and to == second and result == wording.connection(first, second, answer)
+      }
+      :status => any mine.status(_) returned found { result == wording.status(found) }
+    }
+  }
+
+  claim if succeeds { mine.apply never failed }
+  claim if succeeds and (old session.has_edits() or mine.apply returned some(_)) {
+    session.has_edits()
+  }
+
   match step {
     :change(change) => match session.apply(change) {
       none => wording.unchanged(change)

@@ -116,6 +116,21 @@ pub fn open(folder: Path, access: Access) -> Session {
 
 // Returns the edit's report, or none if it changed nothing. Only a change is journaled.
 pub fn Session.apply(edit self, change: Edit) -> Report? {
+  // The report that's returned, and the one that's journaled, are the mine's own for this edit.
+  claim if succeeds { last mine.apply(_, change) returned made and made == result }
+  claim before journal.append(_, _, entry) {
+    entry.change == change
+      and last mine.apply(_, change) returned some(made)
+      and made == entry.report
+  }
+
+  claim if succeeds {
+    journal.append.calls.size == if result is none { 0 } else { 1 }
+  }
+
+  claim if succeeds { mine.apply never failed and mine.apply.calls.size == 1 }
+  claim if succeeds and (old @has_edits() or result is not none) { @has_edits() }
+
   report = try mine.apply(edit @index, change)
   journal.append(edit @entries, edit @end, Entry { change, report })
   report
