@@ -37,4 +37,5 @@
   warning. Questions still work, and edits fail until the copy does.
 - An edit whose command was killed, or exited with 4, survives a power cut once a question or
   `journal` has shown it. If the disk still can't sync, they answer anyway, and it may not.
+- An index from before the last finished edit is refused, even while a commit waits to be copied.
 - `rebuild` refuses a journal with fewer edits than a readable index has seen.

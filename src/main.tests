@@ -377,3 +377,27 @@ test "another mine's journal is refused beside a commit that wasn't installed" w
     )
   })
 }
+
+test "an index from an older backup is refused beside a commit that wasn't installed"
+    with scenarios {
+  with_mine(() => {
+    // These put the last edit on other pages than the closure's.
+    expect run_script("apply", List.filled_by(40, i => "area heading-{i}\n").join("")).exit_code
+      == 0
+    older = contents("pit/index")
+    prints("close decline", "#47 close decline: region split\n  cut off: stope\n")
+    expect run_on_failing_disk(2, "junction heading-39").exit_code == 0
+    scenarios.write_file("pit/index", older)
+
+    before = mine_files()
+    fails_with(
+      each("connected plat portal", "status", "area sump"),
+      3,
+      "the journal isn't the one that the index was made from",
+    )
+    expect mine_files() == before
+
+    prints("rebuild", "The index was rebuilt from 48 edits.\n")
+    prints("connected plat portal", "plat and portal are not connected\n")
+  })
+}

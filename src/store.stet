@@ -89,17 +89,40 @@ fn verify_journal_end(folder: Path, mark: Mark) {
   if last?.le32(0) != mark.checksum { fail Error.journal_differs }
 }
 
+// Returns where the index's own file says that the journal ends, unless it's missing or its header
+// is damaged.
+fn mark_in_index_file(folder: Path) -> Mark? {
+  var index = Pager.open(open_if_present(index_path(folder)), [])
+  some(read_mark(edit index)) catch pager.Error(_) { none }
+}
+
+// A commit only has the pages that changed, so the rest have to be from just before it. The header
+// may be the commit's own already, or torn, if installing it was interrupted.
+fn verify_index_awaits(folder: Path, saved: Commit) {
+  if saved.index_size == 0 { return }
+  mark = mark_in_index_file(folder) else return
+  if mark.offset != saved.journal_size and mark.offset != saved.journal_size + saved.entries.size {
+    fail Error.journal_differs
+  }
+}
+
 // Waits for the lock. Opening to read changes no file, even after a crash.
 pub fn open(folder: Path, access: Access) -> Session {
   lock = lock_folder(folder, access)
   if not has_mine_files(folder) { fail Error.no_mine }
-  if access is :write { commit.recover(folder) }
 
-  pending = commit.load(folder)
-  if pending is not none {
-    // Its writer may have stopped before the commit's name was durable, and a power cut mustn't
-    // take back what a reader has seen. Questions still get answers on a disk that can't sync.
-    io.sync(folder) catch _ {}
+  var pending = commit.load(folder)
+  if pending is some(saved) {
+    verify_index_awaits(folder, saved)
+    match access {
+      :write => {
+        commit.recover(folder)
+        pending = none
+      }
+      // Its writer may have stopped before the commit's name was durable, and a power cut mustn't
+      // take back what a reader has seen. Questions still get answers on a disk that can't sync.
+      :read => io.sync(folder) catch _ {}
+    }
   }
 
   file = open_if_present(index_path(folder))
@@ -205,13 +228,6 @@ pub fn create(folder: Path) -> io.Error? {
   })
 }
 
-// Returns how many edits the index says there have been, unless it's missing or its header is
-// damaged.
-fn edits_known_to_index(folder: Path) -> Int? {
-  var index = Pager.open(open_if_present(index_path(folder)), [])
-  some(read_mark(edit index).entries) catch pager.Error(_) { none }
-}
-
 // Makes a new index from the journal. Returns the number of edits, and what `Session.commit` does.
 pub fn rebuild(folder: Path) -> (Int, io.Error?) {
   _lock = lock_folder(folder, :write)
@@ -230,7 +246,7 @@ pub fn rebuild(folder: Path) -> (Int, io.Error?) {
     }
   })
 
-  if edits_known_to_index(folder) is some(known) and known > end.entries {
+  if mark_in_index_file(folder) is some(known) and known.entries > end.entries {
     fail Error.journal_lost_edits
   }
 
