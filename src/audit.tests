@@ -59,6 +59,17 @@ test "an edit that wasn't journaled is found" {
   }
 }
 
+test "a tunnel that goes somewhere else is found" {
+  var session = mine_with([:place(:exit, "a"), :place(:area, "b"), :tunnel("t", "a", "b")])
+  var index = Index.new()
+  for change in [Edit.place(:exit, "a"), Edit.place(:area, "b"), Edit.tunnel("t", "b", "a")] {
+    _ = mine.apply(edit index, change)
+  }
+
+  var saved = Index.open(Pager.open(none, index.into_pager().into_changes()))
+  expect audit(edit saved, session.history()) fails Mismatch.tunnel("t")
+}
+
 test "tours that are apart though a tunnel is open are found" {
   expect audit_after((edit index) => {
     drive = tunnel(edit index, "drive")

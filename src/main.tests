@@ -401,3 +401,72 @@ test "an index from an older backup is refused beside a commit that wasn't insta
     prints("connected plat portal", "plat and portal are not connected\n")
   })
 }
+
+test "a damaged commit stops every command, until it's given up" with scenarios {
+  with_mine(() => {
+    expect run_on_failing_disk(2, "close decline").exit_code == 0
+    var bytes = contents("pit/commit")
+    bytes[bytes.size / 2] ^= 1
+    scenarios.write_file("pit/commit", bytes)
+
+    before = mine_files()
+    for command in [
+      "connected stope portal",
+      "status",
+      "journal",
+      "check",
+      "area sump",
+      "rebuild",
+    ] {
+      fails_with(command, 3, "the commit file is damaged")
+    }
+
+    expect mine_files() == before
+    scenarios.remove_file("pit/commit")
+    expect run_command("pit rebuild").exit_code == 0 and run_command("pit check").exit_code == 0
+  })
+}
+
+test "a commit isn't installed over a journal that was cut short, or a missing index"
+    with scenarios {
+  with_mine(() => {
+    older = contents("pit/journal")
+    prints("close airway", "#7 close airway: ends still connected\n")
+    expect run_on_failing_disk(2, "close decline").exit_code == 0
+    if each(true, false) {
+      scenarios.write_file("pit/journal", older)
+      fails_with("area sump", 3, "the commit file doesn't belong with this journal")
+      expect contents("pit/journal") == older
+    } else {
+      scenarios.remove_file("pit/index")
+      fails_with("area sump", 3, "\"pit/index\": no such file or folder")
+      prints("rebuild", "The index was rebuilt from 8 edits.\n")
+    }
+  })
+}
+
+// Changes the index as a bug or another version would, leaving its checksums right.
+fn rewrite_index(change: fn(edit pager.Pager) fails pager.Error | io.Error) {
+  var pages = pager.Pager.open(none, [pager.Run { first_page: 0, bytes: contents("pit/index") }])
+  change(edit pages)
+  scenarios.write_file("pit/index", pages.into_changes().flat_map(run => run.bytes))
+}
+
+test "an index in another format is refused" with scenarios {
+  with_mine(() => {
+    rewrite_index((edit pages) => pages.set_header(:format, pages.header(:format) + 1))
+    command = each("status", "area sump", "rebuild")
+    fails_with(command, 3, "the index has a format that this version doesn't know")
+  })
+}
+
+test "check exits with 3 if the index and the journal disagree" with scenarios {
+  with_mine(() => {
+    rewrite_index((edit pages) => pages.set_header(:tunnels, 0))
+    fails_with("check", 3, "the index and the journal disagree about how many tunnels there are")
+  })
+}
+
+test "of two inits at once, one makes the mine and the other is refused" with scenarios {
+  with_machine(() => check_concurrent("pit init", "pit init", reads: ["pit status"]))
+}

@@ -37,6 +37,20 @@ test "a session that isn't committed changes nothing" {
   expect cut_off("mine").is_empty() and open("mine", :read).edit_count() == 3
 }
 
+test "edits that change nothing write nothing" {
+  small_mine("mine", "stope")
+  changes = Disk.changes_tried
+  expect record("mine", [:open("t"), :place(:area, "stope")]) is none
+  expect Disk.changes_tried == changes
+}
+
+test "readers share a mine, and keep a writer out" {
+  small_mine("mine", "stope")
+  _reader = open("mine", :read)
+  expect cut_off("mine").is_empty()
+  expect io.lock("mine/", wait: 1s) fails io.Error { reason: :busy, .. }
+}
+
 test "a commit that couldn't be installed is read, and the next writer installs it" {
   small_mine("mine", "stope")
   Disk.syncs_before_failure = 2  // Those of the save.
