@@ -20,6 +20,10 @@ claim before commit.install(_, changes) {
     or (commit.load returned some(changes) and io.sync returned _)
 }
 
+// Whoever saves or installs a commit has taken the lock that keeps everyone else out.
+claim before commit.save(_, _) { store.is_alone() }
+claim before commit.install(_, _) { store.is_alone() }
+
 // There's no other way to change a file.
 claim never uses files except [
   files.read,

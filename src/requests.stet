@@ -6,7 +6,7 @@ import ./commit
 import ./edits { Refusal }
 import ./mine
 import ./script { Step }
-import ./store { Session }
+import ./store { InDoubt, Session }
 import ./wording
 
 pub data BadLine { number: Int, message: Text }
@@ -76,6 +76,10 @@ pub fn run_one(folder: Path, step: Step) -> Reply {
     after mine.apply(_, _) returned some(_) { commit.save returned _ }
   }
 
+  // Once a save has been tried, the only failure is one that says it may have counted.
+  claim fails InDoubt or commit.save never called or (succeeds and commit.save never failed)
+  claim before commit.save(_, _) { store.is_alone() }
+
   // The reply has a warning exactly if the commit couldn't be installed.
   claim if succeeds {
     (result.not_installed is none) == not commit.install failed _
@@ -98,6 +102,10 @@ pub fn apply(folder: Path, lines: [u8]) -> Reply {
   claim if succeeds {
     after mine.apply(_, _) returned some(_) { commit.save returned _ }
   }
+
+  // Once a save has been tried, the only failure is one that says it may have counted.
+  claim fails InDoubt or commit.save never called or (succeeds and commit.save never failed)
+  claim before commit.save(_, _) { store.is_alone() }
 
   // The reply has a warning exactly if the commit couldn't be installed.
   claim if succeeds {

@@ -74,7 +74,12 @@ fn has_mine_files(folder: Path) -> Bool {
   [commit_path(folder), journal_path(folder), index_path(folder)].any(path => io.exists(path))
 }
 
+// This command has taken the lock that keeps all others out.
+pub spec fn is_alone() -> Bool { io.lock(shared: false) returned _ }
+
 fn lock_folder(folder: Path, access: Access) -> io.Lock {
+  claim if succeeds and access is :write { is_alone() }
+
   io.lock("{folder}/", shared: access is :read) catch io.Error { reason: :missing, .. } {
     fail Error.no_mine
   }
@@ -108,6 +113,9 @@ fn verify_index_awaits(folder: Path, saved: Commit) {
 
 // Waits for the lock. Opening to read changes no file, even after a crash.
 pub fn open(folder: Path, access: Access) -> Session {
+  claim if succeeds and access is :write { is_alone() }
+  claim before commit.install(_, _) { is_alone() }
+
   lock = lock_folder(folder, access)
   if not has_mine_files(folder) { fail Error.no_mine }
 
@@ -214,6 +222,9 @@ pub fn Session.commit(take self) -> io.Error? {
 
 // Makes an empty mine, and its folder if that's missing. Returns what `Session.commit` does.
 pub fn create(folder: Path) -> io.Error? {
+  claim before publish(_, _) { is_alone() }
+  claim fails InDoubt or commit.save never called or (succeeds and commit.save never failed)
+
   io.make_folders(folder)
   _lock = lock_folder(folder, :write)
   if has_mine_files(folder) { fail Error.already_exists }
@@ -230,6 +241,9 @@ pub fn create(folder: Path) -> io.Error? {
 
 // Makes a new index from the journal. Returns the number of edits, and what `Session.commit` does.
 pub fn rebuild(folder: Path) -> (Int, io.Error?) {
+  claim before publish(_, _) { is_alone() }
+  claim fails InDoubt or commit.save never called or (succeeds and commit.save never failed)
+
   _lock = lock_folder(folder, :write)
   if not has_mine_files(folder) { fail Error.no_mine }
 
