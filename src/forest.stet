@@ -147,7 +147,6 @@ fn remove_stops(edit index: Index, tunnel: Tunnel) {
   proof if index.has_agreed(was) and trees.can_cut(was.layout, tunnel) {
     was.layout.tells_apart(:end(first), :end(second))
     prove is_second_later == was.layout.precedes(:end(first), :end(second))
-    cases is_second_later
     Cut { before: was.layout, after: index.contents.layout, tunnel }.is_done_by_moving(
       _between, _rest,
     )
@@ -254,8 +253,9 @@ fn find_replacement(edit index: Index, side: Tour, spare_ends: u32) -> Tunnel? {
     leads_out.calls.size == spare_ends and not leads_out returned true
   }
 
-  // It finds a spare that leads out, unless there's none.
   claim if index.agrees { old index.agrees }
+
+  // It finds a spare that leads out, unless there's none.
   claim if succeeds and index.agrees and can_search(mine, side) {
     match result {
       some(found) => mine.state(found) == :spare and leaves(mine, found, side)

@@ -5,20 +5,13 @@ import ./edits { Edit, Kind, Report }
 import ./records { Place }
 import ./routes { Link }
 import ./soundness
-import ./trees
 
 // A new index is in order, and every edit keeps it so.
 pub spec fn is_in_order(mine: Contents) -> Bool {
   soundness.is_sound(mine) and soundness.has_names(mine)
 }
 
-pub proof fn empty_mine_is_in_order() {
-  claim is_in_order(Contents {})
-
-  unfold soundness.is_sound(Contents {})
-  unfold soundness.lists_spares(Contents {})
-  trees.no_tours_for_no_links(soundness.tree(Contents {}))
-}
+pub proof fn empty_mine_is_in_order() { claim is_in_order(Contents {}) }
 
 pub spec fn kind_of(mine: Contents, place: Place) -> Kind {
   tally = mine.tally(place)

@@ -252,6 +252,8 @@ fn set_place(edit index: Index, kind: Kind, name: Name) -> Report? {
 pub fn apply(edit index: Index, change: Edit) -> Report? {
   spec was = old index.contents
   claim if index.agrees { old index.agrees }
+
+  // The edit is made as asked, and reports exactly the areas that it cut off or reconnected.
   claim if succeeds and index.agrees and is_in_order(was) {
     is_applied(was, index.contents, change, result)
   }

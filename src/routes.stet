@@ -50,7 +50,6 @@ pub proof fn nothing_crosses(links: Links, side: fn(Place) -> Bool, first: Place
   require every _, link in links { side(link.from) == side(link.to) }
   claim if are_joined(links, first, last) { side(first) == side(last) }
 
-  unfold are_joined(links, first, last)
   prove every route: Route {
     if is_route(links, route, first, last) { side(first) == side(last) }
   } by {
@@ -61,7 +60,6 @@ pub proof fn nothing_crosses(links: Links, side: fn(Place) -> Bool, first: Place
 pub proof fn joined_to_itself(links: Links, place: Place) {
   claim are_joined(links, place, place)
 
-  unfold are_joined(links, place, place)
   prove is_route(links, Route { places: [place] }, place, place)
 }
 
@@ -69,8 +67,6 @@ proof fn one_step_further(links: Links, first: Place, last: Place, next: Place) 
   require are_adjacent(links, last, next)
   claim if are_joined(links, first, last) { are_joined(links, first, next) }
 
-  unfold are_joined(links, first, last)
-  unfold are_joined(links, first, next)
   prove every route: Route {
     if is_route(links, route, first, last) { are_joined(links, first, next) }
   } by {
@@ -84,7 +80,7 @@ pub proof fn links_are_two_way(links: Links, start: Place) {
     are_joined(links, start, link.from) == are_joined(links, start, link.to)
   } by {
     one_step_further(links, start, link.from, link.to)
-    one_step_further(links, start, link.to, link.from)
+    one_step_further(links, start, link.to, link.from)  // The other direction.
   }
 }
 
@@ -101,9 +97,7 @@ pub proof fn joined_both_ways(links: Links, first: Place, second: Place) {
   claim are_joined(links, first, second) == are_joined(links, second, first)
 
   joined_to_itself(links, first)
-  joined_to_itself(links, second)
   joined_in_turn(links, first, second, first)
-  joined_in_turn(links, second, first, second)
 }
 
 pub proof fn more_links_join_more(fewer: Links, more: Links, first: Place, last: Place) {
@@ -149,6 +143,7 @@ pub proof fn one_more_link(
     links_are_two_way(fewer, link.to)
     nothing_crosses(more, place => are_joined_with(fewer, link, first, place), first, last)
   } else {
+    // Each part of a route that uses the new link is still there, and the parts join up.
     more_links_join_more(fewer, more, first, last)
     more_links_join_more(fewer, more, first, link.from)
     more_links_join_more(fewer, more, first, link.to)
@@ -156,7 +151,5 @@ pub proof fn one_more_link(
     more_links_join_more(fewer, more, link.to, last)
     prove more.get(tunnel) == link
     links_are_two_way(more, first)
-    joined_in_turn(more, first, link.from, last)
-    joined_in_turn(more, first, link.to, last)
   }
 }

@@ -56,6 +56,7 @@ pub proof fn regions_are_exact(contents: Contents, first: Place, last: Place) {
   require is_sound(contents), contents.has_place(first)
   claim (contents.region(first) == contents.region(last)) == contents.are_joined(first, last)
 
+  // A region is joined by its tree, whose tunnels are open, and no open tunnel leaves a region.
   trees.tours_are_exact(contents.layout, tree(contents), first, last)
   routes.more_links_join_more(tree(contents), contents.open_tunnels(), first, last)
   trees.routes_stay_on_a_tour(contents.layout, contents.open_tunnels(), first, last)

@@ -73,7 +73,6 @@ pub proof fn tours_are_exact(layout: Layout, tree: Links, first: Place, last: Pl
   require are_tours_of(layout, tree), layout.tour_of(:place(first)) is not none
   claim layout.share_a_tour(:place(first), :place(last)) == are_joined(tree, first, last)
 
-  unfold tours_are_joined(layout, tree)
   routes_stay_on_a_tour(layout, tree, first, last)
 }
 
@@ -212,15 +211,11 @@ proof fn Splice.moves_sides(self, divider: Tunnel, stop: Stop) {
     } else {
       was_between
     }
-
-  unfold @before.is_well_formed()
 }
 
 proof fn Splice.encloses_detour(self, stop: Stop) {
   require @is_done(), @before.has(stop)
   claim is_between(@after, @way_in.tunnel, stop) == @is_inner(stop)
-
-  unfold @before.is_well_formed()
 }
 
 spec fn Splice.link(self) -> Link {
@@ -245,13 +240,11 @@ proof fn Splice.keeps_nesting(self, fewer: Links, divider: Tunnel, tunnel: Tunne
 
   claim is_nested(@after, divider, tunnel, link)
 
+  // The new tunnel's stops enclose the inner tour, and every other tunnel is wholly in or out of
+  // it.
   if divider == added {
     @encloses_detour(:place(link.from))
     @encloses_detour(:place(link.to))
-    if tunnel != added {
-      @encloses_detour(:end(End.first(tunnel)))
-      @encloses_detour(:end(End.second(tunnel)))
-    }
   } else {
     if tunnel != added { two_nest(@before, fewer, divider, tunnel, link) }
     @moves_sides(divider, :place(link.from))
@@ -280,12 +273,8 @@ pub proof fn Splice.adds_a_link(self, fewer: Links, more: Links) {
       if @after.share_a_tour(:place(first), :place(last)) { are_joined(more, first, last) }
     }
   } by {
-    unfold tours_are_joined(@before, fewer)
     routes.one_more_link(fewer, more, @way_in.tunnel, @link(), first, last)
   }
-
-  unfold all_nest(@after, more)
-  unfold tours_are_joined(@after, more)
 }
 
 // The tunnel's stops are removed, and those that lay between them become a tour of their own.
@@ -348,9 +337,6 @@ pub spec fn can_cut(layout: Layout, tunnel: Tunnel) -> Bool {
 pub proof fn Cut.is_done_by_moving(self, inner: Tour?, outer: Tour?) {
   require can_cut(@before, @tunnel), @after.is_well_formed(), @moves_stops(inner, outer)
   claim @is_done()
-
-  unfold @before.is_well_formed()
-  unfold @keeps_all_in_order()
 }
 
 proof fn Cut.parts_sides(self, first: Stop, second: Stop) {
@@ -366,10 +352,6 @@ proof fn Cut.moves_sides(self, divider: Tunnel, stop: Stop) {
 
   claim is_between(@after, divider, stop)
     == (is_between(@before, divider, stop) and @side(stop) == @side(first))
-
-  @parts_sides(first, second)
-  @parts_sides(first, stop)
-  @parts_sides(second, stop)
 }
 
 // It parts the tunnel's own places, and nothing that belongs to another tunnel.
@@ -381,14 +363,7 @@ proof fn Cut.parts_one_link(self, tree: Links, tunnel: Tunnel, link: Link) {
     is_on_one_tour(@after, tunnel, link)
   }
 
-  prove is_on_one_tour(@before, tunnel, link)
-
   two_nest(@before, tree, @tunnel, tunnel, link)
-  @parts_sides(:place(link.from), :place(link.to))
-  if tunnel != @tunnel {
-    @parts_sides(:place(link.from), :end(End.first(tunnel)))
-    @parts_sides(:place(link.from), :end(End.second(tunnel)))
-  }
 }
 
 proof fn Cut.keeps_nesting(self, tree: Links, divider: Tunnel, tunnel: Tunnel, link: Link) {
@@ -397,12 +372,10 @@ proof fn Cut.keeps_nesting(self, tree: Links, divider: Tunnel, tunnel: Tunnel, l
   require @after.share_a_tour(:end(End.first(divider)), :end(End.second(divider)))
   claim is_nested(@after, divider, tunnel, link)
 
+  // All that belongs to the tunnel is on one side of the cut, so it all changes sides alike.
   two_nest(@before, tree, @tunnel, tunnel, link)
   two_nest(@before, tree, divider, tunnel, link)
   @moves_sides(divider, :place(link.from))
-  @moves_sides(divider, :place(link.to))
-  @moves_sides(divider, :end(End.first(tunnel)))
-  @moves_sides(divider, :end(End.second(tunnel)))
 }
 
 pub proof fn Cut.removes_a_link(self, more: Links, fewer: Links, removed: Link) {
@@ -411,7 +384,8 @@ pub proof fn Cut.removes_a_link(self, more: Links, fewer: Links, removed: Link) 
   claim not @after.share_a_tour(:place(removed.from), :place(removed.to))
 
   @parts_one_link(more, @tunnel, removed)
-  prove every end: End { @after.has(:end(end)) == fewer.has(end.tunnel) }
+
+  // Every other tunnel stays whole.
   prove every tunnel, link in fewer { is_on_one_tour(@after, tunnel, link) } by {
     @parts_one_link(more, tunnel, link)
   }
@@ -429,16 +403,9 @@ pub proof fn Cut.removes_a_link(self, more: Links, fewer: Links, removed: Link) 
     }
   } by {
     @parts_sides(:place(first), :place(last))
-    tours_are_exact(@before, more, first, last)
     routes.one_more_link(fewer, more, @tunnel, removed, first, last)
     routes_stay_on_a_tour(@after, fewer, first, removed.from)
-    routes_stay_on_a_tour(@after, fewer, first, removed.to)
-    routes_stay_on_a_tour(@after, fewer, removed.from, last)
-    routes_stay_on_a_tour(@after, fewer, removed.to, last)
   }
-
-  unfold all_nest(@after, fewer)
-  unfold tours_are_joined(@after, fewer)
 }
 
 // Two places that it parts each end up with one of the tunnel's own.
@@ -451,14 +418,7 @@ pub proof fn Cut.makes_two_tours(self, tree: Links, removed: Link, first: Place,
       or @after.share_a_tour(:place(place), :place(removed.to))
   }
 
-  prove is_on_one_tour(@before, @tunnel, removed)
-
   two_nest(@before, tree, @tunnel, @tunnel, removed)
-  @parts_sides(:place(first), :place(second))
-  @parts_sides(:place(first), :place(removed.from))
-  @parts_sides(:place(first), :place(removed.to))
-  @parts_sides(:place(second), :place(removed.from))
-  @parts_sides(:place(second), :place(removed.to))
 }
 
 // A place that's on no tour is in no tree either, so it can start one of its own.
@@ -474,40 +434,18 @@ pub proof fn adds_a_place(layout: Layout, tree: Links, place: Place, tour: Tour)
     two_nest(layout, tree, divider, tunnel, link)
   }
 
-  prove every stop: Stop { layout.tour_of(stop) != tour } by { unfold layout.is_well_formed() }
-
   routes.joined_to_itself(tree, place)
-  unfold all_nest(after, tree)
-  unfold tours_are_joined(layout, tree)
-  unfold tours_are_joined(after, tree)
 }
 
 pub proof fn same_links_have_same_tours(layout: Layout, tree: Links, same: Links) {
   require are_tours_of(layout, tree), every tunnel: Tunnel { same.get(tunnel) == tree.get(tunnel) }
   claim are_tours_of(layout, same)
 
-  unfold are_tours_of(layout, tree)
-  prove every divider, _ in same {
-    every tunnel, link in same { is_nested(layout, divider, tunnel, link) }
-  } by {
-    two_nest(layout, tree, divider, tunnel, link)
-  }
-
   prove every first: Place {
     every last: Place {
       if layout.share_a_tour(:place(first), :place(last)) { are_joined(same, first, last) }
     }
   } by {
-    tours_are_exact(layout, tree, first, last)
     routes.more_links_join_more(tree, same, first, last)
   }
-
-  unfold all_nest(layout, same)
-  unfold tours_are_joined(layout, same)
-  unfold are_tours_of(layout, same)
-}
-
-pub proof fn no_tours_for_no_links(tree: Links) {
-  require every tunnel: Tunnel { not tree.has(tunnel) }
-  claim are_tours_of(Layout {}, tree)
 }

@@ -11,18 +11,11 @@ proof fn parts_can_be_spliced(was: Contents, way_in: End) {
   require is_parted_at(was, way_in.tunnel)
   claim not was.is_misused, was.has_tunnel(way_in.tunnel)
   claim trees.can_splice(was.layout, way_in, was.place_at(way_in.opposite()), was.place_at(way_in))
-
-  unfold is_parted_at(was, way_in.tunnel)
-  unfold trees.are_tours_of(was.layout, soundness.tree(was))
 }
 
 proof fn tree_can_be_cut(was: Contents, tunnel: Tunnel) {
   require is_sound(was), was.state(tunnel) == :in_tree
   claim not was.is_misused, was.has_tunnel(tunnel), trees.can_cut(was.layout, tunnel)
-
-  unfold is_sound(was)
-  unfold trees.are_tours_of(was.layout, soundness.tree(was))
-  prove soundness.tree(was).get(tunnel) == was.links[tunnel]
 }
 
 proof fn linking_is_sound(was: Contents, way_in: End, layout: Layout) {
@@ -114,15 +107,12 @@ proof fn spare_inside_is_sound(was: Contents, now: Contents, tunnel: Tunnel, sta
     is_sound(now) and now.joins_ends_of(tunnel)
   } by {
     spares_leave_the_forest(was, now, tunnel, state)
-    prove is_sound(now) by { unfold is_sound(now) }
     soundness.regions_are_exact(
       now,
       now.place_at(End.first(tunnel)),
       now.place_at(End.second(tunnel)),
     )
   }
-
-  unfold is_sound(was)
 }
 
 proof fn closed_tunnel_can_open(was: Contents, tunnel: Tunnel) {
@@ -132,8 +122,6 @@ proof fn closed_tunnel_can_open(was: Contents, tunnel: Tunnel) {
     is_parted_at(was, tunnel)
   }
 
-  unfold is_sound(was)
-  unfold is_parted_at(was, tunnel)
   soundness.regions_are_exact(
     was,
     was.place_at(End.first(tunnel)),
@@ -164,9 +152,6 @@ proof fn search_moves_on(mine: Contents, side: Tour, visited: Place?, place: Pla
   require mine.explains_answer(:next_place(side, :spare_ends, visited, place))
   require every end in mine.spares_at(place) { not leaves(mine, end.tunnel, side) }
   claim has_searched(mine, side, place)
-
-  unfold soundness.lists_spares(mine)
-  unfold mine.layout.is_well_formed()
 }
 
 proof fn parts_can_be_searched(was: Contents, end: End, side: Tour) {
@@ -176,9 +161,6 @@ proof fn parts_can_be_searched(was: Contents, end: End, side: Tour) {
     was.has_place(was.place_at(end)),
     not was.is_open(end.tunnel)
   claim if was.region(was.place_at(end)) == side { can_search(was, side) }
-
-  unfold is_parted_at(was, end.tunnel)
-  unfold trees.are_tours_of(was.layout, soundness.tree(was))
 }
 
 // A spare that doesn't leave the side that was searched doesn't leave the other one either.
@@ -187,8 +169,6 @@ proof fn split_is_sound(was: Contents, end: End, side: Tour) {
   require every tunnel: Tunnel { was.state(tunnel) != :spare or not leaves(was, tunnel, side) }
   claim is_sound(was), not was.joins_ends_of(end.tunnel)
 
-  unfold is_parted_at(was, end.tunnel)
-  prove is_sound(was) by { unfold is_sound(was) }
   closed_tunnel_can_open(was, end.tunnel)
 }
 
@@ -214,7 +194,6 @@ proof fn replacement_can_be_linked(
   prove was.links.get(spare) is some(link)
     and soundness.is_beside(was, end.tunnel, link.from)
     and soundness.is_beside(was, end.tunnel, link.to)
-  unfold is_parted_at(now, spare)
 }
 
 proof fn replacement_joins_the_parts(

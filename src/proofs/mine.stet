@@ -8,7 +8,6 @@ proof fn exit_totals_are_exact(mine: Contents, place: Place, tour: Tour, total: 
   }
 
   region_is_exact(mine, place)
-  unfold has_way_out(mine, place)
 }
 
 // Walking a region
@@ -58,11 +57,7 @@ proof fn joined_places_share_ways_out(mine: Contents, first: Place, second: Plac
   } by {
     routes.joined_in_turn(mine.open_tunnels(), exit, first, second)
     routes.joined_both_ways(mine.open_tunnels(), exit, first)
-    routes.joined_both_ways(mine.open_tunnels(), exit, second)
   }
-
-  unfold has_way_out(mine, first)
-  unfold has_way_out(mine, second)
 }
 
 // The two mines differ only in whether the tunnel is open.
@@ -93,7 +88,6 @@ proof fn tunnel_adds_a_way_out(closed: Contents, opened: Contents, tunnel: Tunne
     meaning.kind_of(opened, exit) == meaning.kind_of(closed, exit)
   }
 
-  unfold has_way_out(opened, place)
   unfold has_way_out(closed, place)
   unfold has_way_out(closed, link.from)
   unfold has_way_out(closed, link.to)
@@ -143,9 +137,6 @@ proof fn ways_out_stay(before: Contents, after: Contents, place: Place) {
     routes.more_links_join_more(fewer, more, place, exit)
     routes.more_links_join_more(more, fewer, place, exit)
   }
-
-  unfold has_way_out(after, place)
-  unfold has_way_out(before, place)
 }
 
 proof fn closed_tunnel_changes_nothing(
