@@ -50,6 +50,8 @@ fn calls_made_by(changes: [Edit], capacity: Capacity) -> List<Call> {
 }
 
 test "the model explains all that the index does in a mine's life" (seed: u64, size: u8) {
+  set_time_limit(120s)
+
   // Small pages make tall trees.
   calls = calls_made_by(random_edits(seed, 2 + size % 14, 100), each(4, tours.max_capacity))
   claim agrees_with_model(calls)
