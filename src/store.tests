@@ -1,4 +1,5 @@
 import system { FakeDisk }
+import tasks
 import ./model { Model, random_edits }
 
 with Fs, Disk, FileInfo, FileControl = FakeDisk.new()
@@ -49,6 +50,28 @@ test "readers share a mine, and keep a writer out" {
   _reader = open("mine", :read)
   expect cut_off("mine").is_empty()
   expect io.lock("mine/", wait: 1s) fails io.Error { reason: :busy, .. }
+}
+
+// Keeps the mine open to read for a while, as a long question does, and returns what it saw.
+fn ask(after: Duration, lasting: Duration) -> List<Text> {
+  _ = tasks.sleep(after)
+  var session = open("mine", :read)
+  _ = tasks.sleep(lasting)
+  mine.status(edit session.index).cut_off
+}
+
+test "a question that comes while an edit is waiting sees that edit" {
+  small_mine("mine", "stope")
+  (earlier, _, later) = tasks.all(
+    () => ask(after: 0s, lasting: 3s),
+    () => {
+      _ = tasks.sleep(1s)
+      record("mine", [:close("t")])
+    },
+    () => ask(after: 2s, lasting: 3s),
+  )
+
+  expect earlier.is_empty() and later == ["stope"]
 }
 
 test "a commit that couldn't be installed is read, and the next writer installs it" {
