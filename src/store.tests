@@ -74,6 +74,38 @@ test "a question that comes while an edit is waiting sees that edit" {
   expect earlier.is_empty() and later == ["stope"]
 }
 
+type Seconds = Int where 1 <= it <= 9
+type Questions = List<Seconds> where it.size <= 20
+
+// A question begins each second, and lasts for as long as was drawn.
+test "a writer only waits for the questions that came before it" (
+  questions: Questions,
+  arrival: Seconds,
+) {
+  small_mine("mine", "stope")
+  writer = each("edit", "rebuild", "init")
+  start = Clock.monotonic()
+  (finished, _) = tasks.all(
+    () => {
+      _ = tasks.sleep(1s * arrival - 500ms)
+      match writer {
+        "edit" => expect record("mine", [:close("t")]) is none
+        "rebuild" => expect rebuild("mine") is (3, none)
+        else => expect create("mine") fails Error.already_exists
+      }
+
+      Clock.monotonic() - start
+    },
+    () => tasks.map_index(questions.size, i => ask(after: 1s * i, lasting: 1s * questions[i])),
+  )
+
+  var its_turn = 1s * arrival - 500ms
+  for i, seconds in questions.first_items(arrival) { its_turn = max(its_turn, 1s * (i + seconds)) }
+
+  // A lock is tried at least every 64 ms.
+  expect its_turn <= finished <= its_turn + 200ms
+}
+
 test "a commit that couldn't be installed is read, and the next writer installs it" {
   small_mine("mine", "stope")
   Disk.syncs_before_failure = 2  // Those of the save.
