@@ -36,7 +36,8 @@
   begins with a dash.
 - `connected` exits with 0 for either answer. A place is connected to itself.
 - A script that's refused prints no reports, and names its first bad line.
-- An edit waits for other commands on the same mine, however long they take, and they wait for it.
+- An edit waits for the commands that are running on the same mine, however long they take. A
+  question that comes meanwhile waits for the edit.
 - If a commit was saved but couldn't be copied into the other files, the command succeeds with a
   warning. Questions still work, and edits fail until the copy does.
 - An edit whose command was killed, or exited with 4, survives a power cut once a question or

@@ -30,6 +30,7 @@ claim never uses files except [
   io.lock,
   io.make_folders,
   io.sync,
+  store.wait_for_turn,
   commit.save,
   commit.install,
 ]

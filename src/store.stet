@@ -77,9 +77,28 @@ fn has_mine_files(folder: Path) -> Bool {
 // This command has taken the lock that keeps all others out.
 pub spec fn is_alone() -> Bool { io.lock(shared: false) returned _ }
 
+// Readers that kept overlapping would keep a writer out for good. So a command first locks the
+// journal, until it has the folder, and a writer that's waiting holds back the readers behind it.
+pub fn wait_for_turn(folder: Path, access: Access) -> io.File? {
+  // It changes no file, though an exclusive lock needs one that's open to write.
+  claim never uses files except [files.read, io.open_to_write, io.File.lock]
+  claim before io.open_to_write(_, create, _) { not create }
+
+  path = journal_path(folder)
+  turnstile = {
+    if access is :read { io.open(path) } else { io.open_to_write(path, create: false) }
+  } catch io.Error { reason: :missing, .. } {
+    return none
+  }
+
+  turnstile.lock(shared: access is :read)
+  turnstile
+}
+
 fn lock_folder(folder: Path, access: Access) -> io.Lock {
   claim if succeeds and access is :write { is_alone() }
 
+  _turn = wait_for_turn(folder, access)
   io.lock("{folder}/", shared: access is :read) catch io.Error { reason: :missing, .. } {
     fail Error.no_mine
   }
