@@ -402,6 +402,28 @@ test "an index from an older backup is refused beside a commit that wasn't insta
   })
 }
 
+// Restoring a backup that has no commit leaves the folder's own commit where it is.
+test "a commit isn't installed over an edit that another copy of the mine made" with scenarios {
+  with_mine(() => {
+    for name in ["index", "journal"] { scenarios.write_file("copy/{name}", contents("pit/{name}")) }
+    expect run_command("copy area south").exit_code == 0
+    expect run_on_failing_disk(2, "area north").exit_code == 0
+    for name in ["index", "journal"] { scenarios.write_file("pit/{name}", contents("copy/{name}")) }
+
+    before = mine_files()
+    fails_with(
+      each("area sump", "rebuild", "status", "journal", "check"),
+      3,
+      "the commit file doesn't belong with this journal",
+    )
+    expect mine_files() == before
+
+    scenarios.remove_file("pit/commit")
+    prints("rebuild", "The index was rebuilt from 7 edits.\n")
+    prints("area south", "area south: already on file\n")
+  })
+}
+
 test "a damaged commit stops every command, until it's given up" with scenarios {
   with_mine(() => {
     expect run_on_failing_disk(2, "close decline").exit_code == 0
