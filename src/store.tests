@@ -204,3 +204,81 @@ test "an edit in doubt that a reader has seen survives a power cut" {
   Disk.restart(each(0..10))
   expect cut_off("mine") == ["stope"]
 }
+
+// Each letter of a history is an edit, and all edits take the same room in the journal.
+const histories: List<Text> = ["", "n", "s", "nn", "ns", "sn", "ss"]
+
+fn areas_of(history: Str) -> List<edits.Name> {
+  List.filled_by(history.size, i => "{i}{Char(history[i])}")
+}
+
+fn edits_of(history: Str) -> List<Edit> { areas_of(history).map(name => Edit.place(:area, name)) }
+
+// Makes a mine whose first `kept` edits are installed, and which has the rest in a commit. If that
+// leaves none, the commit is a rebuild's.
+fn mine_with_commit(folder: Path, history: Str, kept: Int) {
+  expect create(folder) is none and record(folder, edits_of(history)[..kept]) is none
+  Disk.syncs_before_failure = 2
+  not_installed = if kept < history.size {
+    record(folder, edits_of(history)[kept..])
+  } else {
+    rebuild(folder).1
+  }
+
+  expect not_installed is not none
+  Disk.syncs_before_failure = none
+}
+
+test "a commit is used with the files that it was made for, and with no others" {
+  set_time_limit(120s)
+  for history in histories {
+    expect create("of-{history}") is none and record("of-{history}", edits_of(history)) is none
+  }
+
+  history = each(histories)
+  kept = each(0..=history.size)
+  mine_with_commit("waiting", history, kept)
+  io.make_folders("mine")
+  for journal_history in histories {
+    for index_history in histories {
+      sources = [
+        ("commit", io.read("waiting/commit")),
+        ("index", io.read("of-{index_history}/index")),
+        ("journal", io.read("of-{journal_history}/journal")),
+      ]
+
+      belong = history.starts_with(journal_history)
+        and journal_history.size >= kept
+        and (kept == history.size or index_history == history or index_history == history[..kept])
+
+      for command in ["question", "edit", "rebuild"] {
+        for (name, bytes) in sources { io.save("mine/{name}", bytes) }
+        is_accepted = {
+          if command == "edit" { _ = record("mine", []) }
+          if command == "rebuild" { _ = rebuild("mine") }
+          if command == "question" { _ = cut_off("mine") }
+          true
+        } catch _ {
+          false
+        }
+
+        // A rebuild has no use for the pages, but heeds an index that has seen more edits.
+        if command != "rebuild" { expect is_accepted == belong }
+        if command == "rebuild" and belong {
+          expect is_accepted == (index_history.size <= history.size)
+        }
+
+        if belong {
+          expect cut_off("mine") == areas_of(history).map(name => "{name}")
+        }
+
+        if is_accepted {
+          expect io.read("mine/journal").starts_with(sources[2].1)
+          open("mine", :read).history().each_entry((_, _) => {})
+        } else {
+          expect sources.all(((name, bytes)) => io.read("mine/{name}") == bytes)
+        }
+      }
+    }
+  }
+}
