@@ -43,4 +43,6 @@
 - An edit whose command was killed, or exited with 4, survives a power cut once a question or
   `journal` has shown it. If the disk still can't sync, they answer anyway, and it may not.
 - An index from before the last finished edit is refused, even while a commit waits to be copied.
+- A waiting commit is refused, by `rebuild` too, if it doesn't carry on from the journal, or would
+  replace a whole entry there.
 - `rebuild` refuses a journal with fewer edits than a readable index has seen.

@@ -6,6 +6,7 @@
 import bytes { Bytes }
 import crc
 import io
+import ./journal { checksum_bytes, whole_entries }
 import ./pager { Run, page_bytes }
 
 // The two sizes are how much of each file is kept from before.
@@ -36,11 +37,28 @@ pub fn load(folder: Path) -> Commit? {
   encoded = saved.slice(0, saved.size - 4) else fail Error.damaged
   if saved.le32(encoded.size) != crc.crc32c(0, encoded) { fail Error.damaged }
   commit = bytes.try_decode<Commit>(encoded) else fail Error.damaged
-
-  // One that came back from an old backup would cut off all the entries that followed it.
-  written = (io.stat(journal_path(folder))?.size else 0) - commit.journal_size
-  if not 0 <= written <= commit.entries.size { fail Error.does_not_follow_journal }
+  if not follows_journal(folder, commit) { fail Error.does_not_follow_journal }
   commit
+}
+
+// Returns the checksum of the journal's entries up to this offset, unless it's shorter than that.
+pub fn journal_checksum_at(folder: Path, offset: Int) -> u32? {
+  if offset == 0 { return 0 }
+  io.open(journal_path(folder)).read_exact(offset - checksum_bytes, checksum_bytes)?.le32(0)
+}
+
+// A commit from an old backup, or from another copy of the mine, would replace edits that were
+// reported. So all that it may find past its start is some of its own entries, and a torn one.
+fn follows_journal(folder: Path, commit: Commit) -> Bool {
+  Commit { journal_size: start, entries, .. } = commit
+  written = (io.stat(journal_path(folder))?.size else 0) - start
+  if not 0 <= written <= entries.size { return false }
+
+  previous = journal_checksum_at(folder, start) else return false
+  if whole_entries(previous, entries).size != entries.size { return false }
+  if written == 0 { return true }
+  tail = io.open(journal_path(folder)).read_exact(start, written) else return false
+  entries.starts_with(whole_entries(previous, tail))
 }
 
 // Opens a file and drops what an earlier try added to it. After a failed sync, those blocks may

@@ -1,12 +1,22 @@
 import system { FakeDisk }
+import ./edits { Report }
+import ./journal { Entry, Mark }
 
 with Fs, Disk, FileInfo, FileControl = FakeDisk.new()
 
 fn pages(count: Int, byte: u8) -> List<u8> { List.filled(count * page_bytes, byte) }
 
+// Returns a journal with this many entries.
+fn journal_of(count: Int) -> List<u8> {
+  entry = Entry { change: :close("drive"), report: Report { outcome: :spare_closed } }
+  var entries = List<u8>(), end = Mark {}
+  for _ in 0..count { journal.append(edit entries, edit end, entry) }
+  entries
+}
+
 fn first_commit() -> Commit {
   runs: List<Run> = [Run { first_page: 0, bytes: pages(3, 1) }]
-  Commit { journal_size: 0, entries: copy "one ".bytes, index_size: 0, pages: runs }
+  Commit { journal_size: 0, entries: journal_of(1), index_size: 0, pages: runs }
 }
 
 // It rewrites a page, skips one, and adds enough to reach a new block of the disk.
@@ -16,7 +26,13 @@ fn second_commit() -> Commit {
     Run { first_page: 2, bytes: pages(20, 2) },
   ]
 
-  Commit { journal_size: 4, entries: copy "two".bytes, index_size: 3 * page_bytes, pages: runs }
+  journal_size = journal_of(1).size
+  Commit {
+    journal_size,
+    entries: journal_of(2)[journal_size..],
+    index_size: 3 * page_bytes,
+    pages: runs,
+  }
 }
 
 fn make(commit: Commit) {
@@ -26,11 +42,11 @@ fn make(commit: Commit) {
 }
 
 fn has_first() -> Bool {
-  io.read_text("mine/journal") == "one " and io.read("mine/index") == pages(3, 1)
+  io.read("mine/journal") == journal_of(1) and io.read("mine/index") == pages(3, 1)
 }
 
 fn has_second() -> Bool {
-  io.read_text("mine/journal") == "one two"
+  io.read("mine/journal") == journal_of(2)
     and io.read("mine/index") == pages(1, 2) + pages(1, 1) + pages(20, 2)
 }
 

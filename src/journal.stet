@@ -58,6 +58,18 @@ fn first_frame(unread: [u8]) -> ([u8], u32)? {
   (try unread.slice(0, size), try unread.le32(size))
 }
 
+// Returns the whole entries that these bytes begin with, if they follow one with this checksum.
+pub fn whole_entries(previous: u32, written: [u8]) -> [u8] {
+  var rest = written, expected = previous
+  while first_frame(rest) is some((frame, checksum)) {
+    expected = crc.crc32c(expected, frame)
+    if checksum != expected { break }
+    rest = rest[frame.size + checksum_bytes..]
+  }
+
+  written[..written.size - rest.size]
+}
+
 // Calls `visit` with the number of each entry that this piece completes, and the entry.
 pub fn Reader.add<E>(edit self, piece: [u8], visit: fn(Int, Entry) fails E) {
   @unread.extend(piece)

@@ -360,7 +360,6 @@ test "an init that's saved but not installed succeeds with a warning" with scena
   })
 }
 
-// While a commit is waiting to be installed, opening a mine only looks at the journal's size.
 test "another mine's journal is refused beside a commit that wasn't installed" with scenarios {
   with_machine(() => {
     for (folder, name) in [("pit", "north"), ("other", "south")] {
@@ -371,7 +370,7 @@ test "another mine's journal is refused beside a commit that wasn't installed" w
     expect run_on_failing_disk(2, "rebuild").exit_code == 0
     scenarios.write_file("pit/journal", contents("other/journal"))
     fails_with(
-      each("journal", "check"),
+      each("journal", "check", "status", "area sump"),
       3,
       "the journal isn't the one that the index was made from",
     )

@@ -106,11 +106,10 @@ fn lock_folder(folder: Path, access: Access) -> io.Lock {
 
 // If either file was restored without the other, the index would answer for the wrong moment.
 fn verify_journal_end(folder: Path, mark: Mark) {
-  file = open_if_present(journal_path(folder)) else fail Error.journal_differs
-  if file.size() != mark.offset { fail Error.journal_differs }
-  if mark.entries == 0 { return }
-  last = file.read_exact(mark.offset - journal.checksum_bytes, journal.checksum_bytes)
-  if last?.le32(0) != mark.checksum { fail Error.journal_differs }
+  if io.stat(journal_path(folder))?.size != mark.offset
+      or commit.journal_checksum_at(folder, mark.offset) != mark.checksum {
+    fail Error.journal_differs
+  }
 }
 
 // Returns where the index's own file says that the journal ends, unless it's missing or its header
@@ -120,14 +119,20 @@ fn mark_in_index_file(folder: Path) -> Mark? {
   some(read_mark(edit index)) catch pager.Error(_) { none }
 }
 
-// A commit only has the pages that changed, so the rest have to be from just before it. The header
-// may be the commit's own already, or torn, if installing it was interrupted.
-fn verify_index_awaits(folder: Path, saved: Commit) {
+fn verify_files_await(folder: Path, saved: Commit) {
+  var pages = Pager.open(none, saved.pages)
+  end = read_mark(edit pages)
+
+  // A rebuild's commit may have no entries to show which journal it follows.
+  if saved.entries.is_empty() and end.entries > 0 { verify_journal_end(folder, end) }
+
+  // Any other commit only has the pages that changed, so the rest have to be from just before it.
+  // The header may be the commit's own already, or torn, if installing it was interrupted.
   if saved.index_size == 0 { return }
   mark = mark_in_index_file(folder) else return
-  if mark.offset != saved.journal_size and mark.offset != saved.journal_size + saved.entries.size {
-    fail Error.journal_differs
-  }
+  is_from_before = mark.offset == saved.journal_size
+    and commit.journal_checksum_at(folder, mark.offset) == mark.checksum
+  if mark != end and not is_from_before { fail Error.journal_differs }
 }
 
 // Waits for the lock. Opening to read changes no file, even after a crash.
@@ -140,7 +145,7 @@ pub fn open(folder: Path, access: Access) -> Session {
 
   var pending = commit.load(folder)
   if pending is some(saved) {
-    verify_index_awaits(folder, saved)
+    verify_files_await(folder, saved)
     match access {
       :write => {
         commit.recover(folder)
