@@ -194,6 +194,28 @@ test "a damaged file never gives a wrong answer, and check finds it" (
   })
 }
 
+// An edit writes the header first, so a backup that's taken meanwhile can look like this.
+test "an index with pages from before a closure doesn't say that its ends are connected"
+    with scenarios {
+  with_mine(() => {
+    older = contents("pit/index")
+    prints("close decline", "#7 close decline: region split\n  cut off: stope\n")
+    header = contents("pit/index")[..pager.page_bytes]
+    scenarios.write_file("pit/index", concat([header, older[pager.page_bytes..]]))
+
+    before = mine_files()
+    fails_with(
+      each("connected stope portal", "status", "open decline", "check"),
+      3,
+      "the index has pages from different versions; `rebuild` makes a new one",
+    )
+    expect mine_files() == before
+
+    prints("rebuild", "The index was rebuilt from 7 edits.\n")
+    prints("connected stope portal", "stope and portal are not connected\n")
+  })
+}
+
 fn contents(path: Str) -> List<u8> {
   scenarios.read_file_bytes(path) else panic("the file is there")
 }
