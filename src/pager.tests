@@ -1,3 +1,4 @@
+import random
 import system { FakeDisk }
 
 with Fs, Disk, FileInfo, FileControl = FakeDisk.new()
@@ -106,6 +107,39 @@ test "a page from an earlier version is found by verifying" {
 
   var mixed = reopen()
   expect mixed.verify_pages() fails Error.stale_pages
+}
+
+test "a read gives what was last saved or fails, whichever writes the disk dropped" (seed: u64) {
+  set_time_limit(120s)
+  var rng = random.new(seed), pager = Pager.new(), saved = Map<Address, u32>()
+  for _ in 0..each(3, 200, 1800) { saved[pager.allocate_page()] = 0 }
+  write_out(pager)
+  earlier = io.read("index")
+
+  var editor = reopen()
+  changed = List.filled_by(5, _ => saved.keys()[rng.below(saved.size)])
+  for address in changed {
+    editor.set(address, 1)
+    saved[address] = 1
+  }
+
+  write_out(editor)
+
+  // The header stays, since it's what says which version the index is.
+  var mixed = io.read("index")
+  is_whole = rng.below(5) == 0
+  for at in page_bytes..earlier.size by page_bytes {
+    if not is_whole and rng.below(2) == 0 {
+      mixed[at..at + page_bytes].copy_from(earlier[at..at + page_bytes])
+    }
+  }
+
+  io.save("index", mixed)
+  var reader = reopen()
+  for address in changed + saved.keys().last_items(3) {
+    word = some(reader.get(address)) catch Error(:stale_pages) { none }
+    expect word == saved.get(address) or (word is none and not is_whole)
+  }
 }
 
 test "the file can't outgrow its addresses" {
