@@ -6,10 +6,6 @@
   work area, a junction or an exit, and only work areas are reported as cut off or reconnected.
 - **Does "cut off" mean from an exit, or from the rest of the region?** From every exit. A region
   that splits into two sides that each have an exit is reported as split, with no area cut off.
-- **Must every command notice an intact page from an earlier version of the index?** A backup taken
-  during an edit can hold one, and so can a disk that drops a write. Today only `check` notices, so
-  until it's run, rule 7 can fail and an answer can be wrong. Noticing on every read would take a
-  tree of checksums, which means a new file format and more pages written by each edit.
 
 ## Rules that must always hold
 1. Two places are reported connected exactly when open tunnels join them.
@@ -45,4 +41,6 @@
 - An index from before the last finished edit is refused, even while a commit waits to be copied.
 - A waiting commit is refused, by `rebuild` too, if it doesn't carry on from the journal, or would
   replace a whole entry there.
+- An index in the earlier format, CTF1, is refused until `rebuild` is run. Its journal and any
+  waiting commit are kept.
 - `rebuild` refuses a journal with fewer edits than a readable index has seen.

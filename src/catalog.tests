@@ -23,7 +23,7 @@ test "a catalog agrees with a map" (names: List<Text>) {
 
 test "a name can be longer than a page" {
   var pager = Pager.new()
-  names = ["a", "é".repeat(each(237, 238, 239, 492, 2000)), "b"]
+  names = ["a", "é".repeat(each(237, 238, 239, 492, 2000, 50_000)), "b"]
   records = names.map(name => things.add(edit pager, name))
   expect records.map(record => things.name(edit pager, record)) == names
 }

@@ -131,6 +131,8 @@ fn store_failure(error: store.Error) -> u8 {
     :already_exists => stop(:refused, "that folder already has a mine's files")
     :unknown_format =>
       stop(:storage_failed, "the index has a format that this version doesn't know")
+    :earlier_format =>
+      stop(:storage_failed, "the index is from an earlier version; `rebuild` makes a new one")
     :index_missing => stop(:storage_failed, "the index is missing; `rebuild` makes a new one")
     :journal_lost_edits =>
       stop(:storage_failed, "the journal has fewer edits than the index was made from")

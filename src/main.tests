@@ -224,7 +224,7 @@ fn contents(path: Str) -> List<u8> {
 // may no longer be read correctly, and `store.format` has to change.
 test "the files' format hasn't changed" with scenarios {
   with_mine(() => {
-    expect xxh.xxh32(contents("pit/index")) == 3696855091
+    expect xxh.xxh32(contents("pit/index")) == 1501395795
     expect xxh.xxh32(contents("pit/journal")) == 2880736947
   })
 }
@@ -500,6 +500,18 @@ test "an index in another format is refused" with scenarios {
     rewrite_index((edit pages) => pages.set_header(:format, pages.header(:format) + 1))
     command = each("status", "area sump", "rebuild")
     fails_with(command, 3, "the index has a format that this version doesn't know")
+  })
+}
+
+test "an index in the earlier format has to be rebuilt, which keeps every edit" with scenarios {
+  with_mine(() => {
+    (sound, history) = (mine_files(), run_command("pit journal").stdout)
+    rewrite_index((edit pages) => pages.set_header(:format, "CTF1".le32(0) else panic("4 bytes")))
+    command = each("status", "area sump")
+    fails_with(command, 3, "the index is from an earlier version; `rebuild` makes a new one")
+    prints("rebuild", "The index was rebuilt from 6 edits.\n")
+    prints("journal", history)
+    expect mine_files() == sound
   })
 }
 

@@ -1,9 +1,11 @@
 // The index file as an array of 32-bit words, read a page at a time.
 //
 // The pager never writes. Changed pages stay in memory until `into_changes` hands them over, so
-// an edit that's only half done can't reach the disk.
+// an edit that's only half done can't reach the disk. Each page that's read from the file has to
+// have the checksum that its ledger lists, so all of them are from the header's version.
 import io
 import xxh
+import ./ledgers { page_in_file, slot_for }
 
 pub const page_bytes = 512
 
@@ -17,15 +19,16 @@ const max_pages = (1 << 32) / page_words
 // How many unchanged pages are kept in memory (64 MB).
 const default_cache_pages = 1 << 17
 
-// The position of a word in the file. No record is at 0, so a saved 0 means none.
+// The position of a word in the file, not counting ledgers. No record is at 0, so a saved 0 means
+// none.
 pub type Address = u32
 pub type Page = [u8; page_bytes]
 
 // The words of page 0. Their order is part of the file format.
 pub type HeaderField =
   | format
-  | page_count
-  | checksum_sum  // of all the other pages, which shows up a page from an earlier version
+  | page_count  // not counting ledgers
+  | unused
   | first_free_page
   | next_record       // where the unused part of the latest page of records begins
   | node_capacity     // the most entries that a page of a tour holds
@@ -36,6 +39,8 @@ pub type HeaderField =
   | journal_entries_low
   | journal_entries_high
   | journal_checksum
+
+expect HeaderField.all.size <= ledgers.field_words
 
 pub type Error = damaged_page(Int) | stale_pages | full
 
@@ -96,6 +101,10 @@ fn Pager.load(edit self, number: Int) {
   some(file) = @file else fail Error.damaged_page(number)
   bytes = file.read_exact(number * page_bytes, page_bytes) else fail Error.damaged_page(number)
   page = verified(number, bytes)
+  if slot_for(number) is some(slot) {
+    listed = @read_page(slot.ledger, ledger => ledger.load_le32(4 * slot.word))
+    if listed != page.value.load_le32(checksum_at) { fail Error.stale_pages }
+  }
 
   if @unchanged_frames >= @cache_pages {
     @frames.retain((_, frame) => frame.is_changed)
@@ -126,11 +135,12 @@ fn Pager.page_to_edit(edit self, number: Int) -> edit Page fails Error | io.Erro
 
 // Passes `decode` the bytes from this address to the end of its page.
 pub fn Pager.read_bytes<T: Owned>(edit self, address: Address, decode: fn([u8]) -> T) -> T {
-  @read_page(address / page_words, page => decode(page[4 * (address % page_words)..checksum_at]))
+  number = page_in_file(address / page_words)
+  @read_page(number, page => decode(page[4 * (address % page_words)..checksum_at]))
 }
 
 pub fn Pager.bytes_to_edit(edit self, address: Address) -> edit [u8] fails Error | io.Error {
-  @page_to_edit(address / page_words)[4 * (address % page_words)..checksum_at]
+  @page_to_edit(page_in_file(address / page_words))[4 * (address % page_words)..checksum_at]
 }
 
 pub fn Pager.get(edit self, address: Address) -> u32 {
@@ -145,11 +155,14 @@ pub fn Pager.header(edit self, field: HeaderField) -> u32 { @get(u32(Int(field))
 
 pub fn Pager.set_header(edit self, field: HeaderField, word: u32) { @set(u32(Int(field)), word) }
 
+// The number of pages in the file, with its ledgers.
+pub fn Pager.file_pages(edit self) -> Int { page_in_file(Int(@header(:page_count)) - 1) + 1 }
+
 // Adds blank pages to the end of the file, and returns the address of the first.
 fn Pager.grow(edit self, pages: Int) -> Address {
   first = Int(@header(:page_count))
   if pages > max_pages - first { fail Error.full }
-  for number in first..first + pages { @frames[number] = blank_frame() }
+  for number in @file_pages()..=page_in_file(first + pages - 1) { @frames[number] = blank_frame() }
   @set_header(:page_count, u32(first + pages))
   u32(first * page_words)
 }
@@ -182,31 +195,38 @@ pub fn Pager.allocate_record(edit self, words: Int) -> Address {
 
 // Reads every page, and fails unless all are whole and belong to the header's version.
 pub fn Pager.verify_pages(edit self) {
-  var sum = u32(0)
-  for number in 1..Int(@header(:page_count)) {
-    sum = sum +% @read_page(number, page => page.load_le32(checksum_at))
+  for number in 0..@file_pages() {
+    @read_page(number, _ => {})
   }
-
-  if sum != @header(:checksum_sum) { fail Error.stale_pages }
 }
 
-// Gives the page its new checksum, and returns how much that differs from its last one.
-fn Pager.seal(edit self, number: Int) -> u32 {
+// Gives the page its new checksum, and lists that in its ledger.
+fn Pager.seal(edit self, number: Int) {
   edit page = @page_to_edit(number)
-  (before, after) = (page.load_le32(checksum_at), checksum(number, page))
-  page.store_le32(checksum_at, after)
-  after -% before
+  sum = checksum(number, page)
+  page.store_le32(checksum_at, sum)
+  if slot_for(number) is some(slot) { @page_to_edit(slot.ledger).store_le32(4 * slot.word, sum) }
+}
+
+// Returns the changed pages other than the header, in the file's order.
+fn Pager.changed_pages(self) -> List<Int> {
+  @frames.filter_map((n, frame) => if frame.is_changed and n > 0 { n } else { none }).sorted()
 }
 
 // Returns the header and every page that has changed, in the file's order.
 pub fn Pager.into_changes(take self) -> List<Run> {
-  var numbers = @frames.filter_map((n, frame) => if frame.is_changed and n > 0 { n } else { none })
-  numbers.sort()
+  for number in @changed_pages() {
+    var below = number
+    while slot_for(below) is some(slot) {
+      _ = @page_to_edit(slot.ledger)
+      below = slot.ledger
+    }
+  }
 
-  var sum = @header(:checksum_sum)
-  for number in numbers { sum = sum +% @seal(number) }
-  @set_header(:checksum_sum, sum)
-  _ = @seal(0)
+  // A ledger comes before all that it lists, so it's sealed after them.
+  numbers = @changed_pages()
+  for number in reverse numbers { @seal(number) }
+  @seal(0)
 
   var runs: List<Run> = [Run { first_page: 0, bytes: copy @page_to_edit(0)[..] }], previous = 0
   for number in numbers {

@@ -7,13 +7,17 @@ import ./journal { Entry, Mark }
 import ./mine
 import ./pager { HeaderField, Pager, page_bytes }
 
-// "CTF1", as the first bytes of the index.
-const format: u32 = 0x3146_5443
+// "CTF2", as the first bytes of the index.
+const format: u32 = 0x3246_5443
+
+// "CTF1" has the same header, but no ledgers, so it's only good for a rebuild.
+const earlier_format: u32 = 0x3146_5443
 
 pub type Error =
   | no_mine
   | already_exists
   | unknown_format
+  | earlier_format
   | index_missing
   | journal_differs
   | journal_lost_edits
@@ -51,7 +55,7 @@ fn write_wide(edit pager: Pager, low: HeaderField, high: HeaderField, number: In
 
 // Returns the end of the journal that this index was made from.
 fn read_mark(edit pager: Pager) -> Mark {
-  if pager.header(:format) != format { fail Error.unknown_format }
+  if not [format, earlier_format].has(pager.header(:format)) { fail Error.unknown_format }
   Mark {
     offset: read_wide(edit pager, :journal_size_low, :journal_size_high),
     entries: read_wide(edit pager, :journal_entries_low, :journal_entries_high),
@@ -163,7 +167,8 @@ pub fn open(folder: Path, access: Access) -> Session {
   var pager = Pager.open(file, if pending is some(saved) { saved.pages[..] } else { [] })
   mark = read_mark(edit pager)
   if pending is none { verify_journal_end(folder, mark) }
-  index_size = Int(pager.header(:page_count)) * page_bytes
+  if pager.header(:format) != format { fail Error.earlier_format }
+  index_size = pager.file_pages() * page_bytes
   uninstalled: List<u8> = if pending is some(saved) { saved.entries } else { [] }
   index = Index.open(pager)
   Session { index, folder, access, lock, index_size, start: mark, end: mark, uninstalled }
