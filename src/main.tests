@@ -164,6 +164,15 @@ test "one bad line refuses a whole script" with scenarios {
   })
 }
 
+test "a script with CR for its line ends isn't skipped as one long comment" with scenarios {
+  with_mine(() => {
+    expect run_script(each("apply", "drill"), "# Rockfall\rclose decline\r") == CommandResult {
+      exit_code: 1,
+      stderr: "tunnels: line 1: a line has to end with LF or CR LF; nothing was recorded\n",
+    }
+  })
+}
+
 // Either a command notices the damage, or the damage is in a part that its answer doesn't need.
 test "a damaged file never gives a wrong answer, and check finds it" (
   is_index: Bool,
