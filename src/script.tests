@@ -26,3 +26,15 @@ test "a line that isn't understood is refused whole" {
   expect parse("area a\u{1b}b") fails Problem.bad_name
   expect parse([0xff]) fails Problem.not_utf8
 }
+
+// These are all that Unicode has besides LF, and an editor may show any of them as a new line.
+const line_ends: List<Text> = ["\r", "\u{b}", "\u{c}", "\u{85}", "\u{2028}", "\u{2029}"]
+
+test "an edit that looks to be on a line of its own is never skipped" (change: Edit, note: Name) {
+  line_end = each(line_ends)
+  expect parse("# {note}{line_end}{wording.edit_text(change)}") fails Problem(_)
+
+  // With nothing after it, it hides nothing.
+  expect parse("# {note}{line_end}") is none and parse("# {note}{line_end}\r") is none
+  expect parse("{wording.edit_text(change)}\r") == Step.change(change)
+}
