@@ -31,6 +31,8 @@
   characters. A place and a tunnel may share a name. On the command line, put `--` before a name that
   begins with a dash.
 - `connected` exits with 0 for either answer. A place is connected to itself.
+- A script's lines end with LF or CR LF. A comment that goes on past another kind of line end is
+  refused, since it could hide edits.
 - A script that's refused prints no reports, and names its first bad line.
 - An edit waits for the commands that are running on the same mine, however long they take. A
   question that comes meanwhile waits for the edit.
