@@ -15,9 +15,9 @@ import ./wording
 claim before commit.save(_, _) { mine.apply never failed }
 
 // The journal and the index are only written from a commit that's already durable.
-claim before commit.install(_, changes) {
-  (any commit.save(_, saved) returned _ { saved == changes })
-    or (commit.load returned some(changes) and io.sync returned _)
+claim before commit.install(place, changes) {
+  commit.save(place, changes) returned _
+    or (commit.load(folder: place) returned some(changes) and io.sync(path: place) returned _)
 }
 
 // Whoever saves or installs a commit has taken the lock that keeps everyone else out.
