@@ -30,6 +30,14 @@ test "a mine that's reopened for every few edits agrees with the model" (seed: u
   }
 }
 
+test "an index with several ledgers keeps all its pages from one edit to the next" {
+  small_mine("mine", "stope")
+  expect record("mine", List.filled_by(300, i => Edit.place(:area, "heading-{i}"))) is none
+  expect record("mine", [:close("t")]) is none and cut_off("mine").size == 301
+  var session = open("mine", :read)
+  session.index.verify_pages()
+}
+
 test "a session that isn't committed changes nothing" {
   small_mine("mine", "stope")
   var session = open("mine", :write)

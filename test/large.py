@@ -13,9 +13,10 @@ SIDE = int(sys.argv[1]) if len(sys.argv) > 1 else 500
 PLACES = SIDE * SIDE
 
 
-def run(*arguments, script=()):
+def run(*arguments, script=(), timeout=None):
     command = [os.environ["PROGRAM"], "pit", *arguments]
-    done = subprocess.run(command, input="\n".join(script), stdout=subprocess.PIPE, text=True, check=True)
+    lines = "\n".join(script)
+    done = subprocess.run(command, input=lines, stdout=subprocess.PIPE, text=True, check=True, timeout=timeout)
     return done.stdout
 
 
@@ -92,6 +93,13 @@ closed -= set(fault)
 output = run("apply", script=churn)
 reports += output
 compare(follow(cut_off, output))
+
+# Output that nobody is reading, as in a pager, doesn't hold up an edit.
+for question in ["journal", "status"]:
+    with subprocess.Popen([os.environ["PROGRAM"], "pit", question], stdout=subprocess.PIPE) as reader:
+        reader.stdout.read(1)
+        assert run("exit", "p0", timeout=60) == "exit p0: already on file\n"
+        reader.stdout.read()
 
 assert run("journal") == reports
 summary = run("check")
