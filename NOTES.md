@@ -6,6 +6,14 @@
   work area, a junction or an exit, and only work areas are reported as cut off or reconnected.
 - **Does "cut off" mean from an exit, or from the rest of the region?** From every exit. A region
   that splits into two sides that each have an exit is reported as split, with no area cut off.
+- **Should a question be refused on a disk that can't sync?** Today it's answered, so that a failing
+  disk doesn't hide the mine. It may then show an edit whose command was killed or exited with 4,
+  and a power cut can still take that edit back.
+- **Should an edit be refused if an earlier part of the journal is damaged?** Only `journal`,
+  `check` and `rebuild` read all of it. Until one is run, edits succeed, and cutting the journal at
+  the damage gives them up too. Noticing sooner would have every edit read the whole journal.
+- **Should names that look alike be refused?** `stope` with a zero-width space after it is accepted,
+  as a different place. Refusing it would need a way to keep reading mines that have such a name.
 
 ## Rules that must always hold
 1. Two places are reported connected exactly when open tunnels join them.
@@ -39,7 +47,7 @@
 - If a commit was saved but couldn't be copied into the other files, the command succeeds with a
   warning. Questions still work, and edits fail until the copy does.
 - An edit whose command was killed, or exited with 4, survives a power cut once a question or
-  `journal` has shown it. If the disk still can't sync, they answer anyway, and it may not.
+  `journal` has shown it, unless the disk still couldn't sync.
 - An index from before the last finished edit is refused, even while a commit waits to be copied.
 - A waiting commit is refused, by `rebuild` too, if it doesn't carry on from the journal, or would
   replace a whole entry there.
