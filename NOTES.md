@@ -1,19 +1,8 @@
 # Notes
 
 ## Open questions
-- **Is a tunnel ever one-way?** SPEC.md doesn't say. Every open tunnel can be travelled both ways.
-- **Is every place a work area?** SPEC.md speaks of places, work areas and exits. A place here is a
-  work area, a junction or an exit, and only work areas are reported as cut off or reconnected.
-- **Does "cut off" mean from an exit, or from the rest of the region?** From every exit. A region
-  that splits into two sides that each have an exit is reported as split, with no area cut off.
-- **Should a question be refused on a disk that can't sync?** Today it's answered, so that a failing
-  disk doesn't hide the mine. It may then show an edit whose command was killed or exited with 4,
-  and a power cut can still take that edit back.
-- **Should an edit be refused if an earlier part of the journal is damaged?** Only `journal`,
-  `check` and `rebuild` read all of it. Until one is run, edits succeed, and cutting the journal at
-  the damage gives them up too. Noticing sooner would have every edit read the whole journal.
-- **Should names that look alike be refused?** `stope` with a zero-width space after it is accepted,
-  as a different place. Refusing it would need a way to keep reading mines that have such a name.
+- **Should counts of a thousand or more have commas?** The examples of `risks` only have small ones.
+  It follows `status`, which has commas only before a noun, as in "1200 of 5,000 work areas".
 
 ## Rules that must always hold
 1. Two places are reported connected exactly when open tunnels join them.
@@ -25,8 +14,29 @@
    mine at the same time.
 6. A refused command or a drill changes nothing.
 7. A damaged file gets me an error, and never a wrong answer.
+8. A tunnel is called critical for a work area exactly when a drill that closes only that tunnel
+   reports the area cut off.
+9. Every route shown leads from the place to an exit, and each of its tunnels is open unless marked
+   closed.
+10. Two ways out never share a tunnel.
 
 ## Other rules
+- Every open tunnel can be travelled both ways.
+- A place is a work area, a junction or an exit. Only work areas are reported as cut off or
+  reconnected.
+- "Cut off" means from every exit. A region that splits into two sides that each have an exit is
+  reported as split, with no area cut off.
+- `risks` begins with its counts, even for an empty mine. It lists the work areas that are cut off,
+  and then those with one way out, each in name order and with the first critical tunnel on the way
+  out. Last come the tunnels that are critical for a work area, by most areas and then by name.
+- A route ends at the first exit that it reaches. Routes are ranked by fewest closed tunnels, then
+  fewest tunnels, then the tunnels' names in walking order.
+- `escape` takes any kind of place, and refuses one that isn't on file. It shows no route for an
+  exit, and the best for a place that has one way out or is cut off. Nothing is marked critical for
+  a place that's cut off.
+- Two ways out are a pair with the fewest tunnels in total, the better first, even if that leaves
+  out the shortest route. If pairs tie, any will do.
+- With 100,000 places and 130,000 tunnels, `risks` and `escape` each answer within two seconds.
 - An edit that changes nothing succeeds, says so, and isn't journaled.
 - A work area that's added, or a place that becomes one, is reported as cut off if it has no way
   out. A place that stops being a work area isn't reported.
@@ -38,7 +48,8 @@
 - Names are compared byte for byte, and listed in that order. They can't hold spaces or control
   characters. A place and a tunnel may share a name. On the command line, put `--` before a name that
   begins with a dash.
-- `connected` exits with 0 for either answer. A place is connected to itself.
+- Names that only look alike, such as `stope` with and without a zero-width space, are different.
+- `connected`, `risks` and `escape` exit with 0 for any answer. A place is connected to itself.
 - A script's lines end with LF or CR LF. A comment that goes on past another kind of line end is
   refused, since it could hide edits.
 - A script that's refused prints no reports, and names its first bad line.
@@ -48,6 +59,9 @@
   warning. Questions still work, and edits fail until the copy does.
 - An edit whose command was killed, or exited with 4, survives a power cut once a question or
   `journal` has shown it, unless the disk still couldn't sync.
+- A question is answered even on a disk that can't sync.
+- Only `journal`, `check` and `rebuild` read all of the journal, so an edit succeeds even if an
+  earlier part of it is damaged.
 - An index from before the last finished edit is refused, even while a commit waits to be copied.
 - A waiting commit is refused, by `rebuild` too, if it doesn't carry on from the journal, or would
   replace a whole entry there.
