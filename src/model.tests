@@ -1,6 +1,8 @@
 // A slow, plain mine for tests to compare with. It has no trees, and works everything out afresh.
 import random
 import ./edits { Edit, Kind, Name }
+import ./index { Index }
+import ./mine
 
 pub data Passage { from: Text, to: Text, is_open: Bool }
 pub data Model { kinds: Map<Text, Kind> = Map(), tunnels: Map<Text, Passage> = Map() }
@@ -50,6 +52,19 @@ pub fn Model.closed_tunnels(self) -> List<Text> {
   @tunnels.filter_map((name, tunnel) => if tunnel.is_open { none } else { copy name }).sorted()
 }
 
+pub fn Model.has_way_out(self, place: Str) -> Bool { @reached_from(@places(:exit)).has(place) }
+
+pub fn Model.is_critical(self, tunnel: Str, place: Str) -> Bool {
+  var blocked = copy self
+  blocked.tunnels[tunnel].is_open = false
+  @has_way_out(place) and not blocked.has_way_out(place)
+}
+
+// In order of name.
+pub fn Model.critical_for(self, place: Str) -> List<Text> {
+  @tunnels.keys().filter(tunnel => @is_critical(tunnel, place)).sorted()
+}
+
 fn some_name(edit rng: random.Rng, prefix: Str, count: Int) -> Name { "{prefix}{rng.below(count)}" }
 
 // Edits over a few names. They add every place first, and some of the rest have to be refused.
@@ -70,4 +85,27 @@ pub fn random_edits(seed: u64, places: Int, count: Int) -> List<Edit> {
   }
 
   edits
+}
+
+// A mine with about as many tunnels as places, so that it has both loops and dead ends. Names are
+// in another order than the records, and some are the start of others.
+pub fn random_mine(seed: u64, places: Int) -> (Index, Model) {
+  var rng = random.new(seed)
+  kinds = [Kind.area, :area, :area, :area, :junction, :junction, :exit]
+  var edits = List.filled_by(places, i => Edit.place(kinds[rng.below(7)], "p{i}"))
+  rng.shuffle(edit edits)
+  edits.push(:place(:exit, "p0"))
+  for _ in 0..places + rng.below(places) {
+    tunnel = some_name(edit rng, "t", 200)
+    (from, to) = (some_name(edit rng, "p", places), some_name(edit rng, "p", places))
+    edits.push(:tunnel(tunnel, from, to))
+    if rng.below(5) == 0 { edits.push(:close(tunnel)) }
+  }
+
+  var index = Index.new(), model = Model {}
+  for change in edits {
+    if model.apply(change) { _ = mine.apply(edit index, change) }
+  }
+
+  (index, model)
 }
