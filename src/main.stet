@@ -53,6 +53,7 @@ type Command =
   | close(tunnel: Name)  // close a tunnel, and list the work areas cut off
   | connected(first: Name, second: Name)  // say whether open tunnels join two places
   | status  // list the work areas that are cut off, those that aren't, and the closed tunnels
+  | risks  // list the work areas that have one way out, and the tunnels that they depend on
   | apply(script: cli.File?)  // run a script or standard input, and record all of it or none
   | drill(script: cli.File?)  // run a script or standard input, and record nothing
   | journal  // list every edit with its report, oldest first
@@ -117,6 +118,7 @@ fn run(folder: Path, command: Command) {
     :close(name) => run_one(folder, :change(:close(name)))
     :connected(first, second) => run_one(folder, :connected(first, second))
     :status => run_one(folder, :status)
+    :risks => run_one(folder, :risks)
     :apply(script) => requests.apply(folder, read_script(script))
     :drill(script) => requests.drill(folder, read_script(script))
     :journal => return print_journal(folder)

@@ -146,6 +146,89 @@ test "a drill reports what would happen, and changes nothing" with scenarios {
   })
 }
 
+// Two exits on a loop, a dead end with a doubled stretch, and a store behind closed tunnels.
+const plan = """
+  exit portal
+  exit shaft
+  junction plat
+  junction foot
+  junction sump
+  junction old
+  area crib
+  area stope
+  area face
+  area store
+  area bay
+  tunnel decline portal plat
+  tunnel rise shaft crib
+  tunnel link crib plat
+  tunnel drive plat foot
+  tunnel north foot stope
+  tunnel east stope foot
+  tunnel heading stope face
+  tunnel drain plat sump
+  tunnel adit old portal
+  close adit
+  tunnel gate store old
+  close gate
+  tunnel door foot store
+  close door
+
+  """
+
+const planned_risks = """
+  2 of 5 work areas with one way out, 2 cut off
+    cut off: bay
+    cut off: store
+    one way out: face, through heading
+    one way out: stope, through drive
+    critical tunnel: drive, for 2 work areas
+    critical tunnel: heading, for 1 work area
+
+  """
+
+fn with_planned_mine(scene: fn()) {
+  with_machine(() => {
+    prints("init", "")
+    expect run_script("apply", plan).exit_code == 0
+    scene()
+  })
+}
+
+test "risks answers for the mine as a script's earlier lines left it" with scenarios {
+  with_machine(() => {
+    prints("init", "")
+    result = run_script("apply", "risks\n{plan}risks\n")
+    expect result.exit_code == 0
+    expect result.stdout.starts_with("0 of 0 work areas with one way out, 0 cut off\n#1 exit ")
+    expect result.stdout.ends_with(
+      "#25 close door: region split\n  cut off: store\n{planned_risks}"
+    )
+  })
+}
+
+test "risks records nothing" with scenarios {
+  with_planned_mine(() => {
+    before = mine_files()
+    prints("risks", planned_risks)
+    expect mine_files() == before
+  })
+}
+
+test "risks counts a single work area in the singular" with scenarios {
+  with_mine(
+    () => prints(
+      "risks",
+      """
+        1 of 1 work area with one way out, 0 cut off
+          one way out: stope, through decline
+          critical tunnel: decline, for 1 work area
+
+        """,
+    )
+  )
+}
+
 test "one bad line refuses a whole script" with scenarios {
   with_mine(() => {
     before = mine_files()

@@ -5,6 +5,7 @@ import ./audit
 import ./commit
 import ./edits { Refusal }
 import ./mine
+import ./safety
 import ./script { Step }
 import ./store { InDoubt, Session }
 import ./wording
@@ -30,6 +31,7 @@ fn perform(edit session: Session, step: Step, is_drill: Bool) -> Text {
         from == first and to == second and result == wording.connection(first, second, answer)
       }
       :status => any mine.status(_) returned found { result == wording.status(found) }
+      :risks => any safety.risks(_) returned found { result == wording.risks(found) }
     }
   }
 
@@ -48,6 +50,7 @@ fn perform(edit session: Session, step: Step, is_drill: Bool) -> Text {
       wording.connection(first, second, mine.are_connected(edit session.index, first, second))
     }
     :status => wording.status(mine.status(edit session.index))
+    :risks => wording.risks(safety.risks(edit session.index))
   }
 }
 

@@ -6,6 +6,7 @@ test "an edit's text parses as that edit" (change: Edit) {
 
 test "questions, spacing and comments" {
   expect parse("status") == Step.status
+  expect parse("risks") == Step.risks
   expect parse("\tconnected  #2-shaft stope ") == Step.connected("#2-shaft", "stope")
   expect parse(each("", "  ", "# close decline", " #close")) is none
 }
@@ -19,6 +20,7 @@ test "a line that isn't understood is refused whole" {
       "tunnel a b",
       "connected a",
       "status a",
+      "risks a",
       "Close a",
       "close a # why",
     )

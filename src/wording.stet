@@ -2,6 +2,7 @@
 import ./audit { Mismatch, Summary }
 import ./edits { Edit, Name, Outcome, Refusal, Report }
 import ./mine { Status }
+import ./safety { Risks }
 
 // An edit is shown as the words that make it.
 pub fn edit_text(change: Edit) -> Text {
@@ -57,6 +58,22 @@ pub fn status(found: Status) -> Text {
   for area in cut_off { text.add("  cut off: {area}\n") }
   for area in with_exit { text.add("  reaches an exit: {area}\n") }
   for tunnel in closed_tunnels { text.add("  closed tunnel: {tunnel}\n") }
+  text
+}
+
+pub fn risks(found: Risks) -> Text {
+  Risks { areas, cut_off, one_way_out, tunnels } = found
+  share = "{one_way_out.size} of {areas.with_noun("work area")}"
+  var text = "{share} with one way out, {cut_off.size} cut off\n"
+  for area in cut_off { text.add("  cut off: {area}\n") }
+  for area in one_way_out {
+    text.add("  one way out: {area.name}, through {area.through}\n")
+  }
+
+  for tunnel in tunnels {
+    text.add("  critical tunnel: {tunnel.name}, for {tunnel.areas.with_noun("work area")}\n")
+  }
+
   text
 }
 

@@ -1,0 +1,35 @@
+import ./mine
+import ./model { random_mine }
+
+// Returns the work areas that a drill reports as cut off, if it closes only this tunnel.
+fn drill(edit index: Index, tunnel: Text) -> List<Text> {
+  report = mine.apply(edit index, :close(tunnel)) else return []
+  _ = mine.apply(edit index, :open(tunnel))
+  report.cut_off
+}
+
+test "risks says what a drill of each tunnel would find" (seed: u64, size: u8) {
+  var (index, model) = random_mine(seed, 2 + size % 14)
+  found = risks(edit index)
+  (with_exit, cut_off) = (model.areas(with_exit: true), model.areas(with_exit: false))
+  expect found.areas == with_exit.size + cut_off.size and found.cut_off == cut_off
+
+  var trapped = Set<Text>(), tunnels = List<CriticalTunnel>()
+  for name in model.tunnels.keys().sorted() {
+    areas = drill(edit index, name)
+    trapped.extend(areas)
+    if not areas.is_empty() { tunnels.push(CriticalTunnel { name, areas: areas.size }) }
+  }
+
+  expect found.tunnels == tunnels.sorted_by(tunnel => -tunnel.areas)
+  expect found.one_way_out.map(area => copy area.name) == trapped.keys().sorted()
+
+  // The first critical tunnel is the one that can still be reached when all of them are closed.
+  for AreaAtRisk { name, through } in found.one_way_out {
+    var blocked = copy model
+    for tunnel in model.critical_for(name) { blocked.tunnels[tunnel].is_open = false }
+    ends = model.tunnels[through]
+    expect model.is_critical(through, name)
+    expect blocked.reached_from([name]).has_any(Set.of([ends.from, ends.to]))
+  }
+}
