@@ -65,6 +65,28 @@ pub fn Model.critical_for(self, place: Str) -> List<Text> {
   @tunnels.keys().filter(tunnel => @is_critical(tunnel, place)).sorted()
 }
 
+// Each tunnel, and the place that it leads to.
+pub type Route = List<(Text, Text)>
+
+fn Model.routes_avoiding(self, place: Text, passed: [Text]) -> List<Route> {
+  if @kinds[place] == :exit { return [[]] }
+  var routes = List<Route>()
+  for name, Passage { from, to, .. } in @tunnels {
+    next = if from == place { to } else if to == place { from } else { continue }
+    if passed.has(next) { continue }
+    for rest in @routes_avoiding(next, passed + [place]) { routes.push([(name, next)] + rest) }
+  }
+
+  routes
+}
+
+// Every route that ends at its first exit and passes no place twice, the best first.
+pub fn Model.routes_from(self, place: Text) -> List<Route> {
+  @routes_avoiding(place, []).sorted_by(route => {
+    (route.count(((tunnel, _)) => not @tunnels[tunnel].is_open), route.size, copy route)
+  })
+}
+
 fn some_name(edit rng: random.Rng, prefix: Str, count: Int) -> Name { "{prefix}{rng.below(count)}" }
 
 // Edits over a few names. They add every place first, and some of the rest have to be refused.

@@ -35,10 +35,12 @@ pub fn Survey.of(edit index: Index) -> Survey {
 
 pub fn Survey.is_exit(self, place: Place) -> Bool { @places.get(place)?.kind == :exit }
 
+pub fn Survey.is_open(self, tunnel: Tunnel) -> Bool { @tunnels[tunnel].is_open }
+
 pub fn Survey.exits(self) -> List<Place> {
   @places.filter_map((place, site) => if site.kind == :exit { place } else { none })
 }
 
 pub fn Survey.open_legs(self, place: Place) -> List<Leg> {
-  @places[place].legs.filter(leg => @tunnels[leg.tunnel].is_open)
+  @places[place].legs.filter(leg => @is_open(leg.tunnel))
 }
