@@ -124,6 +124,11 @@ pub fn random_mine(seed: u64, places: Int) -> (Index, Model) {
     if rng.below(5) == 0 { edits.push(:close(tunnel)) }
   }
 
+  mine_after(edits)
+}
+
+// Skips the edits that have to be refused.
+pub fn mine_after(edits: [Edit]) -> (Index, Model) {
   var index = Index.new(), model = Model {}
   for change in edits {
     if model.apply(change) { _ = mine.apply(edit index, change) }

@@ -1,5 +1,5 @@
 // Chooses the routes from a place to an exit.
-import ./records { Place }
+import ./records { Place, Tunnel }
 import ./survey { Leg, Survey }
 
 // A place's first leg toward an exit, and the cost of the whole route.
@@ -56,4 +56,55 @@ pub fn best_route(survey: Survey, start: Place) -> List<Leg>? {
   ways = cheapest_ways(survey, (_, leg) => if survey.is_open(leg.tunnel) { 1 } else { closed_cost })
   if not ways.has(start) { return none }
   follow(survey, start, at => ways[at].leg)
+}
+
+// Returns a shortest route of open tunnels, and the detour that adds least to it. The detour may
+// go backward through the first route's tunnels, which takes those out of both.
+fn shortest_and_detour(survey: Survey, start: Place) -> (List<Leg>, List<Leg>) {
+  ways = cheapest_ways(survey, (_, leg) => if survey.is_open(leg.tunnel) { 1 } else { none })
+  shortest = follow(survey, start, at => ways[at].leg)
+  leads_to = Map.of(shortest, leg => (leg.tunnel, leg.to))
+
+  // Going backward saves a tunnel, but the search can't have a negative cost. So each leg also pays
+  // for its change in distance, which adds the same amount to every route.
+  detours = cheapest_ways(survey, (from, leg) => match leads_to.get(leg.tunnel) {
+    some(end) => if end == from { 0 } else { none }
+    none if survey.is_open(leg.tunnel) => 1 + distance(ways, leg.to) - distance(ways, from)
+    none => none
+  })
+
+  (shortest, follow(survey, start, at => detours[at].leg))
+}
+
+// The only places that the search comes to and gives no way are the exits.
+fn distance(ways: Map<Place, Way>, place: Place) -> Int { ways.get(place)?.cost else 0 }
+
+// Returns two routes of open tunnels that share none, and have the fewest in total, by Suurballe's
+// method. The better one is first. The start has to have two ways out.
+pub fn best_pair(survey: Survey, start: Place) -> (List<Leg>, List<Leg>) {
+  (shortest, detour) = shortest_and_detour(survey, start)
+  shared = tunnels_of(shortest).intersection(tunnels_of(detour))
+  var onward = Map<Place, List<Leg>>()
+  for route in [shortest, detour] {
+    var at = start
+    for leg in route {
+      if not shared.has(leg.tunnel) { onward.get_or_insert(at, []).push(leg) }
+      at = leg.to
+    }
+  }
+
+  first = follow(survey, start, at => take_leg(edit onward[at]))
+  second = follow(survey, start, at => take_leg(edit onward[at]))
+  if rank(survey, first) < rank(survey, second) { (first, second) } else { (second, first) }
+}
+
+fn tunnels_of(route: [Leg]) -> Set<Tunnel> { Set.of(route.map(leg => leg.tunnel)) }
+
+fn take_leg(edit legs: List<Leg>) -> Leg {
+  legs.pop() else panic("a leg leaves a place for each that enters it")
+}
+
+// Two routes that share no tunnel differ in their first name.
+fn rank(survey: Survey, route: [Leg]) -> (Int, Str) {
+  (route.size, survey.tunnels[route[0].tunnel].name)
 }
