@@ -54,6 +54,7 @@ type Command =
   | connected(first: Name, second: Name)  // say whether open tunnels join two places
   | status  // list the work areas that are cut off, those that aren't, and the closed tunnels
   | risks  // list the work areas that have one way out, and the tunnels that they depend on
+  | escape(place: Name)  // show the ways out from a place
   | apply(script: cli.File?)  // run a script or standard input, and record all of it or none
   | drill(script: cli.File?)  // run a script or standard input, and record nothing
   | journal  // list every edit with its report, oldest first
@@ -119,6 +120,7 @@ fn run(folder: Path, command: Command) {
     :connected(first, second) => run_one(folder, :connected(first, second))
     :status => run_one(folder, :status)
     :risks => run_one(folder, :risks)
+    :escape(place) => run_one(folder, :escape(place))
     :apply(script) => requests.apply(folder, read_script(script))
     :drill(script) => requests.drill(folder, read_script(script))
     :journal => return print_journal(folder)

@@ -12,7 +12,7 @@ import ./soundness
 import ./tours { Tally, Tour }
 import ./trees
 
-fn place_named(edit index: Index, name: Name) -> Place {
+pub fn place_named(edit index: Index, name: Name) -> Place {
   index.find_place(name) else fail Refusal.unknown_place(name)
 }
 

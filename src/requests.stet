@@ -32,6 +32,9 @@ fn perform(edit session: Session, step: Step, is_drill: Bool) -> Text {
       }
       :status => any mine.status(_) returned found { result == wording.status(found) }
       :risks => any safety.risks(_) returned found { result == wording.risks(found) }
+      :escape(place) => any safety.escape(_, asked) returned found {
+        asked == place and result == wording.escape(place, found)
+      }
     }
   }
 
@@ -51,6 +54,7 @@ fn perform(edit session: Session, step: Step, is_drill: Bool) -> Text {
     }
     :status => wording.status(mine.status(edit session.index))
     :risks => wording.risks(safety.risks(edit session.index))
+    :escape(place) => wording.escape(place, safety.escape(edit session.index, place))
   }
 }
 

@@ -1,5 +1,5 @@
 import ./mine
-import ./model { random_mine }
+import ./model { Model, random_mine }
 
 // Returns the work areas that a drill reports as cut off, if it closes only this tunnel.
 fn drill(edit index: Index, tunnel: Text) -> List<Text> {
@@ -31,5 +31,47 @@ test "risks says what a drill of each tunnel would find" (seed: u64, size: u8) {
     ends = model.tunnels[through]
     expect model.is_critical(through, name)
     expect blocked.reached_from([name]).has_any(Set.of([ends.from, ends.to]))
+  }
+}
+
+// Follows the directions in the model, and checks each one's mark.
+fn expect_leads_out(model: Model, start: Text, route: Route) {
+  var at = start
+  for Direction { tunnel, to, mark } in route {
+    passage = model.tunnels[tunnel]
+    expect model.kinds[at] != :exit and [passage.from, passage.to].sorted() == [at, to].sorted()
+    expect (mark == :closed) == not passage.is_open
+    expect (mark == :critical) == model.is_critical(tunnel, start)
+    at = to
+  }
+
+  expect model.kinds[at] == :exit
+}
+
+fn unmarked(route: Route) -> model.Route { route.map(it => (copy it.tunnel, copy it.to)) }
+
+test "escape gives each place the right answer, with routes that lead out" (seed: u64, size: u8) {
+  var (index, plain) = random_mine(seed, 2 + size % 11)
+  for name, kind in plain.kinds {
+    best = plain.routes_from(name).first()
+    match escape(edit index, name) {
+      :exit => expect kind == :exit
+      :one_way_out(route) => {
+        expect_leads_out(plain, name, route)
+        expect not plain.critical_for(name).is_empty() and unmarked(route) == best
+      }
+      :two_ways_out(better, other) => {
+        for route in [better, other] {
+          expect_leads_out(plain, name, route)
+          expect not route.is_empty() and route.all(it => it.mark is none)
+        }
+
+        expect better.all(first => other.all(second => first.tunnel != second.tunnel))
+      }
+      :cut_off(found) => {
+        expect not plain.has_way_out(name) and found.map(route => unmarked(route)) == best
+        if found is some(route) { expect_leads_out(plain, name, route) }
+      }
+    }
   }
 }

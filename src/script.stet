@@ -3,13 +3,13 @@ must not panic
 
 import ./edits { Edit, Kind, Name }
 
-pub type Step = change(Edit) | connected(Name, Name) | status | risks
+pub type Step = change(Edit) | connected(Name, Name) | status | risks | escape(Name)
 
 pub table Problem | message: Str {
   not_utf8        | "the line isn't UTF-8"
   bad_line_end    | "a line has to end with LF or CR LF"
   bad_name        | "a name must be one word, with no control characters"
-  unknown_form    | "expected area, junction, exit, open or close and a name, tunnel and three names, connected and two, status or risks"
+  unknown_form    | "expected area, junction, exit, open, close or escape and a name, tunnel and three names, connected and two, status or risks"
 }
 
 fn name(word: Str) -> Name { Name.of(word) else fail Problem.bad_name }
@@ -41,6 +41,7 @@ pub fn parse(line: [u8]) -> Step? {
     ["connected", first, second] => :connected(name(first), name(second))
     ["status"] => :status
     ["risks"] => :risks
+    ["escape", place] => :escape(name(place))
     [word, place] =>
       :change(:place(Kind.from_name(word) else fail Problem.unknown_form, name(place)))
     else => fail Problem.unknown_form

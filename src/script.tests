@@ -6,7 +6,7 @@ test "an edit's text parses as that edit" (change: Edit) {
 
 test "questions, spacing and comments" {
   expect parse("status") == Step.status
-  expect parse("risks") == Step.risks
+  expect parse("risks") == Step.risks and parse("escape risks") == Step.escape("risks")
   expect parse("\tconnected  #2-shaft stope ") == Step.connected("#2-shaft", "stope")
   expect parse(each("", "  ", "# close decline", " #close")) is none
 }
@@ -21,6 +21,8 @@ test "a line that isn't understood is refused whole" {
       "connected a",
       "status a",
       "risks a",
+      "escape",
+      "escape a b",
       "Close a",
       "close a # why",
     )

@@ -2,7 +2,7 @@
 import ./audit { Mismatch, Summary }
 import ./edits { Edit, Name, Outcome, Refusal, Report }
 import ./mine { Status }
-import ./safety { Risks }
+import ./safety { Escape, Risks, Route }
 
 // An edit is shown as the words that make it.
 pub fn edit_text(change: Edit) -> Text {
@@ -75,6 +75,28 @@ pub fn risks(found: Risks) -> Text {
   }
 
   text
+}
+
+fn route_text(route: Route) -> Text {
+  var text = "  route to {route[route.size - 1].to}\n"
+  for direction in route {
+    text.add("    {direction.tunnel} to {direction.to}")
+    if direction.mark is some(mark) { text.add(" ({mark.name})") }
+    text.add("\n")
+  }
+
+  text
+}
+
+pub fn escape(place: Name, found: Escape) -> Text {
+  match found {
+    :exit => "{place} is an exit\n"
+    :one_way_out(route) => "{place} has one way out\n{route_text(route)}"
+    :two_ways_out(better, other) =>
+      "{place} has two ways out\n{route_text(better)}{route_text(other)}"
+    :cut_off(some(route)) => "{place} is cut off\n{route_text(route)}"
+    :cut_off(none) => "{place} is cut off\n  no route, even with every tunnel open\n"
+  }
 }
 
 pub fn refusal(reason: Refusal) -> Text {
