@@ -6,6 +6,7 @@ import ./edits { Edit, Refusal }
 import ./mine
 import ./model { random_edits }
 import ./pager { page_bytes }
+import ./survey { Survey }
 
 with Fs, Disk, FileInfo, FileControl = FakeDisk.new()
 
@@ -44,6 +45,7 @@ fn calls_made_by(changes: [Edit], capacity: Capacity) -> List<Call> {
 
     index.reopen()
     _ = mine.status(edit index)
+    _ = Survey.of(edit index)
   }
 
   index.calls.take() else panic("the calls were kept")

@@ -448,7 +448,14 @@ test "a damaged file never gives a wrong answer, and check finds it" (
 ) with scenarios {
   with_mine(() => {
     prints("check", "The index agrees with the journal: 6 edits, 3 places, 3 tunnels, 1 region.\n")
-    questions = ["pit status", "pit connected portal stope", "pit journal", "pit close decline"]
+    questions = [
+      "pit status",
+      "pit risks",
+      "pit escape stope",
+      "pit connected portal stope",
+      "pit journal",
+      "pit close decline",
+    ]
     path = if is_index { "pit/index" } else { "pit/journal" }
     sound = mine_files()
     answers = questions.map(question => run_command(question))
@@ -480,7 +487,7 @@ test "an index with pages from before a closure doesn't say that its ends are co
 
     before = mine_files()
     fails_with(
-      each("connected stope portal", "status", "open decline", "check"),
+      each("connected stope portal", "status", "risks", "escape stope", "open decline", "check"),
       3,
       "the index has pages from different versions; `rebuild` makes a new one",
     )
@@ -543,7 +550,7 @@ test "whatever fails, a rebuild happens whole or not at all" with scenarios {
 test "only init makes a mine" with scenarios {
   with_machine(() => {
     fails_with(
-      each("status", "exit portal", "rebuild"),
+      each("status", "risks", "escape stope", "exit portal", "rebuild"),
       1,
       "there's no mine in that folder; `init` makes one",
     )
@@ -554,7 +561,14 @@ test "whatever fails, init makes a whole mine or none" with scenarios {
   with_machine(() => check_all_or_nothing("pit init", reads: ["pit status"]))
 }
 
-const reads: List<Text> = ["pit status", "pit connected portal stope", "pit journal", "pit check"]
+const reads: List<Text> = [
+  "pit status",
+  "pit risks",
+  "pit escape stope",
+  "pit connected portal stope",
+  "pit journal",
+  "pit check",
+]
 
 test "whatever fails, a cut is seen with its replacement or not at all" with scenarios {
   with_mine(() => check_all_or_nothing("pit close drive", reads: reads))
@@ -579,6 +593,8 @@ table Concurrent | arguments: Str {
   close_drive    | "pit close drive"
   close_airway   | "pit close airway"
   status         | "pit status"
+  risks          | "pit risks"
+  escape         | "pit escape stope"
   journal        | "pit journal"
   rebuild        | "pit rebuild"
 }
@@ -639,6 +655,16 @@ test "an edit that's saved but not installed succeeds with a warning" with scena
     expect run_command("pit journal").stdout.ends_with(report)
     prints("open decline", "#8 open decline: regions joined\n  reconnected: stope\n")
     prints("check", "The index agrees with the journal: 8 edits, 3 places, 3 tunnels, 1 region.\n")
+  })
+}
+
+test "risks and escape see a commit that wasn't installed, and leave it waiting" with scenarios {
+  with_mine(() => {
+    expect run_on_failing_disk(2, "close decline").exit_code == 0
+    before = mine_files()
+    prints("risks", "0 of 1 work area with one way out, 1 cut off\n  cut off: stope\n")
+    prints("escape plat", "plat is cut off\n  route to portal\n    decline to portal (closed)\n")
+    expect mine_files() == before and before[2] is not none
   })
 }
 
@@ -731,6 +757,8 @@ test "a damaged commit stops every command, until it's given up" with scenarios 
     for command in [
       "connected stope portal",
       "status",
+      "risks",
+      "escape stope",
       "journal",
       "check",
       "area sump",
