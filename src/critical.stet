@@ -6,63 +6,69 @@
 import ./records { Place, Tunnel }
 import ./survey { Leg, Survey }
 
-// How the search came to a place. `order` counts from 1, and an exit's is 0.
-data Visit { order: Int, back: Leg }
+// What the search knows of a place. Orders count from 1, and an exit's is 0.
+data Visit {
+  order: Size,
+  back: Leg,     // the way that the search came
+  lowest: Size,  // the lowest order that going deeper, and then taking one other tunnel, leads to
+  first_critical: Leg? = none,
+}
 
-// Returns the places that reach an exit and aren't one, in the order that they were found.
+// Has the places that reach an exit and aren't one, in the order that they were found.
+pub type Bottlenecks { visits: Map<Place, Visit> }
+
 fn search(survey: Survey) -> Map<Place, Visit> {
   var visits = Map<Place, Visit>(), pending = List<(Place, Leg)>()
   for exit in survey.exits() {
-    for leg in survey.open_legs(exit) { pending.push((exit, leg)) }
+    for leg in survey.places[exit].legs { pending.push((exit, leg)) }
   }
 
-  while pending.pop() is some((from, Leg { tunnel, to })) {
-    if survey.is_exit(to) or visits.has(to) { continue }
-    visits[to] = Visit { order: visits.size + 1, back: Leg { tunnel, to: from } }
-    for leg in survey.open_legs(to) { pending.push((to, leg)) }
+  while pending.pop() is some((from, leg)) {
+    if not leg.is_open or visits.has(leg.to) or survey.is_exit(leg.to) { continue }
+    order = visits.size + 1
+    visits[leg.to] = Visit { order, back: Leg { ..leg, to: from }, lowest: order }
+    for next in survey.places[leg.to].legs { pending.push((leg.to, next)) }
   }
 
   visits
 }
 
-// Returns, for each place, the lowest order that can be reached from it by going deeper and then
-// taking one tunnel that the search didn't.
-fn lowest_orders(survey: Survey, visits: Map<Place, Visit>) -> Map<Place, Int> {
-  var lowest = Map<Place, Int>()
-  for place in reverse visits.keys() {
-    visit = visits[place]
-    var low = visit.order
-    for leg in survey.open_legs(place) {
-      if leg == visit.back { continue }
-      low = min(low, match visits.get(leg.to) {
-        none => 0
-        some(next) if next.back.tunnel == leg.tunnel => lowest[leg.to]
-        some(next) => next.order
-      })
-    }
-
-    lowest[place] = low
+// The places that were found through this one have to be done first.
+fn Bottlenecks.find_lowest(edit self, place: Place, legs: [Leg]) {
+  var visit = @visits[place]
+  for leg in legs {
+    if not leg.is_open or leg == visit.back { continue }
+    visit.lowest = min(visit.lowest, match @visits.get(leg.to) {
+      none => 0
+      some(next) if next.back.tunnel == leg.tunnel => next.lowest
+      some(next) => next.order
+    })
   }
 
-  lowest
+  @visits[place] = visit
 }
 
-// For each place that reaches an exit and isn't one, the first critical tunnel on its way out, if
-// it has any. A place comes after the one that its tunnel leads to.
-pub data Bottlenecks { first: Map<Place, Leg?> }
-
 pub fn find(survey: Survey) -> Bottlenecks {
-  visits = search(survey)
-  lowest = lowest_orders(survey, visits)
-  var found = Bottlenecks { first: Map() }
-  for place, Visit { order, back } in visits {
-    found.first[place] = if lowest[place] == order { back } else { found.first_for(back.to) }
+  var found = Bottlenecks { visits: search(survey) }
+  places = found.visits.keys()
+  for place in reverse places { found.find_lowest(place, survey.places[place].legs) }
+  for place in places {
+    Visit { order, back, lowest, .. } = found.visits[place]
+    found.visits[place].first_critical = if lowest == order {
+      back
+    } else {
+      found.first_for(back.to)
+    }
   }
 
   found
 }
 
-pub fn Bottlenecks.first_for(self, place: Place) -> Leg? { try @first.get(place) }
+// The place can't be an exit.
+pub fn Bottlenecks.is_cut_off(self, place: Place) -> Bool { not @visits.has(place) }
+
+// Returns the first critical tunnel that's met on walking out.
+pub fn Bottlenecks.first_for(self, place: Place) -> Leg? { (try @visits.get(place)).first_critical }
 
 // Returns the tunnels that are critical for this place.
 pub fn Bottlenecks.all_for(self, place: Place) -> Set<Tunnel> {
@@ -78,15 +84,14 @@ pub fn Bottlenecks.all_for(self, place: Place) -> Set<Tunnel> {
 // Returns how many work areas each tunnel is critical for, if there are any.
 pub fn Bottlenecks.count_areas(self, survey: Survey) -> Map<Tunnel, Int> {
   var counts = Map<Tunnel, Int>()
-  for place in reverse @first.keys() {
-    leg = @first_for(place) else continue
+  for place in reverse @visits.keys() {
+    Visit { back, first_critical, .. } = @visits[place]
+    leg = first_critical else continue
     if survey.places[place].kind == :area { counts.increment(leg.tunnel) }
 
-    // The last place to be counted for a tunnel is the one at its inner end. Its areas also depend
-    // on the next critical tunnel.
-    if survey.places[place].legs.has(leg)
-        and counts.get(leg.tunnel) is some(areas)
-        and @first_for(leg.to) is some(next) {
+    // The place just inside a critical tunnel is the last to be counted for it. All of its areas
+    // depend on the next one too.
+    if leg == back and counts.get(leg.tunnel) is some(areas) and @first_for(leg.to) is some(next) {
       counts.get_or_insert(next.tunnel, 0) += areas
     }
   }

@@ -9,15 +9,15 @@ test "a tunnel is critical for the places that closing it would leave with no wa
   found = find(survey)
   var areas = Map<Text, Int>()
   for place, site in survey.places {
-    expect found.first.has(place) == (site.kind != :exit and model.has_way_out(site.name))
+    expect site.kind == :exit or found.is_cut_off(place) == not model.has_way_out(site.name)
 
     critical = model.critical_for(site.name)
-    expect found.all_for(place).map(tunnel => copy survey.tunnels[tunnel].name).sorted() == critical
+    expect found.all_for(place).map(tunnel => copy survey.tunnel_names[tunnel]).sorted() == critical
     if site.kind == :area {
       for tunnel in critical { areas.increment(tunnel) }
     }
   }
 
-  counts = found.count_areas(survey).map((tunnel, n) => (copy survey.tunnels[tunnel].name, n))
+  counts = found.count_areas(survey).map((tunnel, n) => (copy survey.tunnel_names[tunnel], n))
   expect Map.of_pairs(counts) == areas
 }

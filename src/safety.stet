@@ -27,15 +27,15 @@ pub fn risks(edit index: Index) -> Risks {
   for place, site in survey.places {
     if site.kind != :area { continue }
     areas += 1
-    if not bottlenecks.first.has(place) {
+    if bottlenecks.is_cut_off(place) {
       cut_off.push(site.name)
     } else if bottlenecks.first_for(place) is some(leg) {
-      one_way_out.push(AreaAtRisk { name: site.name, through: survey.tunnels[leg.tunnel].name })
+      one_way_out.push(AreaAtRisk { name: site.name, through: survey.tunnel_names[leg.tunnel] })
     }
   }
 
   var tunnels = bottlenecks.count_areas(survey).map((tunnel, count) => {
-    CriticalTunnel { name: survey.tunnels[tunnel].name, areas: count }
+    CriticalTunnel { name: survey.tunnel_names[tunnel], areas: count }
   })
 
   cut_off.sort()
@@ -59,9 +59,9 @@ pub type Escape =
 
 fn directions(survey: Survey, legs: [Leg], critical_tunnels: Set<Tunnel>) -> Route {
   legs.map(leg => Direction {
-    tunnel: survey.tunnels[leg.tunnel].name,
+    tunnel: survey.tunnel_names[leg.tunnel],
     to: survey.places[leg.to].name,
-    mark: if not survey.is_open(leg.tunnel) {
+    mark: if not leg.is_open {
       :closed
     } else if critical_tunnels.has(leg.tunnel) {
       :critical
@@ -78,7 +78,7 @@ pub fn escape(edit index: Index, name: Name) -> Escape {
 
   bottlenecks = critical.find(survey)
   critical_tunnels = bottlenecks.all_for(start)
-  if not bottlenecks.first.has(start) {
+  if bottlenecks.is_cut_off(start) {
     :cut_off(walks.best_route(survey, start).map(legs => directions(survey, legs, Set())))
   } else if critical_tunnels.is_empty() {
     (better, other) = walks.best_pair(survey, start)

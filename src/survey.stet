@@ -4,20 +4,17 @@ import ./edits { Kind }
 import ./index { Index }
 import ./mine
 import ./records { Place, Tunnel }
-import ./routes { Link }
 
 // A walk through one tunnel, and where it comes out.
-pub data Leg { tunnel: Tunnel, to: Place }
+pub data Leg { tunnel: Tunnel, to: Place, is_open: Bool }
 
-// `legs` has one for each tunnel that ends here, open or closed.
+// `legs` has one for each tunnel that ends here.
 pub data Site { name: Text, kind: Kind, legs: List<Leg> = [] }
 
-pub data Passage { name: Text, link: Link, is_open: Bool }
-
-pub data Survey { places: Map<Place, Site>, tunnels: Map<Tunnel, Passage> }
+pub data Survey { places: Map<Place, Site>, tunnel_names: Map<Tunnel, Text> }
 
 pub fn Survey.of(edit index: Index) -> Survey {
-  var places = Map<Place, Site>(), tunnels = Map<Tunnel, Passage>()
+  var places = Map<Place, Site>(), tunnel_names = Map<Tunnel, Text>()
   for place in index.all_places() {
     places[place] = Site { name: index.place_name(place), kind: mine.kind_of(edit index, place) }
   }
@@ -25,22 +22,16 @@ pub fn Survey.of(edit index: Index) -> Survey {
   for tunnel in index.all_tunnels() {
     (from, to) = index.places_of(tunnel)
     is_open = index.state_of(tunnel) != :closed
-    tunnels[tunnel] = Passage { name: index.tunnel_name(tunnel), link: Link { from, to }, is_open }
-    places[from].legs.push(Leg { tunnel, to })
-    places[to].legs.push(Leg { tunnel, to: from })
+    tunnel_names[tunnel] = index.tunnel_name(tunnel)
+    places[from].legs.push(Leg { tunnel, to, is_open })
+    places[to].legs.push(Leg { tunnel, to: from, is_open })
   }
 
-  Survey { places, tunnels }
+  Survey { places, tunnel_names }
 }
 
 pub fn Survey.is_exit(self, place: Place) -> Bool { @places.get(place)?.kind == :exit }
 
-pub fn Survey.is_open(self, tunnel: Tunnel) -> Bool { @tunnels[tunnel].is_open }
-
 pub fn Survey.exits(self) -> List<Place> {
   @places.filter_map((place, site) => if site.kind == :exit { place } else { none })
-}
-
-pub fn Survey.open_legs(self, place: Place) -> List<Leg> {
-  @places[place].legs.filter(leg => @is_open(leg.tunnel))
 }

@@ -2,34 +2,33 @@
 import ./records { Place, Tunnel }
 import ./survey { Leg, Survey }
 
-// A place's first leg toward an exit, and the cost of the whole route.
-data Way { leg: Leg, cost: Int }
+// A place's first leg toward an exit, unless it is one, and the cost of the whole route.
+data Way { leg: Leg?, cost: Int }
 
-data Candidate { place: Place, way: Way, tunnel_name: Str }
+fn Way.first_leg(self) -> Leg { @leg else panic("only an exit has no leg to take") }
 
-fn is_better(first: Candidate, second: Candidate) -> Bool {
-  (first.way.cost, first.tunnel_name) < (second.way.cost, second.tunnel_name)
-}
+fn is_cheaper(first: (Int, Place), second: (Int, Place)) -> Bool { first.0 < second.0 }
 
-// Returns the cheapest way out from each place that has one and isn't an exit, by Dijkstra's search
-// back from the exits. `cost_of` is given a place and a leg from it, and returns none to forbid
-// that. If every cost is positive, ways that tie are ranked by their tunnels' names.
+// Returns the cheapest way out from each place that has one, by Dijkstra's search back from the
+// exits. `cost_of` is given a place and a leg from it, and returns none to forbid that. If every
+// cost is positive, ways that tie are ranked by their tunnels' names.
 fn cheapest_ways(survey: Survey, cost_of: fn(Place, Leg) -> Int?) -> Map<Place, Way> {
-  var ways = Map<Place, Way>(), candidates = Heap<Candidate>()
-  var settled = survey.exits().map(exit => (exit, 0))
-  while settled.pop() is some((end, cost_from_end)) {
-    for Leg { tunnel, to: place } in survey.places[end].legs {
-      if survey.is_exit(place) or ways.has(place) { continue }
-      leg = Leg { tunnel, to: end }
-      cost = cost_of(place, leg) else continue
-      way = Way { leg, cost: cost + cost_from_end }
-      candidates.push(Candidate { place, way, tunnel_name: survey.tunnels[tunnel].name }, is_better)
-    }
-
-    while settled.is_empty() and candidates.pop(is_better) is some(Candidate { place, way, .. }) {
-      if ways.has(place) { continue }
-      ways[place] = way
-      settled.push((place, way.cost))
+  var ways = Map.of(survey.exits(), exit => (exit, Way { leg: none, cost: 0 }))
+  var pending = Heap.of(ways.map((exit, way) => (way.cost, exit)), is_cheaper)
+  while pending.pop(is_cheaper) is some((rest, end)) {
+    if rest > ways[end].cost { continue }
+    for inward in survey.places[end].legs {
+      (place, leg) = (inward.to, Leg { ..inward, to: end })
+      cost = rest + (cost_of(place, leg) else continue)
+      edit way = ways.get_or_insert(place, Way { leg, cost: Int.max_value() })
+      if cost < way.cost {
+        way = Way { leg, cost }
+        pending.push((cost, place), is_cheaper)
+      } else if cost == way.cost
+          and cost > rest  // Swapping to a free leg could make a loop.
+          and survey.tunnel_names[leg.tunnel] < survey.tunnel_names[way.first_leg().tunnel] {
+        way.leg = leg
+      }
     }
   }
 
@@ -53,31 +52,28 @@ fn follow(survey: Survey, start: Place, leg_from: fn(Place) -> Leg) -> List<Leg>
 pub fn best_route(survey: Survey, start: Place) -> List<Leg>? {
   // No best route has as many tunnels as there are places, so length never outweighs a closure.
   closed_cost = 1 + survey.places.size
-  ways = cheapest_ways(survey, (_, leg) => if survey.is_open(leg.tunnel) { 1 } else { closed_cost })
+  ways = cheapest_ways(survey, (_, leg) => if leg.is_open { 1 } else { closed_cost })
   if not ways.has(start) { return none }
-  follow(survey, start, at => ways[at].leg)
+  follow(survey, start, at => ways[at].first_leg())
 }
 
 // Returns a shortest route of open tunnels, and the detour that adds least to it. The detour may
 // go backward through the first route's tunnels, which takes those out of both.
 fn shortest_and_detour(survey: Survey, start: Place) -> (List<Leg>, List<Leg>) {
-  ways = cheapest_ways(survey, (_, leg) => if survey.is_open(leg.tunnel) { 1 } else { none })
-  shortest = follow(survey, start, at => ways[at].leg)
+  ways = cheapest_ways(survey, (_, leg) => if leg.is_open { 1 } else { none })
+  shortest = follow(survey, start, at => ways[at].first_leg())
   leads_to = Map.of(shortest, leg => (leg.tunnel, leg.to))
 
   // Going backward saves a tunnel, but the search can't have a negative cost. So each leg also pays
   // for its change in distance, which adds the same amount to every route.
   detours = cheapest_ways(survey, (from, leg) => match leads_to.get(leg.tunnel) {
     some(end) => if end == from { 0 } else { none }
-    none if survey.is_open(leg.tunnel) => 1 + distance(ways, leg.to) - distance(ways, from)
+    none if leg.is_open => 1 + ways[leg.to].cost - ways[from].cost
     none => none
   })
 
-  (shortest, follow(survey, start, at => detours[at].leg))
+  (shortest, follow(survey, start, at => detours[at].first_leg()))
 }
-
-// The only places that the search comes to and gives no way are the exits.
-fn distance(ways: Map<Place, Way>, place: Place) -> Int { ways.get(place)?.cost else 0 }
 
 // Returns two routes of open tunnels that share none, and have the fewest in total, by Suurballe's
 // method. The better one is first. The start has to have two ways out.
@@ -106,5 +102,5 @@ fn take_leg(edit legs: List<Leg>) -> Leg {
 
 // Two routes that share no tunnel differ in their first name.
 fn rank(survey: Survey, route: [Leg]) -> (Int, Str) {
-  (route.size, survey.tunnels[route[0].tunnel].name)
+  (route.size, survey.tunnel_names[route[0].tunnel])
 }

@@ -3,7 +3,7 @@ import ./index { Index }
 import ./model { Model, Route, mine_after, random_mine }
 
 fn named(survey: Survey, route: [Leg]) -> Route {
-  route.map(leg => (copy survey.tunnels[leg.tunnel].name, copy survey.places[leg.to].name))
+  route.map(leg => (copy survey.tunnel_names[leg.tunnel], copy survey.places[leg.to].name))
 }
 
 test "the best route is the first of all routes, in order of rank" (seed: u64, size: u8) {
