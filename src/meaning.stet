@@ -2,7 +2,7 @@
 // The claims in mine.stet are written in these words.
 import ./contents { Contents }
 import ./edits { Edit, Kind, Report }
-import ./records { Place }
+import ./records { Place, Tunnel }
 import ./routes { Link }
 import ./soundness
 
@@ -23,6 +23,15 @@ pub spec fn has_way_out(mine: Contents, place: Place) -> Bool {
   any exit: Place {
     kind_of(mine, exit) == :exit and mine.are_joined(place, exit)
   }
+}
+
+pub spec fn with_closed(mine: Contents, tunnel: Tunnel) -> Contents {
+  Contents { ..mine, states: mine.states.with_entry(tunnel, :closed) }
+}
+
+// Closing this tunnel alone would leave the place with no way out.
+pub spec fn is_critical(mine: Contents, tunnel: Tunnel, place: Place) -> Bool {
+  has_way_out(mine, place) and not has_way_out(with_closed(mine, tunnel), place)
 }
 
 pub spec fn area_named(mine: Contents, name: Text) -> Place? {

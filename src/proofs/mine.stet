@@ -47,7 +47,7 @@ spec fn is_area_depending_on(mine: Contents, tunnel: Tunnel, name: Text) -> Bool
   meaning.area_named(mine, name) is some(area) and depends_on(mine, tunnel, area)
 }
 
-proof fn joined_places_share_ways_out(mine: Contents, first: Place, second: Place) {
+pub proof fn joined_places_share_ways_out(mine: Contents, first: Place, second: Place) {
   claim if mine.are_joined(first, second) { has_way_out(mine, first) == has_way_out(mine, second) }
 
   prove every exit: Place {
