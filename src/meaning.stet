@@ -47,6 +47,12 @@ pub spec fn has_exit(mine: Contents, name: Text) -> Bool {
   area_named(mine, name) is some(area) and has_way_out(mine, area)
 }
 
+pub spec fn is_critical_for(mine: Contents, tunnel_name: Text, place_name: Text) -> Bool {
+  mine.tunnels.get(tunnel_name) is some(tunnel)
+    and mine.places.get(place_name) is some(place)
+    and is_critical(mine, tunnel, place)
+}
+
 pub spec fn is_closed(mine: Contents, name: Text) -> Bool {
   mine.tunnels.get(name) is some(tunnel) and not mine.is_open(tunnel)
 }

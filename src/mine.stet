@@ -278,6 +278,23 @@ pub fn apply(edit index: Index, change: Edit) -> Report? {
   }
 }
 
+// A tunnel is critical for a work area exactly when closing it reports the area cut off.
+pub proof fn closing_cuts_off_by_critical(
+  was: Contents,
+  now: Contents,
+  tunnel: Name,
+  report: Report?,
+  area: Text,
+) {
+  require is_in_order(was), is_applied(was, now, :close(tunnel), report)
+  claim (report is some(made) and made.cut_off.has(area))
+    == (meaning.area_named(was, area) is not none and meaning.is_critical_for(was, tunnel, area))
+
+  if was.places.get(area) is some(place) {
+    ways_out_stay(meaning.with_closed(was, was.tunnels[tunnel]), now, place)
+  }
+}
+
 // Each list is in order of name.
 pub data Status { with_exit: List<Text>, cut_off: List<Text>, closed_tunnels: List<Text> }
 

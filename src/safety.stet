@@ -1,9 +1,13 @@
 // The questions about ways out, by name.
-import ./critical
+part proofs/safety
+
+import ./contents { Contents }
+import ./critical { Bottlenecks }
 import ./edits { Name }
 import ./index { Index }
+import ./meaning { is_critical, is_critical_for, is_in_order }
 import ./mine
-import ./records { Tunnel }
+import ./records { Place, Tunnel }
 import ./survey { Leg, Survey }
 import ./walks
 
@@ -20,28 +24,80 @@ pub data Risks {
   tunnels: List<CriticalTunnel>,
 }
 
-pub fn risks(edit index: Index) -> Risks {
-  survey = Survey.of(edit index)
-  bottlenecks = critical.find(survey)
-  var areas = 0, cut_off = List<Text>(), one_way_out = List<AreaAtRisk>()
-  for place, site in survey.places {
-    if site.kind != :area { continue }
-    areas += 1
-    if bottlenecks.is_cut_off(place) {
-      cut_off.push(site.name)
-    } else if bottlenecks.first_for(place) is some(leg) {
-      one_way_out.push(AreaAtRisk { name: site.name, through: survey.tunnel_names[leg.tunnel] })
+// Each is a work area with a tunnel that's critical for it, and no area that has one is missing.
+spec fn are_at_risk(contents: Contents, areas: [AreaAtRisk]) -> Bool {
+  every area in areas {
+    meaning.area_named(contents, area.name) is not none
+      and is_critical_for(contents, area.through, area.name)
+  }
+    and every name: Text {
+      every tunnel: Tunnel {
+        if meaning.area_named(contents, name) is some(place)
+            and is_critical(contents, tunnel, place) {
+          any area in areas { area.name == name }
+        }
+      }
+    }
+}
+
+spec fn is_known(contents: Contents, survey: Survey, bottlenecks: Bottlenecks) -> Bool {
+  survey.describes(contents) and bottlenecks.is_exact(contents)
+}
+
+fn areas_cut_off(survey: Survey, bottlenecks: Bottlenecks) -> List<Text> {
+  claim every contents: Contents {
+    if is_known(contents, survey, bottlenecks) {
+      every name: Text { result.has(name) == meaning.is_cut_off(contents, name) }
     }
   }
 
-  var tunnels = bottlenecks.count_areas(survey).map((tunnel, count) => {
-    CriticalTunnel { name: survey.tunnel_names[tunnel], areas: count }
-  })
+  survey.places
+    .filter_map((place, site) => {
+      if site.kind == :area and bottlenecks.is_cut_off(place) { copy site.name } else { none }
+    })
+    .sorted()
+}
 
-  cut_off.sort()
-  one_way_out.sort_by(area => area.name[..])
-  tunnels.sort_by(tunnel => (-tunnel.areas, tunnel.name[..]))
-  Risks { areas, cut_off, one_way_out, tunnels }
+fn areas_at_risk(survey: Survey, bottlenecks: Bottlenecks) -> List<AreaAtRisk> {
+  claim every contents: Contents {
+    if is_known(contents, survey, bottlenecks) { are_at_risk(contents, result) }
+  } by {
+    listed_areas_are_at_risk(contents, survey, bottlenecks, result)
+  }
+
+  var areas = List<AreaAtRisk>()
+  for place, site in survey.places {
+    invariant has_listed(survey, bottlenecks, areas, known => not _rest.has(known))
+
+    if site.kind == :area and bottlenecks.first_for(place) is some(leg) {
+      areas.push(AreaAtRisk { name: site.name, through: survey.tunnel_names[leg.tunnel] })
+    }
+  }
+
+  areas.sort_by(area => area.name[..])
+  areas
+}
+
+pub fn risks(edit index: Index) -> Risks {
+  spec contents = old index.contents
+  claim if index.agrees { old index.agrees }
+  claim if succeeds and index.agrees and is_in_order(contents) {
+    are_at_risk(contents, result.one_way_out) and every name: Text {
+      result.cut_off.has(name) == meaning.is_cut_off(contents, name)
+    }
+  }
+
+  survey = Survey.of(edit index)
+  bottlenecks = critical.find(survey)
+  tunnels = bottlenecks.count_areas(survey)
+    .map((tunnel, areas) => { CriticalTunnel { name: survey.tunnel_names[tunnel], areas } })
+
+  Risks {
+    areas: survey.places.count((_, site) => site.kind == :area),
+    cut_off: areas_cut_off(survey, bottlenecks),
+    one_way_out: areas_at_risk(survey, bottlenecks),
+    tunnels: tunnels.sorted_by(tunnel => (-tunnel.areas, tunnel.name[..])),
+  }
 }
 
 pub type Mark = critical | closed
