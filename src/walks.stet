@@ -35,11 +35,34 @@ fn cheapest_ways(survey: Survey, cost_of: fn(Place, Leg) -> Int?) -> Map<Place, 
   ways
 }
 
-// Walks until it comes to an exit.
+// Where one is after this many of the route's legs.
+pub spec fn place_after(start: Place, route: [Leg], legs: Int) -> Place {
+  route.get(legs - 1)?.to else start
+}
+
+// Each leg begins where the last one ended, and none at an exit.
+spec fn is_walk(survey: Survey, start: Place, route: [Leg]) -> Bool {
+  every i in 0..route.size {
+    survey.places.get(place_after(start, route, i)) is some(site)
+      and site.kind != :exit
+      and site.legs.has(route[i])
+  }
+}
+
+pub spec fn leads_out(survey: Survey, start: Place, route: [Leg]) -> Bool {
+  is_walk(survey, start, route) and survey.is_exit(place_after(start, route, route.size))
+}
+
+// Walks until it comes to an exit. The searches aren't proved, so each leg is checked.
 fn follow(survey: Survey, start: Place, leg_from: fn(Place) -> Leg) -> List<Leg> {
+  claim leads_out(survey, start, result)
+
   var route = List<Leg>(), at = start
   while not survey.is_exit(at) {
+    invariant is_walk(survey, start, route) and at == place_after(start, route, route.size)
+
     leg = leg_from(at)
+    if not survey.places[at].legs.has(leg) { panic("a leg begins where the last one ended") }
     route.push(leg)
     at = leg.to
   }
@@ -50,6 +73,8 @@ fn follow(survey: Survey, start: Place, leg_from: fn(Place) -> Leg) -> List<Leg>
 // Returns the route with the fewest closed tunnels, then the fewest tunnels, and then the first
 // names. The start can't be an exit.
 pub fn best_route(survey: Survey, start: Place) -> List<Leg>? {
+  claim if result is some(route) { leads_out(survey, start, route) }
+
   // No best route has as many tunnels as there are places, so length never outweighs a closure.
   closed_cost = 1 + survey.places.size
   ways = cheapest_ways(survey, (_, leg) => if leg.is_open { 1 } else { closed_cost })
@@ -75,9 +100,20 @@ fn shortest_and_detour(survey: Survey, start: Place) -> (List<Leg>, List<Leg>) {
   (shortest, follow(survey, start, at => detours[at].first_leg()))
 }
 
+pub fn is_open(route: [Leg]) -> Bool { route.all(leg => leg.is_open) }
+
+pub spec fn are_open_and_apart(first: [Leg], second: [Leg]) -> Bool {
+  every leg in first { leg.is_open } and every leg in second {
+    leg.is_open and every other in first { other.tunnel != leg.tunnel }
+  }
+}
+
 // Returns two routes of open tunnels that share none, and have the fewest in total, by Suurballe's
 // method. The better one is first. The start has to have two ways out.
 pub fn best_pair(survey: Survey, start: Place) -> (List<Leg>, List<Leg>) {
+  claim leads_out(survey, start, result.0) and leads_out(survey, start, result.1)
+  claim are_open_and_apart(result.0, result.1)
+
   (shortest, detour) = shortest_and_detour(survey, start)
   shared = tunnels_of(shortest).intersection(tunnels_of(detour))
   var onward = Map<Place, List<Leg>>()
@@ -91,6 +127,11 @@ pub fn best_pair(survey: Survey, start: Place) -> (List<Leg>, List<Leg>) {
 
   first = follow(survey, start, at => take_leg(edit onward[at]))
   second = follow(survey, start, at => take_leg(edit onward[at]))
+  used = tunnels_of(first)
+  if not (is_open(first) and is_open(second)) or second.any(leg => used.has(leg.tunnel)) {
+    panic("two ways out are open, and share no tunnel")
+  }
+
   if rank(survey, first) < rank(survey, second) { (first, second) } else { (second, first) }
 }
 

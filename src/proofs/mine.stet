@@ -119,7 +119,7 @@ spec fn has_same_areas(before: Contents, after: Contents) -> Bool {
   }
 }
 
-proof fn ways_out_stay(before: Contents, after: Contents, place: Place) {
+pub proof fn ways_out_stay(before: Contents, after: Contents, place: Place) {
   spec (fewer, more) = (before.open_tunnels(), after.open_tunnels())
 
   require every tunnel: Tunnel { more.get(tunnel) == fewer.get(tunnel) }

@@ -54,3 +54,102 @@ proof fn listed_areas_are_at_risk(
     prove bottlenecks.names(tunnel, place)
   }
 }
+
+// Routes
+
+spec fn are_directions_for(
+  survey: Survey,
+  legs: [Leg],
+  critical_tunnels: Set<Tunnel>,
+  route: [Direction],
+) -> Bool {
+  route.size == legs.size and every i in 0..legs.size {
+    (leg, direction) = (legs[i], route[i])
+    survey.tunnel_names.get(leg.tunnel) == direction.tunnel
+      and survey.places.get(leg.to) is some(site)
+      and site.name == direction.to
+      and (direction.mark == :closed) == not leg.is_open
+      and (direction.mark == :critical) == (leg.is_open and critical_tunnels.has(leg.tunnel))
+  }
+}
+
+spec fn are_critical(contents: Contents, tunnels: Set<Tunnel>, start: Place) -> Bool {
+  every tunnel: Tunnel { tunnels.has(tunnel) == is_critical(contents, tunnel, start) }
+}
+
+proof fn directions_lead_out(
+  contents: Contents,
+  survey: Survey,
+  start: Place,
+  legs: [Leg],
+  critical_tunnels: Set<Tunnel>,
+  route: [Direction],
+) {
+  require survey.describes(contents), are_critical(contents, critical_tunnels, start)
+  require walks.leads_out(survey, start, legs),
+    are_directions_for(survey, legs, critical_tunnels, route)
+  claim leads_out(contents, start, route)
+
+  prove every leg in legs { leg.is_open or not is_critical(contents, leg.tunnel, start) } by {
+    if not leg.is_open {
+      mine.ways_out_stay(contents, meaning.with_closed(contents, leg.tunnel), start)
+    }
+  }
+
+  prove every i in 0..=legs.size {
+    place_after(contents, start, route, i) == walks.place_after(start, legs, i)
+  }
+}
+
+// Closing a tunnel that an open route doesn't use leaves a way out from each place on it.
+proof fn unused_tunnel_does_not_trap(
+  contents: Contents,
+  survey: Survey,
+  start: Place,
+  legs: [Leg],
+  tunnel: Tunnel,
+  done: Int,
+) {
+  require survey.describes(contents), walks.leads_out(survey, start, legs), 0 <= done <= legs.size
+  require every leg in legs { leg.is_open and leg.tunnel != tunnel }
+
+  spec (usable, at) = (meaning.with_closed(contents, tunnel), walks.place_after(start, legs, done))
+  claim meaning.has_way_out(usable, at)
+
+  decreases legs.size - done
+
+  if done == legs.size {
+    critical.exit_has_way_out(usable, at)
+  } else {
+    unused_tunnel_does_not_trap(contents, survey, start, legs, tunnel, done + 1)
+    critical.leg_shares_way_out(usable, at, legs[done])
+  }
+}
+
+proof fn one_way_is_right(
+  contents: Contents,
+  survey: Survey,
+  start: Place,
+  legs: [Leg],
+  critical_tunnels: Set<Tunnel>,
+  route: Route,
+) {
+  require survey.describes(contents), are_critical(contents, critical_tunnels, start)
+  require walks.leads_out(survey, start, legs),
+    are_directions_for(survey, legs, critical_tunnels, route)
+  require not critical_tunnels.is_empty(), every leg in legs { leg.is_open }
+  claim is_escape(contents, start, :one_way_out(route))
+
+  directions_lead_out(contents, survey, start, legs, critical_tunnels, route)
+  prove critical_tunnels.has(critical_tunnels.keys()[0])
+  prove is_critical(contents, critical_tunnels.keys()[0], start)
+  prove every tunnel: Tunnel {
+    if is_critical(contents, tunnel, start) {
+      any i in 0..legs.size { legs[i].tunnel == tunnel }
+    }
+  } by {
+    if every leg in legs { leg.tunnel != tunnel } {
+      unused_tunnel_does_not_trap(contents, survey, start, legs, tunnel, 0)
+    }
+  }
+}
