@@ -18,14 +18,11 @@ pub proof fn exit_has_way_out(contents: Contents, place: Place) {
   claim if meaning.kind_of(contents, place) == :exit { has_way_out(contents, place) }
 
   routes.joined_to_itself(contents.open_tunnels(), place)
-  unfold has_way_out(contents, place)
 }
 
 pub proof fn leg_shares_way_out(contents: Contents, from: Place, leg: Leg) {
   require is_leg(contents, from, leg), leg.is_open
   claim has_way_out(contents, from) == has_way_out(contents, leg.to)
-
-  prove contents.open_tunnels().get(leg.tunnel) == contents.links.get(leg.tunnel)
 
   routes.joined_to_itself(contents.open_tunnels(), from)
   routes.links_are_two_way(contents.open_tunnels(), from)
@@ -45,8 +42,6 @@ proof fn side_has_no_way_out(contents: Contents, side: fn(Place) -> Bool, place:
   } by {
     routes.nothing_crosses(contents.open_tunnels(), side, place, exit)
   }
-
-  unfold has_way_out(contents, place)
 }
 
 // Who's trapped
@@ -133,7 +128,6 @@ proof fn way_back_leads_out(
   decreases found.order_of(place)
 
   if found.visits.get(place) is some(visit) {
-    leg_keeps_to_zone(found, survey, contents, place, visit.back)
     way_back_leads_out(found, survey, contents, usable, visit.back.to)
     leg_shares_way_out(usable, place, visit.back)
   } else {
@@ -229,7 +223,7 @@ proof fn confirmed_is_exact(found: Bottlenecks, survey: Survey, contents: Conten
         found.names(tunnel, place) == is_critical(contents, tunnel, place)
       }
     } by {
-      place_is_exact(found, survey, contents, tunnel, place)
+      place_is_exact(found, survey, contents, tunnel, place)  // Now for every tunnel.
     }
   }
 }
