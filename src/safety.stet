@@ -90,7 +90,7 @@ pub fn risks(edit index: Index) -> Risks {
   survey = Survey.of(edit index)
   bottlenecks = critical.find(survey)
   tunnels = bottlenecks.count_areas(survey)
-    .map((tunnel, areas) => { CriticalTunnel { name: survey.tunnel_names[tunnel], areas } })
+    .map((tunnel, areas) => CriticalTunnel { name: survey.tunnel_names[tunnel], areas })
 
   Risks {
     areas: survey.places.count((_, site) => site.kind == :area),
