@@ -1,8 +1,10 @@
 # Notes
 
 ## Open questions
-- **Should counts of a thousand or more have commas?** The examples of `risks` only have small ones.
-  It follows `status`, which has commas only before a noun, as in "1200 of 5,000 work areas".
+- **Should a move list a work area that its closing cuts off and its opening reconnects?** The
+  ticket asks for the closing's lines and then the opening's, which would call that area both cut
+  off and reconnected. But a move is one edit, and the area has a way out before it and after it, so
+  that would break rule 3. The rule is kept, and the area isn't listed. No example has this case.
 
 ## Rules that must always hold
 1. Two places are reported connected exactly when open tunnels join them.
@@ -19,6 +21,9 @@
 9. Every route shown leads from the place to an exit, and each of its tunnels is open unless marked
    closed.
 10. Two ways out never share a tunnel.
+11. After a move, `connected`, `status`, `risks` and `escape` answer as if the tunnel had been
+    entered with its new ends.
+12. A move leaves an open tunnel open and a closed one closed, and changes no other tunnel or place.
 
 ## Other rules
 - Every open tunnel can be travelled both ways.
@@ -29,6 +34,7 @@
 - `risks` begins with its counts, even for an empty mine. It lists the work areas that are cut off,
   and then those with one way out, each in name order and with the first critical tunnel on the way
   out. Last come the tunnels that are critical for a work area, by most areas and then by name.
+- In `status` and `risks`, a count has commas only before a noun, as in "1200 of 5,000 work areas".
 - A route ends at the first exit that it reaches. Routes are ranked by fewest closed tunnels, then
   fewest tunnels, then the tunnels' names in walking order.
 - `escape` takes any kind of place, and refuses one that isn't on file. It shows no route for an
@@ -43,8 +49,15 @@
 - Making a place an exit, or taking that away, reports the areas affected, as a tunnel does.
 - A tunnel's places have to be on file already, so that a typing mistake can't invent one, and they
   have to differ. Several tunnels may join the same two places.
-- Nothing is renamed or removed, and a tunnel's ends never change. Adding a tunnel again doesn't
-  reopen it.
+- Nothing is renamed or removed, and only `move` changes a tunnel's ends. `tunnel` goes by the ends
+  that it has now, and adding a tunnel again doesn't reopen it.
+- A move is one edit with one number, and its first line always ends in `moved`. Then come the work
+  areas that it cut off, and those that it reconnected, each in name order. A closed tunnel's move
+  has neither.
+- Moving a tunnel to the places that it already joins, in either order, is "already on file".
+- A move is refused for an unknown tunnel, then an unknown place, and then the same place twice, in
+  the words that `close` and `tunnel` use.
+- A move costs about as much as a `close` and an `open`.
 - Names are compared byte for byte, and listed in that order. They can't hold spaces or control
   characters. A place and a tunnel may share a name. On the command line, put `--` before a name that
   begins with a dash.
