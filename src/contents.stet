@@ -122,6 +122,8 @@ spec fn Contents.is_next_place(
   }
 }
 
+spec fn Contents.is_listed(self, end: End) -> Bool { @spares_at(@place_at(end)).has(end) }
+
 // Whether the index may be asked for this change.
 spec fn Contents.allows(self, change: Change) -> Bool {
   match change {
@@ -130,8 +132,13 @@ spec fn Contents.allows(self, change: Change) -> Bool {
     :tunnel_added(name, _, from, to) =>
       not @tunnels.has(name) and @has_place(from) and @has_place(to)
     :state_set(tunnel, _) => @has_tunnel(tunnel)
-    :spare_added(end) => @has_tunnel(end.tunnel) and not @spares_at(@place_at(end)).has(end)
-    :spare_removed(end) => @spares_at(@place_at(end)).has(end)
+    :places_set(tunnel, from, to) => @has_tunnel(tunnel)
+      and @has_place(from)
+      and @has_place(to)
+      and not @is_listed(End.first(tunnel))
+      and not @is_listed(End.second(tunnel))
+    :spare_added(end) => @has_tunnel(end.tunnel) and not @is_listed(end)
+    :spare_removed(end) => @is_listed(end)
     :single(end, _) => @has_tunnel(end.tunnel) and not @layout.has(:end(end))
     :joined(left, right, _) => @layout.can_join(left, right)
     :split(stop, _, _, _) => @layout.has(stop)
@@ -144,7 +151,7 @@ pub spec fn Contents.explains_change(self, change: Change) -> Bool {
     :place_added(_, place, tour) => not @has_place(place) and @layout.explains_single(tour)
     :retallied(place, before, _) => before == @tally(place)
     :tunnel_added(_, tunnel, _, _) => not @has_tunnel(tunnel)
-    :state_set(_, _) | :spare_added(_) | :spare_removed(_) => true
+    :state_set(_, _) | :places_set(_, _, _) | :spare_added(_) | :spare_removed(_) => true
     :single(_, tour) => @layout.explains_single(tour)
     :joined(left, right, joined) => @layout.explains_join(left, right, joined)
     :split(stop, keeps_stop, left, right) => @layout.explains_split(stop, keeps_stop, left, right)
@@ -167,6 +174,10 @@ pub spec fn Contents.after(self, change: Change) -> Contents {
       links: @links.with_entry(tunnel, Link { from, to }),
     }
     :state_set(tunnel, state) => Contents { ..self, states: @states.with_entry(tunnel, state) }
+    :places_set(tunnel, from, to) => Contents {
+      ..self,
+      links: @links.with_entry(tunnel, Link { from, to }),
+    }
     :spare_added(end) => @with_spares(@place_at(end), [end] + @spares_at(@place_at(end)))
     :spare_removed(end) =>
       @with_spares(@place_at(end), @spares_at(@place_at(end)).filter(other => other != end))

@@ -39,6 +39,7 @@ pub type Change =
   | retallied(place: Place, before: Tally, after: Tally)
   | tunnel_added(name: Text, tunnel: Tunnel, from: Place, to: Place)
   | state_set(Tunnel, State)
+  | places_set(tunnel: Tunnel, from: Place, to: Place)
   | spare_added(End)
   | spare_removed(End)
   | single(End, Tour)
@@ -235,6 +236,14 @@ pub fn Index.place_at(edit self, end: End) -> Place {
 
 pub fn Index.places_of(edit self, tunnel: Tunnel) -> (Place, Place) {
   (@place_at(End.first(tunnel)), @place_at(End.second(tunnel)))
+}
+
+// The tunnel has to be closed, so that no tour or list of spares has it at its old places.
+pub fn Index.set_places(edit self, tunnel: Tunnel, from: Place, to: Place) {
+  claim if succeeds { @has_made(old @contents, :places_set(tunnel, from, to)) }
+
+  tunnel.set_places(edit @pager, from, to)
+  @note_change(:places_set(tunnel, from, to))
 }
 
 // Each place's list of spare ends

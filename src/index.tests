@@ -74,3 +74,19 @@ test "the model doesn't explain a wrong answer, or a change that's left out" {
   claim not agrees_with_model(wrong)
   expect wrong != calls
 }
+
+test "a tunnel can be given other places, unless it's in a list of spares" {
+  var index = Index { ..Index.new(), calls: [] }
+  (a, b, c) = (index.add_place("a"), index.add_place("b"), index.add_place("c"))
+  (tunnel, other) = (index.add_tunnel("t", a, b), index.add_tunnel("u", a, b))
+  is_listed = each(false, true)
+  if is_listed {
+    index.add_to_spares(End { tunnel, is_first: each(true, false) })
+  }
+
+  index.set_places(tunnel, b, c)
+  index.reopen()
+  expect index.places_of(tunnel) == (b, c) and index.places_of(other) == (a, b)
+  calls = index.calls.take() else panic("the calls were kept")
+  claim agrees_with_model(calls) == not is_listed
+}

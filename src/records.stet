@@ -53,11 +53,8 @@ pub fn place_at(stop: Stop) -> Place { Place(stop) }
 pub fn add_tunnel(edit pager: Pager, name: Str, from: Place, to: Place) -> Tunnel {
   tunnel = Tunnel(tunnels.add(edit pager, name))
   (first, second) = tunnel.ends()
-  for (end, place) in [(first, from), (second, to)] {
-    pager.set(end.at(:place), Address(place))
-    pager.set(end.at(:tunnel), Address(tunnel))
-  }
-
+  for end in [first, second] { pager.set(end.at(:tunnel), Address(tunnel)) }
+  tunnel.set_places(edit pager, from, to)
   tunnel
 }
 
@@ -79,6 +76,12 @@ pub fn Tunnel.set_state(self, edit pager: Pager, state: State) {
 
 pub fn Tunnel.ends(self) -> (End, End) {
   (End(Address(self) + 1), End(Address(self) + 1 + end_words))
+}
+
+pub fn Tunnel.set_places(self, edit pager: Pager, from: Place, to: Place) {
+  (first, second) = @ends()
+  pager.set(first.at(:place), Address(from))
+  pager.set(second.at(:place), Address(to))
 }
 
 // The step of a tour that enters the tunnel at this end.
