@@ -40,6 +40,11 @@ fn Plan.add(edit self, change: Edit) {
       edit tunnel = @tunnels.get(name) else fail Mismatch.tunnel(name)
       tunnel.is_open = change is :open(_)
     }
+    :move(name, from, to) => {
+      link = Link { from: @number_of(from), to: @number_of(to) }
+      edit tunnel = @tunnels.get(name) else fail Mismatch.tunnel(name)
+      tunnel.link = link
+    }
   }
 }
 

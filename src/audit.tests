@@ -51,10 +51,11 @@ fn audit_after_edit(change: Edit) -> Summary {
 }
 
 test "an edit that wasn't journaled is found" {
-  match each(0..4) {
+  match each(0..5) {
     0 => expect audit_after_edit(:place(:area, "extra")) fails Mismatch.places
     1 => expect audit_after_edit(:place(:exit, "sump")) fails Mismatch.place("sump")
     2 => expect audit_after_edit(:tunnel("extra", "portal", "sump")) fails Mismatch.tunnels
+    3 => expect audit_after_edit(:move("winze", "portal", "sump")) fails Mismatch.tunnel("winze")
     else => expect audit_after_edit(:close("drive")) fails Mismatch.tunnel("drive")
   }
 }

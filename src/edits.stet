@@ -14,6 +14,7 @@ pub type Edit =
   | tunnel(name: Name, from: Name, to: Name)  // adds an open tunnel
   | open(tunnel: Name)
   | close(tunnel: Name)
+  | move(tunnel: Name, from: Name, to: Name)  // gives a tunnel new ends
 
 pub type Outcome =
   | place_added
@@ -23,6 +24,7 @@ pub type Outcome =
   | spare_closed
   | replaced(by: Text)
   | region_split
+  | moved
 
 // The lists are in order of name. A work area that's added with no way out counts as cut off.
 pub data Report { outcome: Outcome, cut_off: List<Text> = [], reconnected: List<Text> = [] }

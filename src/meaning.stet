@@ -72,6 +72,11 @@ pub spec fn is_report_of(before: Contents, after: Contents, report: Report?) -> 
     and lists(reconnected, name => has_exit(after, name) and is_cut_off(before, name))
 }
 
+spec fn runs_between(mine: Contents, tunnel: Tunnel, first: Place, second: Place) -> Bool {
+  mine.links.get(tunnel) == Link { from: first, to: second }
+    or mine.links.get(tunnel) == Link { from: second, to: first }
+}
+
 // The edit names something that isn't on file, or gives a tunnel places that it can't have.
 pub spec fn is_refused(mine: Contents, change: Edit) -> Bool {
   match change {
@@ -79,11 +84,13 @@ pub spec fn is_refused(mine: Contents, change: Edit) -> Bool {
     :tunnel(name, from, to) => {
       (some(start), some(end)) = (mine.places.get(from), mine.places.get(to)) else return true
       known = mine.tunnels.get(name) else return from == to
-      from == to
-        or (mine.links.get(known) != Link { from: start, to: end }
-          and mine.links.get(known) != Link { from: end, to: start })
+      from == to or not runs_between(mine, known, start, end)
     }
     :open(name) | :close(name) => not mine.tunnels.has(name)
+    :move(name, from, to) => not mine.tunnels.has(name)
+      or not mine.places.has(from)
+      or not mine.places.has(to)
+      or from == to
   }
 }
 
@@ -105,7 +112,19 @@ pub spec fn is_made(before: Contents, after: Contents, change: Edit) -> Bool {
     }
     :open(name) | :close(name) => before.tunnels.get(name) is some(tunnel)
       and soundness.sets_open(before, after, tunnel, change is :open(_))
+    :move(name, from, to) => {
+      (some(start), some(end)) = (before.places.get(from), before.places.get(to)) else return false
+      tunnel = before.tunnels.get(name) else return false
+      if runs_between(before, tunnel, start, end) { return identical(after, before) }
+      sets_link(before, after, tunnel, Link { from: start, to: end })
+    }
   }
+}
+
+// The tunnel has these ends and is as open as it was. No other tunnel or place has changed.
+pub spec fn sets_link(before: Contents, after: Contents, tunnel: Tunnel, link: Link) -> Bool {
+  as_if_entered = Contents { ..before, links: before.links.with_entry(tunnel, link) }
+  soundness.sets_open(as_if_entered, after, tunnel, before.is_open(tunnel))
 }
 
 // The place is added if it's new.

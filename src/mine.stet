@@ -148,6 +148,18 @@ fn close(edit index: Index, tunnel: Tunnel) -> Report? {
   }
 }
 
+// Returns the two places that a tunnel is to join.
+fn ends_named(edit index: Index, tunnel: Name, from: Name, to: Name) -> (Place, Place) {
+  (start, end) = (place_named(edit index, from), place_named(edit index, to))
+  if start == end { fail Refusal.same_place_twice(tunnel) }
+  (start, end)
+}
+
+fn joins(edit index: Index, tunnel: Tunnel, start: Place, end: Place) -> Bool {
+  ends = index.places_of(tunnel)
+  ends == (start, end) or ends == (end, start)
+}
+
 // Adding a tunnel again changes nothing, and so doesn't reopen one that has closed since.
 fn add_tunnel(edit index: Index, name: Name, from: Name, to: Name) -> Report? {
   spec was = old index.contents
@@ -161,11 +173,10 @@ fn add_tunnel(edit index: Index, name: Name, from: Name, to: Name) -> Report? {
     meaning.is_refused(was, change) and identical(index.contents, was)
   }
 
-  (start, end) = (place_named(edit index, from), place_named(edit index, to))
-  if start == end { fail Refusal.same_place_twice(name) }
+  (start, end) = ends_named(edit index, name, from, to)
   if index.find_tunnel(name) is some(known) {
+    if joins(edit index, known, start, end) { return none }
     (first, second) = index.places_of(known)
-    if (first, second) == (start, end) or (first, second) == (end, start) { return none }
     fail Refusal.tunnel_goes_elsewhere(name, index.place_name(first), index.place_name(second))
   }
 
@@ -175,6 +186,41 @@ fn add_tunnel(edit index: Index, name: Name, from: Name, to: Name) -> Report? {
   }
 
   open(edit index, tunnel)
+}
+
+fn without(names: [Text], others: [Text]) -> List<Text> {
+  left_out = Set.of(others)
+  names.filter(name => not left_out.has(name))
+}
+
+// An open tunnel is closed between its old places, and opened between its new ones.
+fn move_tunnel(edit index: Index, name: Name, from: Name, to: Name) -> Report? {
+  spec was = old index.contents
+  spec change = Edit.move(name, from, to)
+  claim if index.agrees { old index.agrees }
+  claim if succeeds and index.agrees and is_in_order(was) {
+    is_applied(was, index.contents, change, result)
+  }
+
+  claim if fails Refusal and index.agrees and is_in_order(was) {
+    meaning.is_refused(was, change) and identical(index.contents, was)
+  }
+
+  tunnel = tunnel_named(edit index, name)
+  (start, end) = ends_named(edit index, name, from, to)
+  if joins(edit index, tunnel, start, end) { return none }
+
+  closing = close(edit index, tunnel)
+  index.set_places(tunnel, start, end)
+  Report { cut_off, .. } = closing else return Report { outcome: :moved }
+  Report { reconnected, .. } = open(edit index, tunnel) else panic("the tunnel was just closed")
+
+  // An area that's in both lists has a way out before the move and after it.
+  Report {
+    outcome: :moved,
+    cut_off: without(cut_off, reconnected),
+    reconnected: without(reconnected, cut_off),
+  }
 }
 
 pub fn kind_of(edit index: Index, place: Place) -> Kind {
@@ -275,6 +321,7 @@ pub fn apply(edit index: Index, change: Edit) -> Report? {
     :tunnel(name, from, to) => add_tunnel(edit index, name, from, to)
     :open(name) => open(edit index, tunnel_named(edit index, name))
     :close(name) => close(edit index, tunnel_named(edit index, name))
+    :move(name, from, to) => move_tunnel(edit index, name, from, to)
   }
 }
 

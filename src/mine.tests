@@ -81,6 +81,41 @@ test "adding a closed tunnel again leaves it closed" {
   expect not are_connected(edit index, "plat", "stope")
 }
 
+test "a move doesn't report an area that has a way out before it and after it" {
+  var index = small_mine()
+  change = each(Edit.move("drive", "portal", "stope"), Edit.move("decline", "stope", "portal"))
+  expect apply(edit index, change) == Report { outcome: :moved }
+  expect are_connected(edit index, "portal", "stope")
+}
+
+test "a move doesn't report an area that's cut off before it and after it" {
+  var index = small_mine()
+  _ = apply(edit index, :place(:area, "sump"))
+  expect apply(edit index, :move("drive", "stope", "sump"))
+    == Report { outcome: :moved, cut_off: ["stope"] }
+  expect apply(edit index, :move("drive", "plat", "sump"))
+    == Report { outcome: :moved, reconnected: ["sump"] }
+}
+
+test "a spare takes over from a tunnel that's moved away" {
+  var index = small_mine()
+  _ = apply(edit index, :tunnel("airway", "stope", "plat"))
+  (moved, left) = each(("drive", "airway"), ("airway", "drive"))
+  expect apply(edit index, :move(moved, "plat", "portal")) == Report { outcome: :moved }
+  expect apply(edit index, :close("decline")) == Report { outcome: :replaced(moved) }
+  expect apply(edit index, :close(left)) == Report { outcome: :region_split, cut_off: ["stope"] }
+}
+
+test "a closed tunnel stays closed when it's moved, and opens between its new places" {
+  var index = small_mine()
+  _ = apply(edit index, :close("decline"))
+  expect apply(edit index, :move("decline", "portal", "stope")) == Report { outcome: :moved }
+  expect status(edit index).closed_tunnels == ["decline"]
+  _ = apply(edit index, :close("drive"))
+  expect apply(edit index, :open("decline"))
+    == Report { outcome: :regions_joined, reconnected: ["stope"] }
+}
+
 test "each refusal" {
   var index = small_mine()
   expect apply(edit index, :close("plat")) fails Refusal.unknown_tunnel("plat")

@@ -20,6 +20,11 @@ pub fn Model.apply(edit self, change: Edit) -> Bool {
       edit tunnel = @tunnels.get(name) else return false
       tunnel.is_open = change is :open(_)
     }
+    :move(name, from, to) => {
+      if from == to or not @kinds.has(from) or not @kinds.has(to) { return false }
+      edit tunnel = @tunnels.get(name) else return false
+      if (tunnel.from, tunnel.to) != (to, from) { tunnel = Passage { ..tunnel, from, to } }
+    }
   }
 
   true
@@ -98,11 +103,12 @@ pub fn random_edits(seed: u64, places: Int, count: Int) -> List<Edit> {
   for _ in 0..count {
     (place, other) = (some_name(edit rng, "p", places + 1), some_name(edit rng, "p", places))
     tunnel = some_name(edit rng, "t", tunnels)
-    edits.push(match rng.below(10) {
+    edits.push(match rng.below(12) {
       0 => :place(kinds[rng.below(5)], place)
       1..=3 => :tunnel(tunnel, place, other)
       4..=6 => :open(tunnel)
-      else => :close(tunnel)
+      7..=9 => :close(tunnel)
+      else => :move(tunnel, place, other)
     })
   }
 

@@ -1,5 +1,6 @@
+import ./edits { Edit }
 import ./mine
-import ./model { Model, random_mine }
+import ./model { Model, mine_after, random_edits, random_mine }
 
 // Returns the work areas that a drill reports as cut off, if it closes only this tunnel.
 fn drill(edit index: Index, tunnel: Text) -> List<Text> {
@@ -72,6 +73,38 @@ test "escape gives each place the right answer, with routes that lead out" (seed
         expect not plain.has_way_out(name) and found.map(route => unmarked(route)) == best
         if found is some(route) { expect_leads_out(plain, name, route) }
       }
+    }
+  }
+}
+
+test "after moves, every answer is as if the tunnels had been entered with their new ends" (
+  seed: u64,
+  size: u8,
+) {
+  changes = random_edits(seed, 2 + size % 11, 80)
+  var (moved, plain) = mine_after(changes)
+
+  // The same history, with each tunnel entered where it ended up, and never moved.
+  var history = List<Edit>(), so_far = Model {}
+  for name, kind in plain.kinds { history.push(:place(kind, name)) }
+  for change in changes {
+    if not so_far.apply(change) { continue }
+    match change {
+      :tunnel(name, _, _) =>
+        history.push(:tunnel(name, plain.tunnels[name].from, plain.tunnels[name].to))
+      :open(_) | :close(_) => history.push(change)
+      :place(_, _) | :move(_, _, _) => {}
+    }
+  }
+
+  var (entered, _) = mine_after(history)
+  expect mine.status(edit moved) == mine.status(edit entered)
+  expect risks(edit moved) == risks(edit entered)
+  for name, _ in plain.kinds {
+    expect escape(edit moved, name) == escape(edit entered, name)
+    for other, _ in plain.kinds {
+      expect mine.are_connected(edit moved, name, other)
+        == mine.are_connected(edit entered, name, other)
     }
   }
 }

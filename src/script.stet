@@ -9,7 +9,7 @@ pub table Problem | message: Str {
   not_utf8        | "the line isn't UTF-8"
   bad_line_end    | "a line has to end with LF or CR LF"
   bad_name        | "a name must be one word, with no control characters"
-  unknown_form    | "expected area, junction, exit, open, close or escape and a name, tunnel and three names, connected and two, status or risks"
+  unknown_form    | "expected area, junction, exit, open, close or escape and a name, tunnel or move and three names, connected and two, status or risks"
 }
 
 fn name(word: Str) -> Name { Name.of(word) else fail Problem.bad_name }
@@ -38,6 +38,7 @@ pub fn parse(line: [u8]) -> Step? {
     ["tunnel", tunnel, from, to] => :change(:tunnel(name(tunnel), name(from), name(to)))
     ["open", tunnel] => :change(:open(name(tunnel)))
     ["close", tunnel] => :change(:close(name(tunnel)))
+    ["move", tunnel, from, to] => :change(:move(name(tunnel), name(from), name(to)))
     ["connected", first, second] => :connected(name(first), name(second))
     ["status"] => :status
     ["risks"] => :risks

@@ -18,6 +18,9 @@ test "a line that isn't understood is refused whole" {
       "close a b",
       "shut a",
       "tunnel a b",
+      "move a",
+      "move a b",
+      "move a b c d",
       "connected a",
       "status a",
       "risks a",

@@ -11,6 +11,7 @@ pub fn edit_text(change: Edit) -> Text {
     :tunnel(name, from, to) => "tunnel {name} {from} {to}"
     :open(name) => "open {name}"
     :close(name) => "close {name}"
+    :move(name, from, to) => "move {name} {from} {to}"
   }
 }
 
@@ -23,6 +24,7 @@ fn outcome_text(outcome: Outcome) -> Text {
     :spare_closed => "ends still connected"
     :replaced(by) => "ends still connected, through {by}"
     :region_split => "region split"
+    :moved => "moved"
   }
 }
 
@@ -39,7 +41,7 @@ pub fn journaled(number: Int, change: Edit, made: Report) -> Text {
 
 pub fn unchanged(change: Edit) -> Text {
   state = match change {
-    :place(_, _) | :tunnel(_, _, _) => "on file"
+    :place(_, _) | :tunnel(_, _, _) | :move(_, _, _) => "on file"
     :open(_) => "open"
     :close(_) => "closed"
   }
