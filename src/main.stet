@@ -51,6 +51,7 @@ type Command =
   | tunnel(name: Name, from: Name, to: Name)  // add an open tunnel between two places
   | open(tunnel: Name)  // open a tunnel, and list the work areas reconnected
   | close(tunnel: Name)  // close a tunnel, and list the work areas cut off
+  | move(tunnel: Name, from: Name, to: Name)  // give a tunnel new ends
   | connected(first: Name, second: Name)  // say whether open tunnels join two places
   | status  // list the work areas that are cut off, those that aren't, and the closed tunnels
   | risks  // list the work areas that have one way out, and the tunnels that they depend on
@@ -117,6 +118,7 @@ fn run(folder: Path, command: Command) {
     :tunnel(name, from, to) => run_one(folder, :change(:tunnel(name, from, to)))
     :open(name) => run_one(folder, :change(:open(name)))
     :close(name) => run_one(folder, :change(:close(name)))
+    :move(name, from, to) => run_one(folder, :change(:move(name, from, to)))
     :connected(first, second) => run_one(folder, :connected(first, second))
     :status => run_one(folder, :status)
     :risks => run_one(folder, :risks)

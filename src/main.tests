@@ -412,6 +412,150 @@ test "escape refuses an unknown place, and the script that asks about it" with s
   })
 }
 
+// The drive should have gone to the stope, and the door to the store.
+const mistyped_plan = """
+  exit portal
+  junction plat
+  junction foot
+  area stope
+  area store
+  area crib
+  tunnel decline portal plat
+  tunnel ramp plat foot
+  tunnel drive plat store
+  tunnel link plat crib
+  tunnel door plat stope
+  close door
+
+  """
+
+const mistyped_reports = """
+  #1 exit portal: added
+  #2 junction plat: added
+  #3 junction foot: added
+  #4 area stope: added
+    cut off: stope
+  #5 area store: added
+    cut off: store
+  #6 area crib: added
+    cut off: crib
+  #7 tunnel decline portal plat: regions joined
+  #8 tunnel ramp plat foot: regions joined
+  #9 tunnel drive plat store: regions joined
+    reconnected: store
+  #10 tunnel link plat crib: regions joined
+    reconnected: crib
+  #11 tunnel door plat stope: regions joined
+    reconnected: stope
+  #12 close door: region split
+    cut off: stope
+
+  """
+
+const drive_moved = "#13 move drive plat stope: moved\n  cut off: store\n  reconnected: stope\n"
+
+fn with_corrected_mine(scene: fn()) {
+  script =
+    "move door foot store\nmove door store foot\ntunnel drive stope plat\nescape store\nstatus\n"
+  stdout = """
+    #14 move door foot store: moved
+    move door store foot: already on file
+    tunnel drive stope plat: already on file
+    store is cut off
+      route to portal
+        door to foot (closed)
+        ramp to plat
+        decline to portal
+    1 of 3 work areas cut off
+      cut off: store
+      reaches an exit: crib
+      reaches an exit: stope
+      closed tunnel: door
+
+    """
+
+  with_machine(() => {
+    prints("init", "")
+    scenarios.write_file("plan.txt", mistyped_plan)
+    prints("apply plan.txt", mistyped_reports)
+    prints("move drive plat stope", drive_moved)
+    expect run_script("apply", script) == CommandResult { stdout }
+    scene()
+  })
+}
+
+test "journal, check and rebuild know of moves" with scenarios {
+  with_corrected_mine(() => {
+    prints(
+      "check",
+      "The index agrees with the journal: 14 edits, 6 places, 5 tunnels, 2 regions.\n",
+    )
+    prints("journal", "{mistyped_reports}{drive_moved}#14 move door foot store: moved\n")
+
+    before = mine_files()
+    scenarios.remove_file("pit/index")
+    prints("rebuild", "The index was rebuilt from 14 edits.\n")
+    expect mine_files() == before
+  })
+}
+
+test "a drill's questions follow its moves" with scenarios {
+  script = """
+    tunnel airway crib portal
+    move link store stope
+    escape store
+    move decline portal crib
+    connected plat portal
+    risks
+
+    """
+
+  stdout = """
+    tunnel airway crib portal: ends were already connected
+    move link store stope: moved
+      reconnected: store
+    store has one way out
+      route to portal
+        link to stope (critical)
+        drive to plat (critical)
+        decline to portal (critical)
+    move decline portal crib: moved
+      cut off: stope
+      cut off: store
+    plat and portal are not connected
+    0 of 3 work areas with one way out, 2 cut off
+      cut off: stope
+      cut off: store
+    This was a drill, and nothing was recorded.
+
+    """
+
+  with_corrected_mine(() => {
+    before = mine_files()
+    expect run_script("drill", script) == CommandResult { stdout }
+    expect mine_files() == before
+  })
+}
+
+test "a move that's refused, or already on file, changes nothing" with scenarios {
+  with_corrected_mine(() => {
+    before = mine_files()
+    prints("move drive plat stope", "move drive plat stope: already on file\n")
+    prints("move drive stope plat", "move drive stope plat: already on file\n")
+    fails_with("move adit nowhere nowhere", 1, "there's no tunnel named adit")
+    fails_with("move drive nowhere nowhere", 1, "there's no place named nowhere")
+    fails_with("move drive plat plat", 1, "tunnel drive has to join two different places")
+    fails_with("tunnel drive plat store", 1, "tunnel drive already joins plat and stope")
+    expect run_command("pit move drive plat").exit_code == 2
+    expect run_script("apply", "move drive plat store\nmove ramp plat nowhere\n") == CommandResult {
+      exit_code: 1,
+      stderr: "tunnels: line 2: there's no place named nowhere; nothing was recorded\n",
+    }
+
+    expect mine_files() == before
+  })
+}
+
 test "one bad line refuses a whole script" with scenarios {
   with_mine(() => {
     before = mine_files()
@@ -578,6 +722,10 @@ test "whatever fails, a split is seen whole or not at all" with scenarios {
   with_mine(() => check_all_or_nothing("pit close decline", reads: reads))
 }
 
+test "whatever fails, a move is never seen between its closing and its opening" with scenarios {
+  with_mine(() => check_all_or_nothing("pit move decline portal stope", reads: reads))
+}
+
 test "whatever fails, a script that grows both files is recorded whole or not at all"
     with scenarios {
   var script = "close decline\n"
@@ -588,10 +736,11 @@ test "whatever fails, a script that grows both files is recorded whole or not at
   with_mine(() => check_all_or_nothing("pit apply", input: script, reads: reads))
 }
 
-// Either closure alone cuts nobody off, so one that's lost or half seen would show.
+// Each edit alone cuts nobody off, so one that's lost or half seen would show.
 table Concurrent | arguments: Str {
   close_drive    | "pit close drive"
   close_airway   | "pit close airway"
+  move_drive     | "pit move drive portal plat"
   status         | "pit status"
   risks          | "pit risks"
   escape         | "pit escape stope"

@@ -19,3 +19,13 @@ test "$(cat added-* | grep -c 'reconnected: stope')" = 1
 test "$(cat closed-* | grep -c 'cut off: stope')" = 1
 test "$(cat added-* closed-* | grep -o '^#[0-9]*' | sort -u | wc -l)" -eq 40
 test "$("$PROGRAM" pit connected portal stope)" = "portal and stope are not connected"
+
+# Twenty officers each correct the same tunnel at once. Only one of them moves it.
+"$PROGRAM" pit area store > /dev/null
+"$PROGRAM" pit open drive-1 > /dev/null
+for i in $(seq 20); do "$PROGRAM" pit move drive-1 portal store > "moved-$i" & done
+wait
+
+test "$(cat moved-* | grep -c 'reconnected: store')" = 1
+test "$(cat moved-* | grep -c 'already on file')" = 19
+"$PROGRAM" pit check > /dev/null
