@@ -79,6 +79,16 @@ assert output.count("region split") == 1
 reports += output
 compare(follow(cut_off, output))
 
+# Give the two halves one tunnel, and move it. While it still joins them, nobody is cut off.
+bridge, ends = fault[0], tunnels[fault[0]]
+reports += run("open", bridge)
+for first, second, lines in [(0, PLACES - 1, 0), (0, 1, len(cut_off)), (*ends, len(cut_off))]:
+    output = run("move", bridge, f"p{first}", f"p{second}")
+    assert output.count("\n") == 1 + lines
+    reports += output
+reports += run("close", bridge)
+assert follow(set(), reports) == cut_off
+
 # Then close and open tunnels at random, which leaves many small pockets.
 names, churn = list(tunnels), []
 for _ in range(PLACES // 3):
@@ -91,6 +101,18 @@ for _ in range(PLACES // 3):
 churn += [f"open {name}" for name in fault if name in closed]
 closed -= set(fault)
 output = run("apply", script=churn)
+reports += output
+compare(follow(cut_off, output))
+
+# Move tunnels at random, whether they're open or closed.
+moves = []
+for name in rng.sample(names, PLACES // 25):
+    first, second = rng.sample(range(PLACES), 2)
+    if {first, second} != set(tunnels[name]):
+        tunnels[name] = (first, second)
+        moves.append(f"move {name} p{first} p{second}")
+
+output = run("apply", script=moves)
 reports += output
 compare(follow(cut_off, output))
 
