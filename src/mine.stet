@@ -189,6 +189,10 @@ fn add_tunnel(edit index: Index, name: Name, from: Name, to: Name) -> Report? {
 }
 
 fn without(names: [Text], others: [Text]) -> List<Text> {
+  claim every name: Text {
+    result.count_of(name) == if others.has(name) { 0 } else { names.count_of(name) }
+  }
+
   left_out = Set.of(others)
   names.filter(name => not left_out.has(name))
 }
@@ -211,9 +215,19 @@ fn move_tunnel(edit index: Index, name: Name, from: Name, to: Name) -> Report? {
   if joins(edit index, tunnel, start, end) { return none }
 
   closing = close(edit index, tunnel)
+  spec closed = index.contents
   index.set_places(tunnel, start, end)
+  proof if index.agrees and is_in_order(was) {
+    closed_tunnel_moves_freely(closed, tunnel, start, end)
+  }
+
   Report { cut_off, .. } = closing else return Report { outcome: :moved }
+  spec moved = index.contents
   Report { reconnected, .. } = open(edit index, tunnel) else panic("the tunnel was just closed")
+
+  proof if index.agrees and is_in_order(was) {
+    move_has_net_effect(was, closed, moved, index.contents, tunnel, cut_off, reconnected)
+  }
 
   // An area that's in both lists has a way out before the move and after it.
   Report {

@@ -190,6 +190,70 @@ proof fn junction_changes_nothing(was: Contents, name: Text, place: Place, tour:
   }
 }
 
+// Moving a tunnel
+
+proof fn closed_tunnel_moves_freely(was: Contents, tunnel: Tunnel, from: Place, to: Place) {
+  require is_in_order(was),
+    was.has_tunnel(tunnel),
+    not was.is_open(tunnel),
+    was.has_place(from),
+    was.has_place(to)
+
+  spec now = was.after(:places_set(tunnel, from, to))
+  claim identical(now, Contents {
+    ..was,
+    links: was.links.with_entry(tunnel, routes.Link { from, to }),
+  })
+
+  claim is_in_order(now), has_same_areas(was, now)
+
+  unfold soundness.is_sound(was)
+  prove not now.is_misused by { unfold soundness.lists_spares(was) }
+  trees.same_links_have_same_tours(was.layout, soundness.tree(was), soundness.tree(now))
+  prove soundness.lists_spares(now) by {
+    unfold soundness.lists_spares(was)
+    unfold soundness.lists_spares(now)
+  }
+
+  prove soundness.is_sound(now) by { unfold soundness.is_sound(now) }
+  prove every place: Place { has_way_out(now, place) == has_way_out(was, place) } by {
+    ways_out_stay(was, now, place)
+  }
+}
+
+// What a closing and then an opening do to an area is what just one of them did to it.
+proof fn move_has_net_effect(
+  was: Contents,
+  closed: Contents,
+  moved: Contents,
+  now: Contents,
+  tunnel: Tunnel,
+  cut_off: [Text],
+  reconnected: [Text],
+) {
+  require differ_by(closed, was, tunnel),
+    has_same_areas(closed, moved),
+    differ_by(moved, now, tunnel)
+  require lists(
+    cut_off,
+    name => meaning.is_cut_off(closed, name) and not meaning.is_cut_off(was, name),
+  )
+  require lists(
+    reconnected,
+    name => meaning.has_exit(now, name) and meaning.is_cut_off(moved, name),
+  )
+  claim every name: Text {
+    (is_lost, is_regained) = (cut_off.has(name), reconnected.has(name))
+    (meaning.is_cut_off(now, name) and not meaning.is_cut_off(was, name))
+        == (is_lost and not is_regained)
+      and (meaning.has_exit(now, name) and meaning.is_cut_off(was, name))
+        == (is_regained and not is_lost)
+  }
+
+  tunnel_decides_its_areas(closed, was, tunnel)
+  tunnel_decides_its_areas(moved, now, tunnel)
+}
+
 // Changing a place's kind
 
 spec fn with_kind(mine: Contents, place: Place, kind: Kind) -> Contents {
