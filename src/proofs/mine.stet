@@ -207,15 +207,11 @@ proof fn closed_tunnel_moves_freely(was: Contents, tunnel: Tunnel, from: Place, 
 
   claim is_in_order(now), has_same_areas(was, now)
 
-  unfold soundness.is_sound(was)
-  prove not now.is_misused by { unfold soundness.lists_spares(was) }
+  prove not now.is_misused
   trees.same_links_have_same_tours(was.layout, soundness.tree(was), soundness.tree(now))
-  prove soundness.lists_spares(now) by {
-    unfold soundness.lists_spares(was)
-    unfold soundness.lists_spares(now)
-  }
+  prove soundness.lists_spares(now)
 
-  prove soundness.is_sound(now) by { unfold soundness.is_sound(now) }
+  prove soundness.is_sound(now)
   prove every place: Place { has_way_out(now, place) == has_way_out(was, place) } by {
     ways_out_stay(was, now, place)
   }
