@@ -79,3 +79,85 @@ Each of these was seen, may be deliberate, and could hurt a user. `pit` is the f
 - Closed and full output, scripts from pipes and links, UTF-16, a second byte order mark, piping the
   program into itself, and one mine inside another.
 - A link to a mine works. An `index` that links out of the folder is refused with exit 3.
+
+## 2027-01-07, a second review, of 24747e2
+Two more bugs: an answer that misses a closure, and a slow drill. Neither loses data. The code hasn't
+changed since the review above, so its bugs are still open.
+
+### 1. A question overtakes a waiting closure if a third command is waiting too
+With the five-edit `pit` from above:
+
+```sh
+yes 'connected stope portal' | head -n 10000000 > slow   # stands for any script that takes 2 s
+tunnels pit apply slow > /dev/null &
+sleep 0.5; tunnels pit status > /dev/null &
+sleep 0.3; tunnels pit close drive &
+sleep 0.5; tunnels pit escape stope
+wait
+```
+
+**Right answer:** "stope is cut off", with `drive` marked closed. NOTES.md says that while an edit
+waits, "a question that comes meanwhile waits for the edit".
+
+**What it did:** `escape` said "stope has one way out" and sent people through `drive`, whose closure
+had been entered half a second earlier. The closure was recorded afterward. That happened in 20 runs
+of 20, and in none of 20 without the `status`. With `drill slow` for `apply slow`, and another edit
+(`junction crib`) for `status`, it happened in 12 of 20.
+
+### 2. A drill that tries each tunnel in turn takes minutes on twin drives with crosscuts
+This mine has 100,002 places and 150,001 tunnels, and no single closure splits it:
+
+```sh
+{ printf '%s\n' 'exit a0' 'area b0' 'tunnel x0 a0 b0'
+  for i in $(seq 50000); do
+    printf '%s\n' "area a$i" "area b$i" "tunnel a$i a$((i-1)) a$i" "tunnel b$i b$((i-1)) b$i" \
+      "tunnel x$i a$i b$i"
+  done; } > plan
+tunnels twin init; tunnels twin apply plan > /dev/null
+awk '$1 == "tunnel" { print "close", $2; print "open", $2 }' plan > each
+time tunnels twin drill each > /dev/null
+```
+
+**Right answer:** the reports in seconds. Each closed tunnel has a way round that's three tunnels
+long. The mine loads in 2 s, and the same drill takes 6 s on a 316 by 316 grid, with more tunnels.
+
+**What it did:** it took over 8 minutes, in each of two runs, and any edit waits for a drill. The time
+is 0.5 s at 5,000 places, 1.9 s at 10,000 and 8 s at 20,000. README.md does say that one search "can
+take as long as the side has spares", so the owner may choose to accept this.
+
+### For the owner to decide
+Each of these was seen, may be deliberate, and could hurt a user.
+- **Waiting edits aren't made in the order that they came.** Set up bug 1 with `drive` closed, and
+  make its last two commands `open drive` and `close drive`. In 17 runs of 20, `drive` ended up open,
+  and the officer who closed it last was told "already closed". Should edits keep their order?
+- **A suspended drill stops `escape` for as long as it's suspended,** once an edit is waiting. After
+  10 s, `escape` prints "waiting for the lock on pit/journal: end the run that has it". The run that
+  has that lock is the waiting edit, so the advice would discard a closure and leave the drill.
+- **Giving up a damaged `commit` can leave part of a script.** Kill `tunnel raise stope portal`,
+  `close drive`, `close raise` during its copy, cut the journal inside the second entry as a power
+  cut might, and damage `commit`. README.md's cures then keep only the first edit, so `stope` has two
+  ways out, where it had one before the script and none after it.
+- **Giving up a `commit` can also drop a reported closure,** if it was reported with the warning that
+  it's still to be filed. README.md doesn't say so, and `rebuild` gives only its count of edits.
+- **`journal` doesn't list the sound edits just before the damage.** With edit #6 damaged, it prints
+  the error and none of the first five, so one can't see what cutting the journal would keep.
+- **A backup made with hard links isn't a copy.** After `cp -al pit trial`, closing `drive` in `trial`
+  closes it in `pit` too.
+- **README.md's figures for a million places are low for some mines.** Two random halves joined by
+  one tunnel, with two million tunnels and every place but the exit a work area, took 910 MB of files,
+  63 s to load and 5 s to split. It says 500 MB, 22 s and a second. `risks` and `escape` met theirs.
+
+### Also tried, with nothing found
+- 632 random mines of 60 to 1,500 places, with moves. Each of 27,525 tunnels that took over was open
+  and on a route between the closed one's ends. Each of 21,379 pairs of ways out was as short as a
+  separate search for the cheapest flow found.
+- 3,300 runs of the built program with an error or a SIGTERM injected at each file call in turn, in
+  `init`, `apply`, `move`, `rebuild`, `escape`, `journal` and `check`, some with a commit waiting.
+  Each happened whole or not at all, with an exit code that agreed. Killed saves don't pile up files.
+- An index, a journal and a waiting commit of over 4 GB each. The 16 GB limit wasn't reached.
+- Mines written by two earlier builds, one CTF1 and one from just before `move`, with a commit
+  stopped at each of the first three writes of its copy.
+- Closing every tunnel of the grid and of the twin drives, without reopening, took at most 5 s.
+- Folders named by `..`, `/./`, a command's name or bytes that aren't UTF-8; names such as `-100L`,
+  `--` and `help`; input that's partly read already; pipes that don't block; and a long wait for the
+  lock with standard error closed or full.
