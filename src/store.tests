@@ -1,3 +1,4 @@
+import file_details
 import system { FakeDisk }
 import tasks
 import ./model { Model, random_edits }
@@ -289,4 +290,47 @@ test "a commit is used with the files that it was made for, and with no others" 
       }
     }
   }
+}
+
+fn files_in(folder: Path) -> List<(Text, List<u8>)> {
+  io.list_names(folder).map(name => (name, io.read("{folder}/{name}")))
+}
+
+test "an edit leaves alone the mine that has replaced its own" {
+  small_mine("mine", "stope")
+  small_mine("backup", "stope")
+  expect record("backup", [:close("t")]) is none
+  replacement = files_in("backup")
+  file_details.make_symlink("mine", "current")
+
+  var session = open("current", :write)
+  _ = session.apply(:place(:junction, "plat"))
+  match each("folder", "link", "files") {
+    "folder" => {
+      io.rename("mine", "mine.old")
+      io.rename("backup", "mine")
+    }
+    "link" => {
+      io.remove("current")
+      file_details.make_symlink("backup", "current")
+    }
+    else => for (name, bytes) in replacement {
+      io.remove("mine/{name}")
+      io.save("mine/{name}", bytes)
+    }
+  }
+
+  _ = session.commit() catch _ {}
+  expect files_in("current") == replacement
+}
+
+test "a mine's files may be links to others in its folder" {
+  small_mine("mine", "stope")
+  for name in ["journal", "index"] {
+    io.rename("mine/{name}", "mine/{name}-2")
+    file_details.make_symlink_below(io.Folder.open_to_edit("mine"), name, "{name}-2")
+  }
+
+  expect record("mine", [:close("t")]) is none and rebuild("mine") is (4, none)
+  expect cut_off("mine") == ["stope"] and io.read("mine/index") == io.read("mine/index-2")
 }
