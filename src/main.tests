@@ -1,4 +1,6 @@
 // These tests run the real main on a simulated machine.
+import file_details
+import sim
 import xxh
 import server/scenarios {
   CommandResult, check_all_or_nothing, check_concurrent, run_command, start_command,
@@ -976,4 +978,91 @@ test "check exits with 3 if the index and the journal disagree" with scenarios {
 
 test "of two inits at once, one makes the mine and the other is refused" with scenarios {
   with_machine(() => check_concurrent("pit init", "pit init", reads: ["pit status"]))
+}
+
+type Files = List<(Text, List<u8>)>
+
+fn files_in(folder: Path) -> Files {
+  scenarios.main_host().run_function(() => {
+    io.list_names(folder).map(name => (name, io.read("{folder}/{name}")))
+  })
+}
+
+fn restore(files: Files, folder: Path) {
+  scenarios.main_host().run_function(() => {
+    io.make_folders(folder)
+    for name in io.list_names(folder) { io.remove("{folder}/{name}") }
+    for (name, bytes) in files { io.save("{folder}/{name}", bytes) }
+  })
+}
+
+fn link_current_to(folder: Path) {
+  scenarios.main_host().run_function(() => {
+    io.remove("current")
+    file_details.make_symlink(folder, "current")
+  })
+}
+
+type Swap = folder | link | files
+
+// Puts other files where the link `current` has led to those of `pit`.
+fn swap_mine(how: Swap, files: Files) {
+  match how {
+    :folder => {
+      scenarios.main_host().run_function(() => {
+        io.remove_tree("pit.old")
+        io.rename("pit", "pit.old")
+      })
+
+      restore(files, "pit")
+    }
+    :link => {
+      restore(files, "other")
+      link_current_to("other")
+    }
+    :files => restore(files, "pit")
+  }
+}
+
+test "whenever a mine is replaced during an edit, the replacement is untouched" with scenarios {
+  set_time_limit(120s)
+  with_mine(() => {
+    backup = files_in("pit")
+    has_waiting_commit = each(false, true)
+    expect run_on_failing_disk(2, "close drive").exit_code == 0
+    if not has_waiting_commit { prints("close drive", "close drive: already closed\n") }
+
+    original = files_in("pit")
+    command = each("current close airway", "current rebuild")
+    how = each(Swap.all)
+    var operation = 0
+    loop {
+      operation += 1
+      restore(original, "pit")
+      link_current_to("pit")
+      (result, swapped) = sim.pause_at_file_operation(
+        operation,
+        1m,
+        () => run_command(command),
+        _ => {
+          handles = scenarios.main_host().edit_disk(disk => disk.open_count())
+          swap_mine(how, backup)
+          handles
+        },
+      )
+
+      handles = swapped else break
+
+      // Until it has the folder and one of its files open, the backup may be the mine that it
+      // opens.
+      if handles < 2 and result.exit_code == 0 {
+        expect result.stdout is "#7 close airway: ends still connected\n"
+          | "The index was rebuilt from 6 edits.\n"
+        expect run_command("current check").exit_code == 0
+      } else {
+        expect result.exit_code is 0 | 3 | 4
+        expect files_in("current") == backup
+      }
+    }
+  })
 }
