@@ -1066,3 +1066,40 @@ test "whenever a mine is replaced during an edit, the replacement is untouched" 
     }
   })
 }
+
+const five_edits = """
+  exit portal
+  junction plat
+  area stope
+  tunnel decline portal plat
+  tunnel drive plat stope
+
+  """
+
+test "a path that ends in /. names the same mine" with scenarios {
+  with_machine(() => {
+    path = each("pit/.", "pit/./.", "pit//.")
+    expect run_command("{path} status") == run_command("pit status")
+    expect run_command("{path} init") == CommandResult {}
+    expect run_command("{path} apply", input: five_edits) == run_command("pit journal")
+    expect run_command("{path} move drive portal stope")
+      == CommandResult { stdout: "#6 move drive portal stope: moved\n" }
+    expect run_command("{path} apply", input: "close drive\nescape stope\n") == CommandResult {
+      stdout: """
+        #7 close drive: region split
+          cut off: stope
+        stope is cut off
+          route to portal
+            drive to portal (closed)
+
+        """,
+    }
+
+    expect run_command("{path} rebuild")
+      == CommandResult { stdout: "The index was rebuilt from 7 edits.\n" }
+    prints("status", "1 of 1 work area cut off\n  cut off: stope\n  closed tunnel: drive\n")
+    for command in ["status", "risks", "drill", "journal", "check", "init"] {
+      expect run_command("{path} {command}") == run_command("pit {command}")
+    }
+  })
+}
