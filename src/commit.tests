@@ -35,10 +35,12 @@ fn second_commit() -> Commit {
   }
 }
 
+fn mine() -> Folder { Folder.open("mine", :write) }
+
 fn make(commit: Commit) {
   io.make_folders("mine")
-  save("mine", commit)
-  install("mine", commit)
+  save(mine(), commit)
+  install(mine(), commit)
 }
 
 fn has_first() -> Bool {
@@ -56,25 +58,25 @@ test "a power cut leaves both files old or both new, and new once the commit is 
   Disk.power_loss_after = each(0..16)
   var is_saved = false
   {
-    save("mine", second_commit())
+    save(mine(), second_commit())
     is_saved = true
-    install("mine", second_commit())
+    install(mine(), second_commit())
   } catch _ {}
 
   Disk.restart(each(0..10))
-  recover("mine")
+  recover(mine())
   expect has_second() or (has_first() and not is_saved)
-  expect load("mine") is none
+  expect load(mine()) is none
 }
 
 test "recovery repairs what a failed sync lost" {
   make(first_commit())
-  save("mine", second_commit())
+  save(mine(), second_commit())
   Disk.syncs_before_failure = each(0, 1)
-  expect install("mine", second_commit()) fails io.Error { .. }
+  expect install(mine(), second_commit()) fails io.Error { .. }
 
   Disk.syncs_before_failure = none
-  recover("mine")
+  recover(mine())
   io.sync("mine")
   Disk.restart(each(0..10))
   expect has_second()
@@ -82,18 +84,18 @@ test "recovery repairs what a failed sync lost" {
 
 test "a damaged commit isn't installed" {
   make(first_commit())
-  save("mine", second_commit())
+  save(mine(), second_commit())
   var saved = io.read("mine/commit")
   if each(true, false) { saved[each(0, 20, 5000)] ^= 1 } else { saved.truncate(each(0, 3, 5000)) }
   io.save("mine/commit", saved)
-  expect recover("mine") fails Error.damaged
+  expect recover(mine()) fails Error.damaged
   expect has_first()
 }
 
 test "an old commit can't undo later ones" {
   make(first_commit())
   make(second_commit())
-  save("mine", first_commit())
-  expect recover("mine") fails Error.does_not_follow_journal
+  save(mine(), first_commit())
+  expect recover(mine()) fails Error.does_not_follow_journal
   expect has_second()
 }

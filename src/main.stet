@@ -4,6 +4,7 @@ import io
 import ./audit
 import ./commit
 import ./edits { Name, Refusal }
+import ./folders
 import ./journal
 import ./mine
 import ./pager
@@ -17,7 +18,8 @@ claim before commit.save(_, _) { mine.apply never failed }
 // The journal and the index are only written from a commit that's already durable.
 claim before commit.install(place, changes) {
   commit.save(place, changes) returned _
-    or (commit.load(folder: place) returned some(changes) and io.sync(path: place) returned _)
+    or (commit.load(folder: place) returned some(changes)
+      and io.Folder.sync(place.handle) returned _)
 }
 
 // Whoever saves or installs a commit has taken the lock that keeps everyone else out.
@@ -27,10 +29,12 @@ claim before commit.install(_, _) { store.is_alone() }
 // There's no other way to change a file.
 claim never uses files except [
   files.read,
-  io.lock,
   io.make_folders,
-  io.sync,
-  store.wait_for_turn,
+  io.Folder.open_to_edit,
+  io.Folder.lock,
+  io.Folder.sync,
+  io.File.lock,
+  folders.Folder.open_file,
   commit.save,
   commit.install,
 ]

@@ -1,7 +1,8 @@
 // A mine's folder: opening it under a lock, and committing a command's edits to it.
 import io
-import ./commit { Commit, commit_path, index_path, journal_path }
+import ./commit { Commit }
 import ./edits { Edit, Refusal, Report }
+import ./folders { Access, Folder }
 import ./index { Index }
 import ./journal { Entry, Mark }
 import ./mine
@@ -25,13 +26,10 @@ pub type Error =
 // Saving failed, but perhaps only after the commit had taken effect.
 pub data InDoubt { cause: io.Error }
 
-// Readers share the mine with each other, and a writer has it alone.
-pub type Access = read | write
-
 // An open mine. Its edits are only in memory until they're committed.
 pub type Session {
   pub index: Index,
-  folder: Path,
+  folder: Folder,
   access: Access,
   lock: io.Lock,
   index_size: Size,  // on disk
@@ -42,7 +40,7 @@ pub type Session {
 }
 
 // The committed entries of a journal. These never change, so reading them needs no lock.
-pub type History { folder: Path, in_file: Size, uninstalled: List<u8>, end: Mark }
+pub type History { file: io.File?, in_file: Size, uninstalled: List<u8>, end: Mark }
 
 fn read_wide(edit pager: Pager, low: HeaderField, high: HeaderField) -> Int {
   Int(pager.header(low)) + (Int(pager.header(high)) << 32)
@@ -70,47 +68,29 @@ fn write_mark(edit pager: Pager, mark: Mark) {
   pager.set_header(:journal_checksum, mark.checksum)
 }
 
-fn open_if_present(path: Path) -> io.File? {
-  io.open(path) catch io.Error { reason: :missing, .. } { none }
-}
-
-fn has_mine_files(folder: Path) -> Bool {
-  [commit_path(folder), journal_path(folder), index_path(folder)].any(path => io.exists(path))
-}
-
 // This command has taken the lock that keeps all others out.
-pub spec fn is_alone() -> Bool { io.lock(shared: false) returned _ }
+pub spec fn is_alone() -> Bool { io.Folder.lock(shared: false) returned _ }
 
 // Readers that kept overlapping would keep a writer out for good. So a command first locks the
 // journal, until it has the folder, and a writer that's waiting holds back the readers behind it.
-pub fn wait_for_turn(folder: Path, access: Access) -> io.File? {
-  // It changes no file, though an exclusive lock needs one that's open to write.
-  claim never uses files except [files.read, io.open_to_write, io.File.lock]
-  claim before io.open_to_write(_, create, _) { not create }
-
-  path = journal_path(folder)
-  turnstile = {
-    if access is :read { io.open(path) } else { io.open_to_write(path, create: false) }
-  } catch io.Error { reason: :missing, .. } {
-    return none
-  }
-
+fn wait_for_turn(folder: Folder, access: Access) -> io.File? {
+  turnstile = try folder.open_if_present(:journal, access)
   turnstile.lock(shared: access is :read)
   turnstile
 }
 
-fn lock_folder(folder: Path, access: Access) -> io.Lock {
+fn lock_folder(path: Path, access: Access) -> (Folder, io.Lock) {
   claim if succeeds and access is :write { is_alone() }
 
+  folder = Folder.open(path, access) catch io.Error { reason: :missing, .. } { fail Error.no_mine }
   _turn = wait_for_turn(folder, access)
-  io.lock("{folder}/", shared: access is :read) catch io.Error { reason: :missing, .. } {
-    fail Error.no_mine
-  }
+  lock = folder.handle.lock(shared: access is :read)
+  (folder, lock)
 }
 
 // If either file was restored without the other, the index would answer for the wrong moment.
-fn verify_journal_end(folder: Path, mark: Mark) {
-  if io.stat(journal_path(folder))?.size != mark.offset
+fn verify_journal_end(folder: Folder, mark: Mark) {
+  if folder.open_if_present(:journal)?.size() != mark.offset
       or commit.journal_checksum_at(folder, mark.offset) != mark.checksum {
     fail Error.journal_differs
   }
@@ -118,12 +98,12 @@ fn verify_journal_end(folder: Path, mark: Mark) {
 
 // Returns where the index's own file says that the journal ends, unless it's missing or its header
 // is damaged.
-fn mark_in_index_file(folder: Path) -> Mark? {
-  var index = Pager.open(open_if_present(index_path(folder)), [])
+fn mark_in_index_file(folder: Folder) -> Mark? {
+  var index = Pager.open(folder.open_if_present(:index), [])
   some(read_mark(edit index)) catch pager.Error(_) { none }
 }
 
-fn verify_files_await(folder: Path, saved: Commit) {
+fn verify_files_await(folder: Folder, saved: Commit) {
   var pages = Pager.open(none, saved.pages)
   end = read_mark(edit pages)
 
@@ -140,12 +120,12 @@ fn verify_files_await(folder: Path, saved: Commit) {
 }
 
 // Waits for the lock. Opening to read changes no file, even after a crash.
-pub fn open(folder: Path, access: Access) -> Session {
+pub fn open(path: Path, access: Access) -> Session {
   claim if succeeds and access is :write { is_alone() }
   claim before commit.install(_, _) { is_alone() }
 
-  lock = lock_folder(folder, access)
-  if not has_mine_files(folder) { fail Error.no_mine }
+  (folder, lock) = lock_folder(path, access)
+  if not folder.has_mine_files() { fail Error.no_mine }
 
   var pending = commit.load(folder)
   if pending is some(saved) {
@@ -157,11 +137,11 @@ pub fn open(folder: Path, access: Access) -> Session {
       }
       // Its writer may have stopped before the commit's name was durable, and a power cut mustn't
       // take back what a reader has seen. Questions still get answers on a disk that can't sync.
-      :read => io.sync(folder) catch _ {}
+      :read => folder.handle.sync() catch _ {}
     }
   }
 
-  file = open_if_present(index_path(folder))
+  file = folder.open_if_present(:index)
   if file is none and pending is none { fail Error.index_missing }
 
   var pager = Pager.open(file, if pending is some(saved) { saved.pages[..] } else { [] })
@@ -203,14 +183,20 @@ pub fn Session.has_edits(self) -> Bool { not @entries.is_empty() }
 
 pub fn Session.history(self) -> History {
   in_file = @start.offset - @uninstalled.size
-  History { folder: @folder, in_file, uninstalled: @uninstalled, end: @start }
+  file = @folder.open_if_present(:journal)
+  History { file, in_file, uninstalled: @uninstalled, end: @start }
 }
 
 // Reads the start of the journal's file and then the rest of its entries, and returns their end.
-fn read_journal<E>(folder: Path, in_file: Size, rest: [u8], visit: fn(Int, Entry) fails E) -> Mark {
+fn read_journal<E>(
+  file: io.File?,
+  in_file: Size,
+  rest: [u8],
+  visit: fn(Int, Entry) fails E,
+) -> Mark {
   var reader = journal.Reader.new()
-  if in_file > 0 {
-    io.open(journal_path(folder)).read_with(max_bytes: in_file, piece => reader.add(piece, visit))
+  if file is some(start) {
+    start.read_with(max_bytes: in_file, piece => reader.add(piece, visit))
   }
 
   reader.add(rest, visit)
@@ -224,12 +210,12 @@ pub fn History.each_entry<E>(self, visit: fn(Int, Entry) fails E) {
     any read_journal(_, _, _, _) returned end { end == @end }
   }
 
-  if read_journal(@folder, @in_file, @uninstalled, visit) != @end { fail Error.journal_differs }
+  if read_journal(@file, @in_file, @uninstalled, visit) != @end { fail Error.journal_differs }
 }
 
 // Saves and installs a commit. Once it's saved it counts, so a failure to install it is only
 // returned, and the next writer will try again.
-fn publish(folder: Path, changes: Commit) -> io.Error? {
+fn publish(folder: Folder, changes: Commit) -> io.Error? {
   claim if succeeds { commit.save returned _ }
 
   commit.save(folder, changes) catch cause { fail InDoubt { cause } }
@@ -250,13 +236,13 @@ pub fn Session.commit(take self) -> io.Error? {
 }
 
 // Makes an empty mine, and its folder if that's missing. Returns what `Session.commit` does.
-pub fn create(folder: Path) -> io.Error? {
+pub fn create(path: Path) -> io.Error? {
   claim before publish(_, _) { is_alone() }
   claim fails InDoubt or commit.save never called or (succeeds and commit.save never failed)
 
-  io.make_folders(folder)
-  _lock = lock_folder(folder, :write)
-  if has_mine_files(folder) { fail Error.already_exists }
+  io.make_folders(path)
+  (folder, _lock) = lock_folder(path, :write)
+  if folder.has_mine_files() { fail Error.already_exists }
 
   var pager = Index.new().into_pager()
   write_mark(edit pager, Mark {})
@@ -269,21 +255,21 @@ pub fn create(folder: Path) -> io.Error? {
 }
 
 // Makes a new index from the journal. Returns the number of edits, and what `Session.commit` does.
-pub fn rebuild(folder: Path) -> (Int, io.Error?) {
+pub fn rebuild(path: Path) -> (Int, io.Error?) {
   claim before publish(_, _) { is_alone() }
   claim fails InDoubt or commit.save never called or (succeeds and commit.save never failed)
 
-  _lock = lock_folder(folder, :write)
-  if not has_mine_files(folder) { fail Error.no_mine }
+  (folder, _lock) = lock_folder(path, :write)
+  if not folder.has_mine_files() { fail Error.no_mine }
 
   // The old index may be in no state to install a commit in, so the new commit takes over its
   // entries.
   pending = commit.load(folder)
-  journal_size = pending?.journal_size else io.open(journal_path(folder)).size()
+  journal_size = pending?.journal_size else folder.open_file(:journal).size()
   entries: List<u8> = if pending is some(saved) { saved.entries } else { [] }
 
   var index = Index.new()
-  end = read_journal(folder, journal_size, entries, (_, entry) => {
+  end = read_journal(folder.open_if_present(:journal), journal_size, entries, (_, entry) => {
     _ = mine.apply(edit index, entry.change) catch Refusal(_) {
       panic("only accepted edits are journaled")
     }

@@ -158,8 +158,15 @@ test "an index is refused beside any journal but its own" {
   expect cut_off("mine") fails Error.journal_differs
 }
 
+// Changes a file in place, as `cp` does.
+fn overwrite(path: Path, bytes: [u8]) {
+  file = io.open_to_write(path)
+  file.resize(0)
+  file.add(bytes)
+}
+
 // The lock isn't held while a history is read, and every entry of these journals is sound.
-test "a history is refused if its journal has been replaced since the mine was opened" {
+test "a history is refused if its journal has been overwritten since the mine was opened" {
   small_mine("mine", "stope-1")
   small_mine("other", "stope-2")
   older = io.read("mine/journal")
@@ -168,14 +175,15 @@ test "a history is refused if its journal has been replaced since the mine was o
 
   history = open("mine", :read).history()
   expect history.each_entry((_, _) => {}) succeeds
-  io.save("mine/journal", each(older, io.read("other/journal"), []))
+  overwrite("mine/journal", each(older, io.read("other/journal"), []))
   expect history.each_entry((_, _) => {}) fails Error.journal_differs
 }
 
-test "a history ends where it did when the mine was opened, whatever is added later" {
+test "a history ends where it did when the mine was opened, whatever is added or swapped in" {
   small_mine("mine", "stope")
   history = open("mine", :read).history()
   _ = record("mine", [:close("t")])
+  if each(false, true) { io.save("mine/journal", []) }
 
   var numbers = List<Int>()
   history.each_entry((number, _) => numbers.push(number))
