@@ -6,7 +6,7 @@
 import bytes { Bytes }
 import crc
 import io
-import ./folders { Folder, MineFile }
+import ./folders { Folder, MineFile, Targets, Version }
 import ./journal { checksum_bytes, whole_entries }
 import ./pager { Run, page_bytes }
 
@@ -58,25 +58,30 @@ fn follows_journal(folder: Folder, commit: Commit) -> Bool {
   entries.starts_with(whole_entries(previous, tail))
 }
 
-// Opens a file and drops what an earlier try added to it. After a failed sync, those blocks may
-// never reach the disk, even if they're written again.
-fn open_at_size(folder: Folder, which: MineFile, size: Size) -> io.File {
-  file = folder.open_if_present(which, :write)
-    else folder.handle.open_to_write(which.name, create: size == 0)
-  file.resize(size)
-  file
+// Makes a file that the mine doesn't have, unless the commit needs some of what it held.
+fn create(folder: Folder, file: MineFile, kept: Size) -> io.File {
+  if kept > 0 { fail folder.handle.error(file.name, :missing) }
+  created = folder.handle.create_new(file.name, replacing: none)
+  folder.handle.sync()
+  created
 }
 
 // The commit has to be durable already.
-pub fn install(folder: Folder, commit: Commit) {
+pub fn install(folder: Folder, take targets: Targets, commit: Commit) {
   // The commit stays until every write has succeeded, and two syncs after them.
   claim before io.Folder.remove { io.File.sync.calls.size == 2 and io.File.sync never failed }
   claim before io.Folder.remove { io.File.write_at never failed }
   claim before io.File.write_at(_, _, _) { io.File.sync never called }
 
-  journal = open_at_size(folder, :journal, commit.journal_size)
+  (old_journal, old_index) = targets.into_files()
+  journal = old_journal else create(folder, :journal, commit.journal_size)
+  index = old_index else create(folder, :index, commit.index_size)
+
+  // This drops what an earlier try added. After a failed sync, those blocks may never reach the
+  // disk, even if they're written again.
+  journal.resize(commit.journal_size)
   journal.write_at(commit.journal_size, commit.entries)
-  index = open_at_size(folder, :index, commit.index_size)
+  index.resize(commit.index_size)
   for run in commit.pages { index.write_at(Int(run.first_page) * page_bytes, run.bytes) }
   journal.sync()
   index.sync()
@@ -86,8 +91,8 @@ pub fn install(folder: Folder, commit: Commit) {
 }
 
 // Finishes the work of a command that was interrupted.
-pub fn recover(folder: Folder) {
+pub fn recover(folder: Folder, found: Version) {
   commit = load(folder) else return
   folder.handle.sync()  // That command may have been killed before the commit's name was durable.
-  install(folder, commit)
+  install(folder, folder.open_unchanged(found), commit)
 }

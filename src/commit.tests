@@ -37,10 +37,12 @@ fn second_commit() -> Commit {
 
 fn mine() -> Folder { Folder.open("mine", :write) }
 
+fn targets() -> Targets { mine().open_unchanged(mine().version()) }
+
 fn make(commit: Commit) {
   io.make_folders("mine")
   save(mine(), commit)
-  install(mine(), commit)
+  install(mine(), targets(), commit)
 }
 
 fn has_first() -> Bool {
@@ -60,11 +62,11 @@ test "a power cut leaves both files old or both new, and new once the commit is 
   {
     save(mine(), second_commit())
     is_saved = true
-    install(mine(), second_commit())
+    install(mine(), targets(), second_commit())
   } catch _ {}
 
   Disk.restart(each(0..10))
-  recover(mine())
+  recover(mine(), mine().version())
   expect has_second() or (has_first() and not is_saved)
   expect load(mine()) is none
 }
@@ -73,10 +75,10 @@ test "recovery repairs what a failed sync lost" {
   make(first_commit())
   save(mine(), second_commit())
   Disk.syncs_before_failure = each(0, 1)
-  expect install(mine(), second_commit()) fails io.Error { .. }
+  expect install(mine(), targets(), second_commit()) fails io.Error { .. }
 
   Disk.syncs_before_failure = none
-  recover(mine())
+  recover(mine(), mine().version())
   io.sync("mine")
   Disk.restart(each(0..10))
   expect has_second()
@@ -88,7 +90,7 @@ test "a damaged commit isn't installed" {
   var saved = io.read("mine/commit")
   if each(true, false) { saved[each(0, 20, 5000)] ^= 1 } else { saved.truncate(each(0, 3, 5000)) }
   io.save("mine/commit", saved)
-  expect recover(mine()) fails Error.damaged
+  expect recover(mine(), mine().version()) fails Error.damaged
   expect has_first()
 }
 
@@ -96,6 +98,6 @@ test "an old commit can't undo later ones" {
   make(first_commit())
   make(second_commit())
   save(mine(), first_commit())
-  expect recover(mine()) fails Error.does_not_follow_journal
+  expect recover(mine(), mine().version()) fails Error.does_not_follow_journal
   expect has_second()
 }

@@ -2,17 +2,29 @@
 // may come to lead to another mine.
 import file_details
 import io
+import ./journal { checksum_bytes }
+import ./pager { page_bytes }
 
 // Readers share the mine with each other, and a writer has it alone.
 pub type Access = read | write
 
 pub type MineFile = commit | journal | index
 
-pub type Folder { path: Path, pub readonly handle: io.Folder }
+// The mine isn't the one that this command opened.
+pub data Replaced {}
+
+pub type Folder {
+  path: Path,
+  pub readonly handle: io.Folder,
+  // The journal that it had when it was opened. No command ever puts another file in its place.
+  pub readonly journal: io.File? = none,
+}
 
 pub fn Folder.open(path: Path, access: Access) -> Folder {
   handle = if access is :read { io.Folder.open_to_read(path) } else { io.Folder.open_to_edit(path) }
-  Folder { path, handle }
+  var folder = Folder { path, handle }
+  folder.journal = folder.open_if_present(:journal, access)
+  folder
 }
 
 pub fn Folder.has_mine_files(self) -> Bool { MineFile.all.any(file => @handle.exists(file.name)) }
@@ -34,4 +46,69 @@ pub fn Folder.open_file(self, file: MineFile, access: Access = :read) -> io.File
 
 pub fn Folder.open_if_present(self, file: MineFile, access: Access = :read) -> io.File? {
   @open_file(file, access) catch io.Error { reason: :missing, .. } { none }
+}
+
+// Whether the path still leads to this folder, and that still has its journal.
+pub fn Folder.is_in_place(self) -> Bool {
+  is_same_file(io.stat(@path), @handle.stat())
+    and (@journal is none or is_same_file(@open_if_present(:journal)?.stat(), @journal?.stat()))
+}
+
+fn is_same_file(first: io.Stat?, second: io.Stat?) -> Bool {
+  first is some(one) and second is some(other) and one.is_same_file(other)
+}
+
+// A copy can keep a file's size and time. But each of a mine's files has a checksum of all of it,
+// in its first page or at its end.
+data FileVersion { stat: io.Stat, start: List<u8>?, end: List<u8>? }
+
+fn version_of(file: io.File?) -> FileVersion? {
+  some(present) = file else return none
+  stat = present.stat()
+  FileVersion {
+    stat,
+    start: present.read_exact(0, min(stat.size, page_bytes)),
+    end: present.read_exact(max(stat.size - checksum_bytes, 0), checksum_bytes),
+  }
+}
+
+// A mine's files at one moment. A writer takes this before it reads them.
+pub type Version { commit: FileVersion?, journal: FileVersion?, index: FileVersion? }
+
+pub fn Folder.version(self) -> Version {
+  version = Version {
+    commit: version_of(@open_if_present(:commit)),
+    journal: version_of(@open_if_present(:journal)),
+    index: version_of(@open_if_present(:index)),
+  }
+
+  if not @is_in_place() { fail Replaced {} }
+  version
+}
+
+// The files that a commit is installed in, where they exist. They can only come from
+// `open_unchanged`, and whatever takes their names after that isn't written to.
+pub type Targets { journal: io.File?, index: io.File? }
+
+pub fn Targets.into_files(take self) -> (io.File?, io.File?) { (take @journal, take @index) }
+
+// A restore takes no lock, so this fails unless the mine is just as the writer found it.
+pub fn Folder.open_unchanged(self, found: Version) -> Targets {
+  claim if succeeds { last Folder.is_in_place returned true }
+
+  journal = @open_if_present(:journal, :write)
+
+  // A read-only index keeps a commit from being installed, but not from being saved.
+  index = @open_if_present(:index, :write) catch io.Error { reason: :denied, .. } {
+    @open_if_present(:index)
+  }
+
+  current = Version {
+    commit: version_of(@open_if_present(:commit)),
+    journal: version_of(journal),
+    index: version_of(index),
+  }
+
+  if current != found or not @is_in_place() { fail Replaced {} }
+  Targets { journal, index }
 }

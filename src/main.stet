@@ -16,7 +16,7 @@ import ./wording
 claim before commit.save(_, _) { mine.apply never failed }
 
 // The journal and the index are only written from a commit that's already durable.
-claim before commit.install(place, changes) {
+claim before commit.install(place, _, changes) {
   commit.save(place, changes) returned _
     or (commit.load(folder: place) returned some(changes)
       and io.Folder.sync(place.handle) returned _)
@@ -24,7 +24,10 @@ claim before commit.install(place, changes) {
 
 // Whoever saves or installs a commit has taken the lock that keeps everyone else out.
 claim before commit.save(_, _) { store.is_alone() }
-claim before commit.install(_, _) { store.is_alone() }
+claim before commit.install(_, _, _) { store.is_alone() }
+
+// A commit is only saved once the mine has been found to be the one that was opened.
+claim before commit.save(_, _) { last folders.Folder.is_in_place returned true }
 
 // There's no other way to change a file.
 claim never uses files except [
@@ -180,6 +183,10 @@ fn main() -> u8 {
       BadLine(line) => stop(:refused, "line {line.number}: {line.message}; nothing was recorded")
       ScriptUnreadable(script) => stop(:bad_usage, "{script.cause}")
       store.Error(error) => store_failure(error)
+      folders.Replaced(_) => stop(
+        :storage_failed,
+        "the mine was moved or replaced during this edit; nothing was recorded",
+      )
       pager.Error(error) => pager_failure(error)
       commit.Error(error) => commit_failure(error)
       journal.Damaged(at) =>

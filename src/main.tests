@@ -1059,6 +1059,9 @@ test "whenever a mine is replaced during an edit, the replacement is untouched" 
         expect result.stdout is "#7 close airway: ends still connected\n"
           | "The index was rebuilt from 6 edits.\n"
         expect run_command("current check").exit_code == 0
+      } else if how is :files and result.stderr.contains("the next edit has to finish filing it") {
+        // They were swapped during the save itself, which is the limit that README.md gives.
+        expect files_in("current").filter(((name, _)) => name != "commit") == backup
       } else {
         expect result.exit_code is 0 | 3 | 4
         expect files_in("current") == backup

@@ -2,7 +2,7 @@
 import io
 import ./commit { Commit }
 import ./edits { Edit, Refusal, Report }
-import ./folders { Access, Folder }
+import ./folders { Access, Folder, Version }
 import ./index { Index }
 import ./journal { Entry, Mark }
 import ./mine
@@ -30,7 +30,7 @@ pub data InDoubt { cause: io.Error }
 pub type Session {
   pub index: Index,
   folder: Folder,
-  access: Access,
+  found: Version?,  // Only a writer has this.
   lock: io.Lock,
   index_size: Size,  // on disk
   start: Mark,       // where the journal ends on disk
@@ -82,10 +82,17 @@ fn wait_for_turn(folder: Folder, access: Access) -> io.File? {
 fn lock_folder(path: Path, access: Access) -> (Folder, io.Lock) {
   claim if succeeds and access is :write { is_alone() }
 
-  folder = Folder.open(path, access) catch io.Error { reason: :missing, .. } { fail Error.no_mine }
-  _turn = wait_for_turn(folder, access)
-  lock = folder.handle.lock(shared: access is :read)
-  (folder, lock)
+  loop {
+    folder = Folder.open(path, access) catch io.Error { reason: :missing, .. } {
+      fail Error.no_mine
+    }
+
+    _turn = wait_for_turn(folder, access)
+    lock = folder.handle.lock(shared: access is :read)
+
+    // If the mine was replaced while a reader waited, it asks the new one.
+    if access is :write or folder.is_in_place() { return (folder, lock) }
+  }
 }
 
 // If either file was restored without the other, the index would answer for the wrong moment.
@@ -122,22 +129,24 @@ fn verify_files_await(folder: Folder, saved: Commit) {
 // Waits for the lock. Opening to read changes no file, even after a crash.
 pub fn open(path: Path, access: Access) -> Session {
   claim if succeeds and access is :write { is_alone() }
-  claim before commit.install(_, _) { is_alone() }
+  claim before commit.install(_, _, _) { is_alone() }
 
   (folder, lock) = lock_folder(path, access)
+  var found = if access is :write { some(folder.version()) } else { none }
   if not folder.has_mine_files() { fail Error.no_mine }
 
   var pending = commit.load(folder)
   if pending is some(saved) {
     verify_files_await(folder, saved)
-    match access {
-      :write => {
-        commit.recover(folder)
+    match found {
+      some(version) => {
+        commit.recover(folder, version)
+        found = folder.version()
         pending = none
       }
       // Its writer may have stopped before the commit's name was durable, and a power cut mustn't
       // take back what a reader has seen. Questions still get answers on a disk that can't sync.
-      :read => folder.handle.sync() catch _ {}
+      none => folder.handle.sync() catch _ {}
     }
   }
 
@@ -151,7 +160,7 @@ pub fn open(path: Path, access: Access) -> Session {
   index_size = pager.file_pages() * page_bytes
   uninstalled: List<u8> = if pending is some(saved) { saved.entries } else { [] }
   index = Index.open(pager)
-  Session { index, folder, access, lock, index_size, start: mark, end: mark, uninstalled }
+  Session { index, folder, found, lock, index_size, start: mark, end: mark, uninstalled }
 }
 
 // Returns the edit's report, or none if it changed nothing. Only a change is journaled.
@@ -215,38 +224,40 @@ pub fn History.each_entry<E>(self, visit: fn(Int, Entry) fails E) {
 
 // Saves and installs a commit. Once it's saved it counts, so a failure to install it is only
 // returned, and the next writer will try again.
-fn publish(folder: Folder, changes: Commit) -> io.Error? {
+fn publish(folder: Folder, found: Version, changes: Commit) -> io.Error? {
   claim if succeeds { commit.save returned _ }
 
+  targets = folder.open_unchanged(found)
   commit.save(folder, changes) catch cause { fail InDoubt { cause } }
-  commit.install(folder, changes) catch cause { return cause }
+  commit.install(folder, targets, changes) catch cause { return cause }
   none
 }
 
 // Makes the session's edits durable, and returns what kept them from being installed, if anything.
 pub fn Session.commit(take self) -> io.Error? {
-  if @access is :read { panic("only a writer commits") }
+  found = @found else panic("only a writer commits")
   if not @has_edits() { return none }
 
   Session { index, folder, lock: _lock, index_size, start, end, entries, .. } = take self
   var pager = index.into_pager()
   write_mark(edit pager, end)
   pages = pager.into_changes()
-  publish(folder, Commit { journal_size: start.offset, entries, index_size, pages })
+  publish(folder, found, Commit { journal_size: start.offset, entries, index_size, pages })
 }
 
 // Makes an empty mine, and its folder if that's missing. Returns what `Session.commit` does.
 pub fn create(path: Path) -> io.Error? {
-  claim before publish(_, _) { is_alone() }
+  claim before publish(_, _, _) { is_alone() }
   claim fails InDoubt or commit.save never called or (succeeds and commit.save never failed)
 
   io.make_folders(path)
   (folder, _lock) = lock_folder(path, :write)
+  found = folder.version()
   if folder.has_mine_files() { fail Error.already_exists }
 
   var pager = Index.new().into_pager()
   write_mark(edit pager, Mark {})
-  publish(folder, Commit {
+  publish(folder, found, Commit {
     journal_size: 0,
     entries: [],
     index_size: 0,
@@ -256,10 +267,11 @@ pub fn create(path: Path) -> io.Error? {
 
 // Makes a new index from the journal. Returns the number of edits, and what `Session.commit` does.
 pub fn rebuild(path: Path) -> (Int, io.Error?) {
-  claim before publish(_, _) { is_alone() }
+  claim before publish(_, _, _) { is_alone() }
   claim fails InDoubt or commit.save never called or (succeeds and commit.save never failed)
 
   (folder, _lock) = lock_folder(path, :write)
+  found = folder.version()
   if not folder.has_mine_files() { fail Error.no_mine }
 
   // The old index may be in no state to install a commit in, so the new commit takes over its
@@ -283,6 +295,11 @@ pub fn rebuild(path: Path) -> (Int, io.Error?) {
   write_mark(edit pager, end)
   (
     end.entries,
-    publish(folder, Commit { journal_size, entries, index_size: 0, pages: pager.into_changes() }),
+    publish(folder, found, Commit {
+      journal_size,
+      entries,
+      index_size: 0,
+      pages: pager.into_changes(),
+    }),
   )
 }

@@ -307,13 +307,13 @@ fn files_in(folder: Path) -> List<(Text, List<u8>)> {
 test "an edit leaves alone the mine that has replaced its own" {
   small_mine("mine", "stope")
   small_mine("backup", "stope")
-  expect record("backup", [:close("t")]) is none
+  if each(true, false) { expect record("backup", [:close("t")]) is none }
   replacement = files_in("backup")
   file_details.make_symlink("mine", "current")
 
   var session = open("current", :write)
   _ = session.apply(:place(:junction, "plat"))
-  match each("folder", "link", "files") {
+  match each("folder", "link", "contents", "files") {
     "folder" => {
       io.rename("mine", "mine.old")
       io.rename("backup", "mine")
@@ -322,14 +322,60 @@ test "an edit leaves alone the mine that has replaced its own" {
       io.remove("current")
       file_details.make_symlink("backup", "current")
     }
+    "contents" => for (name, bytes) in replacement { overwrite("mine/{name}", bytes) }
     else => for (name, bytes) in replacement {
       io.remove("mine/{name}")
       io.save("mine/{name}", bytes)
     }
   }
 
-  _ = session.commit() catch _ {}
+  expect session.commit() fails folders.Replaced {}
   expect files_in("current") == replacement
+}
+
+test "an edit notices a replacement whose files have the same sizes and times" {
+  small_mine("mine", "stope-1")
+  small_mine("other", "stope-2")
+  var session = open("mine", :write)
+  _ = session.apply(:close("t"))
+
+  name = each("journal", "index")
+  before = io.open("mine/{name}").stat()
+  overwrite("mine/{name}", io.read("other/{name}"))
+  file_details.set_times("mine/{name}", before.modified, before.modified)
+  expect io.stat("mine/{name}") == before
+
+  replacement = files_in("mine")
+  expect session.commit() fails folders.Replaced {}
+  expect files_in("mine") == replacement
+}
+
+test "if a mine is replaced while commands wait, an edit fails and a question asks the new one" {
+  small_mine("mine", "stope")
+  small_mine("backup", "store")
+  expect record("backup", [:close("t")]) is none
+  replacement = files_in("backup")
+  swaps_folder = each(true, false)
+
+  (_, answer, _) = tasks.all(
+    () => {
+      _running = open("mine", :write)
+      _ = tasks.sleep(3s)
+      if swaps_folder {
+        io.rename("mine", "mine.old")
+        io.rename("backup", "mine")
+      } else {
+        for (name, _) in replacement { io.rename("backup/{name}", "mine/{name}") }
+      }
+    },
+    () => ask(after: 1s, lasting: 0s),
+    () => {
+      _ = tasks.sleep(2s)
+      expect record("mine", [:open("t")]) fails folders.Replaced {}
+    },
+  )
+
+  expect answer == ["store"] and files_in("mine") == replacement
 }
 
 test "a mine's files may be links to others in its folder" {
