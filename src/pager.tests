@@ -109,6 +109,17 @@ test "a page from an earlier version is found by verifying" {
   expect mixed.verify_pages() fails Error.stale_pages
 }
 
+test "an index that's overwritten while it's open isn't read, however much was read before" {
+  write_five_pages()
+  var reader = reopen()
+  for number in 1..=each(1..=4) { expect reader.get(u32(number * page_words)) == u32(number) }
+
+  var writer = reopen()
+  writer.set(5 * page_words, 55)
+  write_out(writer)
+  expect reader.get(5 * page_words) fails Error.stale_pages
+}
+
 test "a read gives what was last saved or fails, whichever writes the disk dropped" (seed: u64) {
   set_time_limit(120s)
   var rng = random.new(seed), pager = Pager.new(), saved = Map<Address, u32>()
