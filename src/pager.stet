@@ -107,8 +107,9 @@ fn Pager.load(edit self, number: Int) {
   }
 
   if @unchanged_frames >= @cache_pages {
-    @frames.retain((_, frame) => frame.is_changed)
-    @unchanged_frames = 0
+    // The header stays, or a file that has been overwritten could pass with a header of its own.
+    @frames.retain((kept, frame) => frame.is_changed or kept == 0)
+    @unchanged_frames = @frames.count((_, frame) => not frame.is_changed)
   }
 
   @frames[number] = Frame { page, is_changed: false }
