@@ -1106,3 +1106,44 @@ test "a path that ends in /. names the same mine" with scenarios {
     }
   })
 }
+
+// Keeps `pit` open until the result is dropped, as a slow script does.
+fn hold_mine(access: folders.Access) -> store.Session {
+  scenarios.main_host().run_function(() => store.open("pit", access))
+}
+
+fn arrive(command: Str) -> scenarios.HostProcess {
+  process = start_command("pit {command}")
+  scenarios.wait(300ms)
+  process
+}
+
+fn outcome(process: scenarios.HostProcess) -> (Int?, Text) {
+  (process.wait_for_exit(1m), process.stdout())
+}
+
+// Starts these commands in turn while a slow script is being applied, and returns their output.
+fn run_behind_script(commands: [Str], lasting: Duration = 0s) -> List<Text> {
+  script = hold_mine(:write)
+  waiting = commands.map(command => arrive(command))
+  scenarios.wait(lasting)
+  _ = take script
+  waiting.map(process => outcome(process).1)
+}
+
+test "waiting edits are made in the order that they came" with scenarios {
+  with_mine(() => {
+    expect run_command("pit close decline").exit_code == 0
+    for run in 0..10 {
+      answers = run_behind_script(["status", "open decline", "close decline"], 250ms * run)
+      expect answers[2].ends_with(" close decline: region split\n  cut off: stope\n")
+    }
+  })
+}
+
+test "a question doesn't overtake a closure that waits behind another question" with scenarios {
+  with_mine(() => {
+    answers = run_behind_script(["status", "close decline", "escape stope"])
+    expect answers[2].starts_with("stope is cut off\n")
+  })
+}
