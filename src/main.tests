@@ -1,5 +1,6 @@
 // These tests run the real main on a simulated machine.
 import file_details
+import random
 import sim
 import xxh
 import server/scenarios {
@@ -1145,5 +1146,68 @@ test "a question doesn't overtake a closure that waits behind another question" 
   with_mine(() => {
     answers = run_behind_script(["status", "close decline", "escape stope"])
     expect answers[2].starts_with("stope is cut off\n")
+  })
+}
+
+table Waiter | command: Str {
+  close      | "close drive"
+  open       | "open drive"
+  move       | "move drive portal stope"
+  refused    | "close adit"
+  apply      | "apply plan"
+  rebuild    | "rebuild"
+  init       | "init"
+  drill      | "drill plan"
+  status     | "status"
+  escape     | "escape stope"
+  journal    | "journal"
+  check      | "check"
+}
+
+type Fate = waits | killed_at_once | killed_last
+
+fn draw_arrivals(seed: u64) -> List<(Waiter, Fate)> {
+  var rng = random.new(seed)
+  List.filled_by(12, _ => {
+    waiter = Waiter.all[rng.below(Waiter.all.size)]
+    (waiter, if rng.below(2) == 0 { Fate.waits } else { Fate.all[rng.below(Fate.all.size)] })
+  })
+}
+
+test "commands that wait act as if they ran as they came, without those that are killed" (seed: u64)
+    with scenarios {
+  with_machine(() => {
+    scenarios.write_file("plan", five_edits)
+    arrivals = draw_arrivals(seed)
+    has_only_a_commit = each(false, true)
+    if has_only_a_commit {
+      expect_warning(run_on_failing_disk(3, "init"), "")
+      scenarios.remove_file("pit/journal")
+    } else {
+      prints("init", "")
+      expect run_command("pit apply plan").exit_code == 0
+    }
+
+    restore(files_in("pit"), "in-turn")
+    script = hold_mine(each(folders.Access.all))
+    processes = arrivals.map(((waiter, fate)) => {
+      process = arrive(waiter.command)
+      if fate is :killed_at_once { process.signal(:kill) }
+      process
+    })
+
+    for i, (_, fate) in arrivals {
+      if fate is :killed_last { processes[i].signal(:kill) }
+    }
+
+    _ = take script
+    for i, (waiter, fate) in arrivals {
+      if fate is not :waits { continue }
+      expected = run_command("in-turn {waiter.command}")
+      expect outcome(processes[i]) == (expected.exit_code, expected.stdout)
+    }
+
+    expect run_command("pit journal") == run_command("in-turn journal")
+    expect files_in("pit").all(((name, _)) => name is "commit" | "index" | "journal")
   })
 }
