@@ -6,7 +6,7 @@
 import bytes { Bytes }
 import crc
 import io
-import ./folders { Folder, MineFile, Targets, Version }
+import ./folders { Folder, MineFile, Targets, Version, reserved_journal }
 import ./journal { checksum_bytes, whole_entries }
 import ./pager { Run, page_bytes }
 
@@ -61,7 +61,14 @@ fn follows_journal(folder: Folder, commit: Commit) -> Bool {
 // Makes a file that the mine doesn't have, unless the commit needs some of what it held.
 fn create(folder: Folder, file: MineFile, kept: Size) -> io.File {
   if kept > 0 { fail folder.handle.error(file.name, :missing) }
-  created = folder.handle.create_new(file.name, replacing: none)
+  created = if file is :journal {
+    reserved = folder.handle.open_to_write(reserved_journal, durable: false)
+    folder.handle.rename_new(reserved_journal, file.name, durable: false)
+    reserved
+  } else {
+    folder.handle.create_new(file.name, replacing: none)
+  }
+
   folder.handle.sync()
   created
 }

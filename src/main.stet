@@ -1,6 +1,7 @@
 // The command `tunnels`: its arguments, its messages and its exit codes.
 import cli
 import io
+import system
 import ./audit
 import ./commit
 import ./edits { Name, Refusal }
@@ -36,8 +37,9 @@ claim never uses files except [
   io.Folder.open_to_edit,
   io.Folder.lock,
   io.Folder.sync,
-  io.File.lock,
+  system.Disk.lock,
   folders.Folder.open_file,
+  folders.Folder.reserve_journal,
   commit.save,
   commit.install,
 ]

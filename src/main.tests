@@ -1208,6 +1208,53 @@ test "commands that wait act as if they ran as they came, without those that are
     }
 
     expect run_command("pit journal") == run_command("in-turn journal")
-    expect files_in("pit").all(((name, _)) => name is "commit" | "index" | "journal")
+    expect files_in("pit")
+      .all(((name, _)) => name is "commit" | "index" | "journal" | "journal.new")
+  })
+}
+
+test "commands that come during a slow init keep their order" with scenarios {
+  with_machine(() => {
+    var operation = 0
+    loop {
+      operation += 1
+      restore([], "pit")
+      (init, started) = sim.pause_at_file_operation(
+        operation,
+        1m,
+        () => run_command("pit init"),
+        _ => {
+          processes = ["exit portal", "area portal", "status"].map(command => arrive(command))
+          (processes[0].exit_code() is none, processes)
+        },
+      )
+
+      (did_wait, processes) = started else break
+      expect init == CommandResult {}
+      answers = processes.map(process => outcome(process))
+
+      // There was no mine.
+      if not did_wait and answers.all(answer => answer == (1, "")) { continue }
+      expect answers == [
+        (0, "#1 exit portal: added\n"),
+        (0, "#2 area portal: kind changed\n  cut off: portal\n"),
+        (0, "1 of 1 work area cut off\n  cut off: portal\n"),
+      ]
+    }
+  })
+}
+
+test "a question that's suspended while it waits holds up no other question" with scenarios {
+  with_mine(() => {
+    before = files_in("pit")
+    script = hold_mine(:write)
+    suspended = arrive("status")
+    suspended.signal(:stop)
+    later = arrive("connected stope portal")
+    expect files_in("pit") == before
+
+    _ = take script
+    expect outcome(later) == (0, "stope and portal are connected\n")
+    suspended.signal(:kill)
   })
 }

@@ -7,6 +7,7 @@ import ./index { Index }
 import ./journal { Entry, Mark }
 import ./mine
 import ./pager { HeaderField, Pager, page_bytes }
+import ./queue
 
 // "CTF2", as the first bytes of the index.
 const format: u32 = 0x3246_5443
@@ -71,24 +72,32 @@ fn write_mark(edit pager: Pager, mark: Mark) {
 // This command has taken the lock that keeps all others out.
 pub spec fn is_alone() -> Bool { io.Folder.lock(shared: false) returned _ }
 
-// Readers that kept overlapping would keep a writer out for good. So a command first locks the
-// journal, until it has the folder, and a writer that's waiting holds back the readers behind it.
-fn wait_for_turn(folder: Folder, access: Access) -> io.File? {
-  turnstile = try folder.open_if_present(:journal, access)
-  turnstile.lock(shared: access is :read)
-  turnstile
+// A command keeps its place in the queue until it has the lock, so no later one can overtake it.
+fn lock_in_turn(edit folder: Folder, access: Access) -> io.Lock {
+  claim if succeeds and access is :write { is_alone() }
+
+  if access is :write and folder.journal is none {
+    free = some(folder.handle.lock(wait: 0s)) catch io.Error { reason: :busy, .. } { none }
+    if take free is some(lock) { return lock }
+    folder.reserve_journal()
+  }
+
+  some(file) = folder.journal else return folder.handle.lock(shared: access is :read)
+  place = queue.wait_for_turn(file, access)
+  lock = folder.handle.lock(shared: access is :read)
+  queue.leave(file, place, access)
+  lock
 }
 
 fn lock_folder(path: Path, access: Access) -> (Folder, io.Lock) {
   claim if succeeds and access is :write { is_alone() }
 
   loop {
-    folder = Folder.open(path, access) catch io.Error { reason: :missing, .. } {
+    var folder = Folder.open(path, access) catch io.Error { reason: :missing, .. } {
       fail Error.no_mine
     }
 
-    _turn = wait_for_turn(folder, access)
-    lock = folder.handle.lock(shared: access is :read)
+    lock = lock_in_turn(edit folder, access)
 
     // If the mine was replaced while a reader waited, it asks the new one.
     if access is :write or folder.is_in_place() { return (folder, lock) }
