@@ -687,6 +687,26 @@ test "rebuild doesn't quietly drop edits that the journal has lost" with scenari
   })
 }
 
+const journal_mismatch = "the journal doesn't match the edits that the index was made from; "
+  + "removing the index accepts this journal and may give up edits"
+
+test "rebuild doesn't drop a closure for the journal of another copy of the mine" with scenarios {
+  with_mine(() => {
+    restore(files_in("pit"), "copy")
+    prints("close decline", "#7 close decline: region split\n  cut off: stope\n")
+    expect run_command("copy area store").exit_code == 0
+    scenarios.write_file("pit/journal", contents("copy/journal"))
+
+    before = files_in("pit")
+    fails_with("rebuild", 3, journal_mismatch)
+    expect files_in("pit") == before
+
+    scenarios.remove_file("pit/index")
+    prints("rebuild", "The index was rebuilt from 7 edits.\n")
+    prints("connected stope portal", "stope and portal are connected\n")
+  })
+}
+
 test "whatever fails, a rebuild happens whole or not at all" with scenarios {
   with_mine(() => {
     scenarios.remove_file("pit/index")
