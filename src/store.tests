@@ -300,6 +300,42 @@ test "a commit is used with the files that it was made for, and with no others" 
   }
 }
 
+test "a rebuild succeeds exactly if it keeps every edit that the index has seen" {
+  set_time_limit(120s)
+  (history, indexed) = (each(histories), each(histories))
+  if each(true, false) {
+    mine_with_commit("mine", history, each(0..=history.size))
+  } else {
+    expect create("mine") is none and record("mine", edits_of(history)) is none
+  }
+
+  expect create("other") is none and record("other", edits_of(indexed)) is none
+  io.copy_file("other/index", "mine/index")
+  expect_rebuild(history, indexed)
+}
+
+test "an index that's only in a waiting commit is heeded by a rebuild too" {
+  (history, indexed) = (each("nn", "ns", "sn"), each("nn", "ns"))
+  mine_with_commit("mine", indexed, indexed.size)
+  io.save("mine/index", [])  // That rebuild was killed as it began to write the index.
+
+  expect create("other") is none and record("other", edits_of(history)) is none
+  io.copy_file("other/journal", "mine/journal")
+  expect_rebuild(history, indexed)
+}
+
+fn expect_rebuild(history: Str, indexed: Str) {
+  if not history.starts_with(indexed) {
+    before = files_in("mine")
+    expect rebuild("mine") fails Error.journal_lost_edits
+    expect files_in("mine") == before
+    io.remove("mine/index")
+  }
+
+  expect rebuild("mine") == (history.size, none)
+  expect cut_off("mine") == areas_of(history).map(name => "{name}")
+}
+
 fn files_in(folder: Path) -> List<(Text, List<u8>)> {
   io.list_names(folder).map(name => (name, io.read("{folder}/{name}")))
 }
