@@ -93,25 +93,13 @@ fn version_of(file: io.File?) -> FileVersion? {
 // A mine's files at one moment. A writer takes this before it reads them.
 pub type Version { commit: FileVersion?, journal: FileVersion?, index: FileVersion? }
 
-pub fn Folder.version(self) -> Version {
-  version = Version {
-    commit: version_of(@open_if_present(:commit)),
-    journal: version_of(@open_if_present(:journal)),
-    index: version_of(@open_if_present(:index)),
-  }
-
-  if not @is_in_place() { fail Replaced {} }
-  version
-}
-
 // The files that a commit is installed in, where they exist. They can only come from
 // `open_unchanged`, and whatever takes their names after that isn't written to.
 pub type Targets { journal: io.File?, index: io.File? }
 
 pub fn Targets.into_files(take self) -> (io.File?, io.File?) { (take @journal, take @index) }
 
-// A restore takes no lock, so this fails unless the mine is just as the writer found it.
-pub fn Folder.open_unchanged(self, found: Version) -> Targets {
+fn Folder.open_targets(self) -> (Targets, Version) {
   claim if succeeds { last Folder.is_in_place returned true }
 
   journal = @open_if_present(:journal, :write)
@@ -121,12 +109,24 @@ pub fn Folder.open_unchanged(self, found: Version) -> Targets {
     @open_if_present(:index)
   }
 
-  current = Version {
+  version = Version {
     commit: version_of(@open_if_present(:commit)),
     journal: version_of(journal),
     index: version_of(index),
   }
 
-  if current != found or not @is_in_place() { fail Replaced {} }
-  Targets { journal, index }
+  if not @is_in_place() { fail Replaced {} }
+  (Targets { journal, index }, version)
+}
+
+// This opens the files to write too, since on an overlay that can change their identity.
+pub fn Folder.version(self) -> Version { @open_targets().1 }
+
+// A restore takes no lock, so this fails unless the mine is just as the writer found it.
+pub fn Folder.open_unchanged(self, found: Version) -> Targets {
+  claim if succeeds { last Folder.is_in_place returned true }
+
+  (targets, version) = @open_targets()
+  if version != found { fail Replaced {} }
+  targets
 }

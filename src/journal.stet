@@ -70,8 +70,8 @@ pub fn whole_entries(previous: u32, written: [u8]) -> [u8] {
   written[..written.size - rest.size]
 }
 
-// Calls `visit` with the number of each entry that this piece completes, and the entry.
-pub fn Reader.add<E>(edit self, piece: [u8], visit: fn(Int, Entry) fails E) {
+// Calls `visit` with the end of each entry that this piece completes, and the entry.
+pub fn Reader.add<E>(edit self, piece: [u8], visit: fn(Mark, Entry) fails E) {
   @unread.extend(piece)
   var rest = @unread[..]
   while first_frame(rest) is some((frame, checksum)) {
@@ -79,7 +79,7 @@ pub fn Reader.add<E>(edit self, piece: [u8], visit: fn(Int, Entry) fails E) {
     entry = bytes.try_decode<Entry>(frame[size_bytes..]) else fail @mark.damaged()
     @mark = @mark.after(frame.size + checksum_bytes, checksum)
     rest = rest[frame.size + checksum_bytes..]
-    visit(@mark.entries, entry)
+    visit(@mark, entry)
   }
 
   @unread.remove_range(0, @unread.size - rest.size)

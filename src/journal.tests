@@ -7,9 +7,9 @@ fn write_all(entries: [Entry]) -> (List<u8>, Mark) {
 fn read_all(journal: [u8], piece_size: Int) -> (List<Entry>, Mark) {
   var reader = Reader.new(), entries = List<Entry>()
   for piece in journal.chunks(piece_size) {
-    reader.add(piece, (number, entry) => {
+    reader.add(piece, (end, entry) => {
       entries.push(entry)
-      expect number == entries.size
+      expect end == write_all(entries).1
     })
   }
 

@@ -149,8 +149,11 @@ fn store_failure(error: store.Error) -> u8 {
     :earlier_format =>
       stop(:storage_failed, "the index is from an earlier version; `rebuild` makes a new one")
     :index_missing => stop(:storage_failed, "the index is missing; `rebuild` makes a new one")
-    :journal_lost_edits =>
-      stop(:storage_failed, "the journal has fewer edits than the index was made from")
+    :journal_lost_edits => stop(
+      :storage_failed,
+      "the journal doesn't match the edits that the index was made from; "
+        + "removing the index accepts this journal and may give up edits",
+    )
     :journal_differs =>
       stop(:storage_failed, "the journal isn't the one that the index was made from")
   }

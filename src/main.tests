@@ -679,11 +679,12 @@ test "rebuild doesn't quietly drop edits that the journal has lost" with scenari
   with_mine(() => {
     older = contents("pit/journal")
     prints("close airway", "#7 close airway: ends still connected\n")
-    scenarios.write_file("pit/journal", older)
-    fails_with("rebuild", 3, "the journal has fewer edits than the index was made from")
+    (shorter, edits) = each((older, 6), (List<u8>(), 0))
+    scenarios.write_file("pit/journal", shorter)
+    fails_with("rebuild", 3, journal_mismatch)
 
     scenarios.remove_file("pit/index")
-    prints("rebuild", "The index was rebuilt from 6 edits.\n")
+    prints("rebuild", "The index was rebuilt from {edits} edits.\n")
   })
 }
 

@@ -119,9 +119,13 @@ fn mark_in_index_file(folder: Folder) -> Mark? {
   some(read_mark(edit index)) catch pager.Error(_) { none }
 }
 
-fn verify_files_await(folder: Folder, saved: Commit) {
+fn mark_in_commit(saved: Commit) -> Mark {
   var pages = Pager.open(none, saved.pages)
-  end = read_mark(edit pages)
+  read_mark(edit pages)
+}
+
+fn verify_files_await(folder: Folder, saved: Commit) {
+  end = mark_in_commit(saved)
 
   // A rebuild's commit may have no entries to show which journal it follows.
   if saved.entries.is_empty() and end.entries > 0 { verify_journal_end(folder, end) }
@@ -210,7 +214,7 @@ fn read_journal<E>(
   file: io.File?,
   in_file: Size,
   rest: [u8],
-  visit: fn(Int, Entry) fails E,
+  visit: fn(Mark, Entry) fails E,
 ) -> Mark {
   var reader = journal.Reader.new()
   if file is some(start) {
@@ -228,7 +232,8 @@ pub fn History.each_entry<E>(self, visit: fn(Int, Entry) fails E) {
     any read_journal(_, _, _, _) returned end { end == @end }
   }
 
-  if read_journal(@file, @in_file, @uninstalled, visit) != @end { fail Error.journal_differs }
+  reached = read_journal(@file, @in_file, @uninstalled, (mark, entry) => visit(mark.entries, entry))
+  if reached != @end { fail Error.journal_differs }
 }
 
 // Saves and installs a commit. Once it's saved it counts, so a failure to install it is only
@@ -274,6 +279,23 @@ pub fn create(path: Path) -> io.Error? {
   })
 }
 
+// Returns the marks that a journal has to pass, if it begins with the edits that the index has
+// seen.
+fn marks_to_pass(folder: Folder, pending: Commit?) -> List<Mark> {
+  var marks = List<Mark>()
+  if mark_in_index_file(folder) is some(mark) { marks.push(mark) }
+
+  // A rebuild that was interrupted has the index in its commit, with no entries to tie that to the
+  // journal. Removing the index's file gives that up too.
+  if pending is some(saved)
+      and saved.entries.is_empty()
+      and folder.open_if_present(:index) is not none {
+    marks.push(mark_in_commit(saved))
+  }
+
+  marks.filter(mark => mark.entries > 0)
+}
+
 // Makes a new index from the journal. Returns the number of edits, and what `Session.commit` does.
 pub fn rebuild(path: Path) -> (Int, io.Error?) {
   claim before publish(_, _, _) { is_alone() }
@@ -289,16 +311,15 @@ pub fn rebuild(path: Path) -> (Int, io.Error?) {
   journal_size = pending?.journal_size else folder.open_file(:journal).size()
   entries: List<u8> = if pending is some(saved) { saved.entries } else { [] }
 
-  var index = Index.new()
-  end = read_journal(folder.open_if_present(:journal), journal_size, entries, (_, entry) => {
+  var index = Index.new(), marks = marks_to_pass(folder, pending)
+  end = read_journal(folder.open_if_present(:journal), journal_size, entries, (reached, entry) => {
+    marks.retain(mark => mark != reached)
     _ = mine.apply(edit index, entry.change) catch Refusal(_) {
       panic("only accepted edits are journaled")
     }
   })
 
-  if mark_in_index_file(folder) is some(known) and known.entries > end.entries {
-    fail Error.journal_lost_edits
-  }
+  if not marks.is_empty() { fail Error.journal_lost_edits }
 
   var pager = index.into_pager()
   write_mark(edit pager, end)

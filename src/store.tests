@@ -279,10 +279,10 @@ test "a commit is used with the files that it was made for, and with no others" 
           false
         }
 
-        // A rebuild has no use for the pages, but heeds an index that has seen more edits.
+        // A rebuild has no use for the pages, but heeds an index that has seen other edits.
         if command != "rebuild" { expect is_accepted == belong }
         if command == "rebuild" and belong {
-          expect is_accepted == (index_history.size <= history.size)
+          expect is_accepted == history.starts_with(index_history)
         }
 
         if belong {
