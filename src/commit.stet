@@ -66,7 +66,7 @@ fn create(folder: Folder, file: MineFile, kept: Size) -> io.File {
     folder.handle.rename_new(reserved_journal, file.name, durable: false)
     reserved
   } else {
-    folder.handle.create_new(file.name, replacing: none)
+    folder.handle.create_new(folder.real_name(file), replacing: none)
   }
 
   folder.handle.sync()

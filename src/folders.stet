@@ -2,6 +2,7 @@
 // may come to lead to another mine.
 import file_details
 import io
+import system
 import ./journal { checksum_bytes }
 import ./pager { page_bytes }
 
@@ -20,7 +21,8 @@ pub data Replaced {}
 pub type Folder {
   path: Path,
   pub readonly handle: io.Folder,
-  // The journal that it had when it was opened. No command ever puts another file in its place.
+  // The journal that it had when it was opened, or the file reserved for one. No command ever puts
+  // another file in its place.
   pub readonly journal: io.File? = none,
 }
 
@@ -48,9 +50,13 @@ pub fn Folder.reserve_journal(edit self) {
 pub fn Folder.has_mine_files(self) -> Bool { MineFile.all.any(file => @handle.exists(file.name)) }
 
 // The handle follows no links, but a mine's file may be a link to another in its folder.
-fn Folder.real_name(self, file: MineFile) -> Text {
+pub fn Folder.real_name(self, file: MineFile) -> Text {
   if @handle.stat(file.name)?.kind != :link { return file.name }
-  file_details.resolve_inside_text(@path, file.name, :follow)
+  file_details.resolve_inside_text(
+    @path, file.name, :follow,
+  ) catch io.Error { reason: :missing, .. } {
+    system.decode_file_name(file_details.link_target_in(@handle, file.name))
+  }
 }
 
 pub fn Folder.open_file(self, file: MineFile, access: Access = :read) -> io.File {

@@ -421,6 +421,8 @@ test "a mine's files may be links to others in its folder" {
     file_details.make_symlink_below(io.Folder.open_to_edit("mine"), name, "{name}-2")
   }
 
-  expect record("mine", [:close("t")]) is none and rebuild("mine") is (4, none)
+  expect record("mine", [:close("t")]) is none
+  if each(false, true) { io.remove("mine/index-2") }
+  expect rebuild("mine") is (4, none)
   expect cut_off("mine") == ["stope"] and io.read("mine/index") == io.read("mine/index-2")
 }
