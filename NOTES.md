@@ -1,10 +1,7 @@
 # Notes
 
 ## Open questions
-- **Should a move list a work area that its closing cuts off and its opening reconnects?** The
-  ticket asks for the closing's lines and then the opening's, which would call that area both cut
-  off and reconnected. But a move is one edit, and the area has a way out before it and after it, so
-  that would break rule 3. The rule is kept, and the area isn't listed. No example has this case.
+None.
 
 ## Rules that must always hold
 1. Two places are reported connected exactly when open tunnels join them.
@@ -24,6 +21,9 @@
 11. After a move, `connected`, `status`, `risks` and `escape` answer as if the tunnel had been
     entered with its new ends.
 12. A move leaves an open tunnel open and a closed one closed, and changes no other tunnel or place.
+13. An edit never changes a mine other than the one that it opened. README.md gives the one limit.
+14. A command that comes while an edit is waiting sees that edit, unless the edit fails or is killed.
+15. `rebuild` never gives up an edit that a readable index has seen.
 
 ## Other rules
 - Every open tunnel can be travelled both ways.
@@ -53,7 +53,7 @@
   that it has now, and adding a tunnel again doesn't reopen it.
 - A move is one edit with one number, and its first line always ends in `moved`. Then come the work
   areas that it cut off, and those that it reconnected, each in name order. A closed tunnel's move
-  has neither.
+  has neither. An area with a way out both before and after isn't listed.
 - Moving a tunnel to the places that it already joins, in either order, is "already on file".
 - A move is refused for an unknown tunnel, then an unknown place, and then the same place twice, in
   the words that `close` and `tunnel` use.
@@ -66,8 +66,14 @@
 - A script's lines end with LF or CR LF. A comment that goes on past another kind of line end is
   refused, since it could hide edits.
 - A script that's refused prints no reports, and names its first bad line.
-- An edit waits for the commands that are running on the same mine, however long they take. A
-  question that comes meanwhile waits for the edit.
+- An edit waits for the commands that came before it on the same mine, however long they take. A
+  question or a drill only waits for the edits that did. `init`, `rebuild` and every `apply` count
+  as edits. A command that has waited for 10 seconds says so.
+- An edit whose mine is moved or replaced before it saves, even while it's waiting, exits with 3 and
+  goes into neither mine. A question that was waiting asks the new mine.
+- Copying over a mine's files without removing them only stops the edit that's running. One that was
+  still waiting hasn't read them, and edits what it finds.
+- A mine's journal or index may be a link to another file in its folder, but not to one outside it.
 - If a commit was saved but couldn't be copied into the other files, the command succeeds with a
   warning. Questions still work, and edits fail until the copy does.
 - An edit whose command was killed, or exited with 4, survives a power cut once a question or
@@ -80,4 +86,6 @@
   replace a whole entry there.
 - An index in the earlier format, CTF1, is refused until `rebuild` is run. Its journal and any
   waiting commit are kept.
-- `rebuild` refuses a journal with fewer edits than a readable index has seen.
+- `rebuild` refuses a journal that, with any waiting commit, doesn't begin with the edits that the
+  index has seen. That includes the index in an interrupted rebuild's commit, until `index` is
+  removed. A journal that's damaged, or a commit that doesn't belong with it, is reported as that.
