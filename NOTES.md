@@ -1,8 +1,5 @@
 # Notes
 
-## Open questions
-None.
-
 ## Rules that must always hold
 1. Two places are reported connected exactly when open tunnels join them.
 2. A region is declared split only after every possible replacement link has been ruled out.
@@ -19,73 +16,72 @@ None.
    closed.
 10. Two ways out never share a tunnel.
 11. After a move, `connected`, `status`, `risks` and `escape` answer as if the tunnel had been
-    entered with its new ends.
-12. A move leaves an open tunnel open and a closed one closed, and changes no other tunnel or place.
-13. An edit never changes a mine other than the one that it opened. README.md gives the one limit.
-14. A command that comes while an edit is waiting sees that edit, unless the edit fails or is killed.
-15. `rebuild` never gives up an edit that a readable index has seen.
+    entered with its new ends. It stays open or closed, and no other tunnel or place changes.
+12. An edit waits for the commands that came before it on the same mine, however long they take. A
+    question or a drill waits only for the edits that did. So a command sees every edit that was
+    waiting when it came, unless that edit fails or is killed. `init`, `rebuild` and every `apply`
+    count as edits.
+13. An edit never changes a mine other than the one that it opened. README.md gives the two limits,
+    which are swapping files during a save, and copying over them while an edit waits.
+14. `rebuild` never gives up an edit that a readable index has seen. It refuses a journal that, with
+    any waiting commit, doesn't begin with those edits. The index in an interrupted rebuild's commit
+    counts too, until `index` is removed.
 
 ## Other rules
-- Every open tunnel can be travelled both ways.
-- A place is a work area, a junction or an exit. Only work areas are reported as cut off or
-  reconnected.
-- "Cut off" means from every exit. A region that splits into two sides that each have an exit is
-  reported as split, with no area cut off.
-- `risks` begins with its counts, even for an empty mine. It lists the work areas that are cut off,
-  and then those with one way out, each in name order and with the first critical tunnel on the way
-  out. Last come the tunnels that are critical for a work area, by most areas and then by name.
-- In `status` and `risks`, a count has commas only before a noun, as in "1200 of 5,000 work areas".
-- A route ends at the first exit that it reaches. Routes are ranked by fewest closed tunnels, then
-  fewest tunnels, then the tunnels' names in walking order.
-- `escape` takes any kind of place, and refuses one that isn't on file. It shows no route for an
-  exit, and the best for a place that has one way out or is cut off. Nothing is marked critical for
-  a place that's cut off.
-- Two ways out are a pair with the fewest tunnels in total, the better first, even if that leaves
-  out the shortest route. If pairs tie, any will do.
-- With 100,000 places and 130,000 tunnels, `risks` and `escape` each answer within two seconds.
-- An edit that changes nothing succeeds, says so, and isn't journaled.
+
+### Places and tunnels
+- Only work areas are reported as cut off or reconnected. A region that splits into two sides that
+  each have an exit is reported as split, with no area cut off.
 - A work area that's added, or a place that becomes one, is reported as cut off if it has no way
-  out. A place that stops being a work area isn't reported.
-- Making a place an exit, or taking that away, reports the areas affected, as a tunnel does.
+  out. A place that stops being a work area isn't reported. Making a place an exit, or taking that
+  away, reports the areas affected, as a tunnel does.
 - A tunnel's places have to be on file already, so that a typing mistake can't invent one, and they
-  have to differ. Several tunnels may join the same two places.
+  have to differ. Several tunnels may join the same two places, and each can be travelled both ways.
 - Nothing is renamed or removed, and only `move` changes a tunnel's ends. `tunnel` goes by the ends
   that it has now, and adding a tunnel again doesn't reopen it.
-- A move is one edit with one number, and its first line always ends in `moved`. Then come the work
-  areas that it cut off, and those that it reconnected, each in name order. A closed tunnel's move
-  has neither. An area with a way out both before and after isn't listed.
-- Moving a tunnel to the places that it already joins, in either order, is "already on file".
-- A move is refused for an unknown tunnel, then an unknown place, and then the same place twice, in
-  the words that `close` and `tunnel` use.
-- A move costs about as much as a `close` and an `open`.
-- Names are compared byte for byte, and listed in that order. They can't hold spaces or control
-  characters. A place and a tunnel may share a name. On the command line, put `--` before a name that
-  begins with a dash.
-- Names that only look alike, such as `stope` with and without a zero-width space, are different.
+- An edit that changes nothing succeeds, says so, and isn't journaled. That includes moving a tunnel
+  to the places that it already joins, in either order, which is "already on file".
+- A move has one number, and costs about as much as a `close` and an `open`. Its first line always
+  ends in `moved`. Then come the work areas that it cut off, and those that it reconnected, each in
+  name order. It's refused for an unknown tunnel, then an unknown place, and then the same place
+  twice, in the words that `close` and `tunnel` use.
+- Names are compared byte for byte, even if they look alike, and listed in that order. They can't
+  hold spaces or control characters. A place and a tunnel may share a name. On the command line, put
+  `--` before a name that begins with a dash.
+
+### Questions
 - `connected`, `risks` and `escape` exit with 0 for any answer. A place is connected to itself.
+- `risks` begins with its counts, even for an empty mine. It lists the work areas that are cut off,
+  and then those with one way out, each in name order. Last come the tunnels that are critical for a
+  work area, by most areas and then by name.
+- In `status` and `risks`, a count has commas only before a noun, as in "1200 of 5,000 work areas".
+- `escape` takes any kind of place, and refuses one that isn't on file. It shows no route for an
+  exit, and marks nothing critical for a place that's cut off.
+- A route ends at the first exit that it reaches, and its tunnels' names are ranked in walking order.
+  Of two ways out, the better comes first. If pairs tie, any will do.
+- With 100,000 places and 130,000 tunnels, `risks` and `escape` each answer within two seconds.
+
+### Scripts
 - A script's lines end with LF or CR LF. A comment that goes on past another kind of line end is
   refused, since it could hide edits.
 - A script that's refused prints no reports, and names its first bad line.
-- An edit waits for the commands that came before it on the same mine, however long they take. A
-  question or a drill only waits for the edits that did. `init`, `rebuild` and every `apply` count
-  as edits. A command that has waited for 10 seconds says so.
+
+### Waiting
+- A command that has waited for 10 seconds says so.
 - An edit whose mine is moved or replaced before it saves, even while it's waiting, exits with 3 and
-  goes into neither mine. A question that was waiting asks the new mine.
-- Copying over a mine's files without removing them only stops the edit that's running. One that was
-  still waiting hasn't read them, and edits what it finds.
+  goes into neither mine. A question that was waiting asks the new mine. But copying over a mine's
+  files without removing them only stops the edit that's running.
+
+### Files
 - A mine's journal or index may be a link to another file in its folder, but not to one outside it.
 - If a commit was saved but couldn't be copied into the other files, the command succeeds with a
-  warning. Questions still work, and edits fail until the copy does.
+  warning, and edits fail until the copy works. Questions are still answered, even on a disk that
+  can't sync.
 - An edit whose command was killed, or exited with 4, survives a power cut once a question or
   `journal` has shown it, unless the disk still couldn't sync.
-- A question is answered even on a disk that can't sync.
-- Only `journal`, `check` and `rebuild` read all of the journal, so an edit succeeds even if an
-  earlier part of it is damaged.
+- Only `journal`, `check` and `rebuild` read all of the journal.
 - An index from before the last finished edit is refused, even while a commit waits to be copied.
 - A waiting commit is refused, by `rebuild` too, if it doesn't carry on from the journal, or would
   replace a whole entry there.
 - An index in the earlier format, CTF1, is refused until `rebuild` is run. Its journal and any
   waiting commit are kept.
-- `rebuild` refuses a journal that, with any waiting commit, doesn't begin with the edits that the
-  index has seen. That includes the index in an interrupted rebuild's commit, until `index` is
-  removed. A journal that's damaged, or a commit that doesn't belong with it, is reported as that.
