@@ -1279,3 +1279,77 @@ test "a question that's suspended while it waits holds up no other question" wit
     suspended.signal(:kill)
   })
 }
+
+test "a mine is entered from an untidy script, and outlasts refusals and a ruined index"
+    with scenarios {
+  script = """
+    \u{feff}# Level 5
+    exit portal
+    junction plat
+    area stope
+    area Store
+
+    tunnel decline portal plat
+    tunnel drive plat stope
+    tunnel stope stope plat
+    tunnel door plat Store
+      # Rockfall
+    close drive
+    close drive
+    tunnel drive plat stope
+    open decline
+    close door
+    connected Store Store
+    """
+
+  reports = """
+    #1 exit portal: added
+    #2 junction plat: added
+    #3 area stope: added
+      cut off: stope
+    #4 area Store: added
+      cut off: Store
+    #5 tunnel decline portal plat: regions joined
+    #6 tunnel drive plat stope: regions joined
+      reconnected: stope
+    #7 tunnel stope stope plat: ends were already connected
+    #8 tunnel door plat Store: regions joined
+      reconnected: Store
+    #9 close drive: ends still connected, through stope
+    close drive: already closed
+    tunnel drive plat stope: already on file
+    open decline: already open
+    #10 close door: region split
+      cut off: Store
+    Store and Store are connected
+
+    """
+
+  status = """
+    2 of 3 work areas cut off
+      cut off: -100L
+      cut off: Store
+      reaches an exit: stope
+      closed tunnel: door
+      closed tunnel: drive
+
+    """
+
+  with_machine(() => {
+    prints("init", "")
+    scenarios.write_file("level5.txt", script.replace("\n", "\r\n"))
+    prints("apply level5.txt", reports)
+    prints("area -- -100L", "#11 area -100L: added\n  cut off: -100L\n")
+    expect run_script("apply", "open door\n# Rockfall\rclose decline\r") == CommandResult {
+      exit_code: 1,
+      stderr: "tunnels: line 2: a line has to end with LF or CR LF; nothing was recorded\n",
+    }
+
+    fails_with("init", 1, "that folder already has a mine's files")
+
+    scenarios.write_file("pit/index", "not an index\n")
+    fails_with("status", 3, "page 0 of the index is damaged; `rebuild` makes a new index")
+    prints("rebuild", "The index was rebuilt from 11 edits.\n")
+    prints("status", status)
+  })
+}
