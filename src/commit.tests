@@ -1,6 +1,6 @@
 import system { FakeDisk }
 import ./edits { Report }
-import ./journal { Entry, Mark }
+import ./journal { Entry, Position }
 
 with Fs, Disk, FileInfo, FileControl = FakeDisk.new()
 
@@ -9,7 +9,7 @@ fn pages(count: Int, byte: u8) -> List<u8> { List.filled(count * page_bytes, byt
 // Returns a journal with this many entries.
 fn journal_of(count: Int) -> List<u8> {
   entry = Entry { change: :close("drive"), report: Report { outcome: :spare_closed } }
-  var entries = List<u8>(), end = Mark {}
+  var entries = List<u8>(), end = Position {}
   for _ in 0..count { journal.append(edit entries, edit end, entry) }
   entries
 }

@@ -18,27 +18,27 @@ const size_bytes = 8
 pub const checksum_bytes = 4
 
 // A position between entries.
-pub data Mark { offset: Int = 0, entries: Int = 0, checksum: u32 = 0 }
+pub data Position { offset: Int = 0, entries: Int = 0, checksum: u32 = 0 }
 
 // The entry with this number, which starts at this offset, is damaged or cut short.
 pub data Damaged { entry: Int, offset: Int }
 
-fn Mark.after(self, size: Size, checksum: u32) -> Mark {
-  Mark {
+fn Position.after(self, size: Size, checksum: u32) -> Position {
+  Position {
     offset: @offset.checked_add(size) else panic("a journal fits in a file"),
     entries: @next_entry(),
     checksum,
   }
 }
 
-fn Mark.next_entry(self) -> Int {
+fn Position.next_entry(self) -> Int {
   @entries.checked_add(1) else panic("a journal fits in a file")
 }
 
-fn Mark.damaged(self) -> Damaged { Damaged { entry: @next_entry(), offset: @offset } }
+fn Position.damaged(self) -> Damaged { Damaged { entry: @next_entry(), offset: @offset } }
 
 // Adds the bytes of an entry that follows `end`, and moves `end` past it.
-pub fn append(edit out: List<u8>, edit end: Mark, entry: Entry) {
+pub fn append(edit out: List<u8>, edit end: Position, entry: Entry) {
   encoded = bytes.encode(entry)
   frame = concat([u64(encoded.size).le_bytes(), encoded])
   checksum = crc.crc32c(end.checksum, frame)
@@ -48,7 +48,7 @@ pub fn append(edit out: List<u8>, edit end: Mark, entry: Entry) {
 }
 
 // Reads a journal from its start, in pieces of any size.
-pub type Reader { mark: Mark = Mark {}, unread: List<u8> = [] }
+pub type Reader { position: Position = Position {}, unread: List<u8> = [] }
 
 pub fn Reader.new() -> Reader { Reader {} }
 
@@ -71,22 +71,22 @@ pub fn whole_entries(previous: u32, written: [u8]) -> [u8] {
 }
 
 // Calls `visit` with the end of each entry that this piece completes, and the entry.
-pub fn Reader.add<E>(edit self, piece: [u8], visit: fn(Mark, Entry) fails E) {
+pub fn Reader.add<E>(edit self, piece: [u8], visit: fn(Position, Entry) fails E) {
   @unread.extend(piece)
   var rest = @unread[..]
   while first_frame(rest) is some((frame, checksum)) {
-    if checksum != crc.crc32c(@mark.checksum, frame) { fail @mark.damaged() }
-    entry = bytes.try_decode<Entry>(frame[size_bytes..]) else fail @mark.damaged()
-    @mark = @mark.after(frame.size + checksum_bytes, checksum)
+    if checksum != crc.crc32c(@position.checksum, frame) { fail @position.damaged() }
+    entry = bytes.try_decode<Entry>(frame[size_bytes..]) else fail @position.damaged()
+    @position = @position.after(frame.size + checksum_bytes, checksum)
     rest = rest[frame.size + checksum_bytes..]
-    visit(@mark, entry)
+    visit(@position, entry)
   }
 
   @unread.remove_range(0, @unread.size - rest.size)
 }
 
 // Returns where the journal ends, and fails if that's inside an entry.
-pub fn Reader.finish(self) -> Mark {
-  if not @unread.is_empty() { fail @mark.damaged() }
-  @mark
+pub fn Reader.finish(self) -> Position {
+  if not @unread.is_empty() { fail @position.damaged() }
+  @position
 }

@@ -1,10 +1,10 @@
-fn write_all(entries: [Entry]) -> (List<u8>, Mark) {
-  var out = List<u8>(), end = Mark {}
+fn write_all(entries: [Entry]) -> (List<u8>, Position) {
+  var out = List<u8>(), end = Position {}
   for entry in entries { append(edit out, edit end, entry) }
   (out, end)
 }
 
-fn read_all(journal: [u8], piece_size: Int) -> (List<Entry>, Mark) {
+fn read_all(journal: [u8], piece_size: Int) -> (List<Entry>, Position) {
   var reader = Reader.new(), entries = List<Entry>()
   for piece in journal.chunks(piece_size) {
     reader.add(piece, (end, entry) => {

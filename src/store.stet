@@ -4,7 +4,7 @@ import ./commit { Commit }
 import ./edits { Edit, Refusal, Report }
 import ./folders { Access, Folder, Version }
 import ./index { Index }
-import ./journal { Entry, Mark }
+import ./journal { Entry, Position }
 import ./mine
 import ./pager { HeaderField, Pager, page_bytes }
 import ./queue
@@ -34,14 +34,14 @@ pub type Session {
   found: Version?,  // Only a writer has this.
   lock: io.Lock,
   index_size: Size,  // on disk
-  start: Mark,       // where the journal ends on disk
-  end: Mark,         // where it ends with `entries`
+  start: Position,   // where the journal ends on disk
+  end: Position,     // where it ends with `entries`
   entries: List<u8> = [],
   uninstalled: List<u8>,  // the entries before `start` that are only in the commit file
 }
 
 // The committed entries of a journal. These never change, so reading them needs no lock.
-pub type History { file: io.File?, in_file: Size, uninstalled: List<u8>, end: Mark }
+pub type History { file: io.File?, in_file: Size, uninstalled: List<u8>, end: Position }
 
 fn read_wide(edit pager: Pager, low: HeaderField, high: HeaderField) -> Int {
   Int(pager.header(low)) + (Int(pager.header(high)) << 32)
@@ -53,20 +53,20 @@ fn write_wide(edit pager: Pager, low: HeaderField, high: HeaderField, number: In
 }
 
 // Returns the end of the journal that this index was made from.
-fn read_mark(edit pager: Pager) -> Mark {
+fn journal_end(edit pager: Pager) -> Position {
   if not [format, earlier_format].has(pager.header(:format)) { fail Error.unknown_format }
-  Mark {
+  Position {
     offset: read_wide(edit pager, :journal_size_low, :journal_size_high),
     entries: read_wide(edit pager, :journal_entries_low, :journal_entries_high),
     checksum: pager.header(:journal_checksum),
   }
 }
 
-fn write_mark(edit pager: Pager, mark: Mark) {
+fn set_journal_end(edit pager: Pager, position: Position) {
   pager.set_header(:format, format)
-  write_wide(edit pager, :journal_size_low, :journal_size_high, mark.offset)
-  write_wide(edit pager, :journal_entries_low, :journal_entries_high, mark.entries)
-  pager.set_header(:journal_checksum, mark.checksum)
+  write_wide(edit pager, :journal_size_low, :journal_size_high, position.offset)
+  write_wide(edit pager, :journal_entries_low, :journal_entries_high, position.entries)
+  pager.set_header(:journal_checksum, position.checksum)
 }
 
 // This command has taken the lock that keeps all others out.
@@ -105,27 +105,27 @@ fn lock_folder(path: Path, access: Access) -> (Folder, io.Lock) {
 }
 
 // If either file was restored without the other, the index would answer for the wrong moment.
-fn verify_journal_end(folder: Folder, mark: Mark) {
-  if folder.open_if_present(:journal)?.size() != mark.offset
-      or commit.journal_checksum_at(folder, mark.offset) != mark.checksum {
+fn verify_journal_end(folder: Folder, position: Position) {
+  if folder.open_if_present(:journal)?.size() != position.offset
+      or commit.journal_checksum_at(folder, position.offset) != position.checksum {
     fail Error.journal_differs
   }
 }
 
 // Returns where the index's own file says that the journal ends, unless it's missing or its header
 // is damaged.
-fn mark_in_index_file(folder: Folder) -> Mark? {
+fn journal_end_in_index_file(folder: Folder) -> Position? {
   var index = Pager.open(folder.open_if_present(:index), [])
-  some(read_mark(edit index)) catch pager.Error(_) { none }
+  some(journal_end(edit index)) catch pager.Error(_) { none }
 }
 
-fn mark_in_commit(saved: Commit) -> Mark {
+fn journal_end_in_commit(saved: Commit) -> Position {
   var pages = Pager.open(none, saved.pages)
-  read_mark(edit pages)
+  journal_end(edit pages)
 }
 
 fn verify_files_await(folder: Folder, saved: Commit) {
-  end = mark_in_commit(saved)
+  end = journal_end_in_commit(saved)
 
   // A rebuild's commit may have no entries to show which journal it follows.
   if saved.entries.is_empty() and end.entries > 0 { verify_journal_end(folder, end) }
@@ -133,10 +133,10 @@ fn verify_files_await(folder: Folder, saved: Commit) {
   // Any other commit only has the pages that changed, so the rest have to be from just before it.
   // The header may be the commit's own already, or torn, if installing it was interrupted.
   if saved.index_size == 0 { return }
-  mark = mark_in_index_file(folder) else return
-  is_from_before = mark.offset == saved.journal_size
-    and commit.journal_checksum_at(folder, mark.offset) == mark.checksum
-  if mark != end and not is_from_before { fail Error.journal_differs }
+  position = journal_end_in_index_file(folder) else return
+  is_from_before = position.offset == saved.journal_size
+    and commit.journal_checksum_at(folder, position.offset) == position.checksum
+  if position != end and not is_from_before { fail Error.journal_differs }
 }
 
 // Waits for the lock. Opening to read changes no file, even after a crash.
@@ -167,13 +167,13 @@ pub fn open(path: Path, access: Access) -> Session {
   if file is none and pending is none { fail Error.index_missing }
 
   var pager = Pager.open(file, if pending is some(saved) { saved.pages[..] } else { [] })
-  mark = read_mark(edit pager)
-  if pending is none { verify_journal_end(folder, mark) }
+  position = journal_end(edit pager)
+  if pending is none { verify_journal_end(folder, position) }
   if pager.header(:format) != format { fail Error.earlier_format }
   index_size = pager.file_pages() * page_bytes
   uninstalled: List<u8> = if pending is some(saved) { saved.entries } else { [] }
   index = Index.open(pager)
-  Session { index, folder, found, lock, index_size, start: mark, end: mark, uninstalled }
+  Session { index, folder, found, lock, index_size, start: position, end: position, uninstalled }
 }
 
 // Returns the edit's report, or none if it changed nothing. Only a change is journaled.
@@ -214,8 +214,8 @@ fn read_journal<E>(
   file: io.File?,
   in_file: Size,
   rest: [u8],
-  visit: fn(Mark, Entry) fails E,
-) -> Mark {
+  visit: fn(Position, Entry) fails E,
+) -> Position {
   var reader = journal.Reader.new()
   if file is some(start) {
     start.read_with(max_bytes: in_file, piece => reader.add(piece, visit))
@@ -232,7 +232,8 @@ pub fn History.each_entry<E>(self, visit: fn(Int, Entry) fails E) {
     any read_journal(_, _, _, _) returned end { end == @end }
   }
 
-  reached = read_journal(@file, @in_file, @uninstalled, (mark, entry) => visit(mark.entries, entry))
+  reached =
+    read_journal(@file, @in_file, @uninstalled, (position, entry) => visit(position.entries, entry))
   if reached != @end { fail Error.journal_differs }
 }
 
@@ -254,7 +255,7 @@ pub fn Session.commit(take self) -> io.Error? {
 
   Session { index, folder, lock: _lock, index_size, start, end, entries, .. } = take self
   var pager = index.into_pager()
-  write_mark(edit pager, end)
+  set_journal_end(edit pager, end)
   pages = pager.into_changes()
   publish(folder, found, Commit { journal_size: start.offset, entries, index_size, pages })
 }
@@ -270,7 +271,7 @@ pub fn create(path: Path) -> io.Error? {
   if folder.has_mine_files() { fail Error.already_exists }
 
   var pager = Index.new().into_pager()
-  write_mark(edit pager, Mark {})
+  set_journal_end(edit pager, Position {})
   publish(folder, found, Commit {
     journal_size: 0,
     entries: [],
@@ -279,21 +280,21 @@ pub fn create(path: Path) -> io.Error? {
   })
 }
 
-// Returns the marks that a journal has to pass, if it begins with the edits that the index has
+// Returns the positions that a journal has to pass, if it begins with the edits that the index has
 // seen.
-fn marks_to_pass(folder: Folder, pending: Commit?) -> List<Mark> {
-  var marks = List<Mark>()
-  if mark_in_index_file(folder) is some(mark) { marks.push(mark) }
+fn positions_to_pass(folder: Folder, pending: Commit?) -> List<Position> {
+  var positions = List<Position>()
+  if journal_end_in_index_file(folder) is some(position) { positions.push(position) }
 
   // A rebuild that was interrupted has the index in its commit, with no entries to tie that to the
   // journal. Removing the index's file gives that up too.
   if pending is some(saved)
       and saved.entries.is_empty()
       and folder.open_if_present(:index) is not none {
-    marks.push(mark_in_commit(saved))
+    positions.push(journal_end_in_commit(saved))
   }
 
-  marks.filter(mark => mark.entries > 0)
+  positions.filter(position => position.entries > 0)
 }
 
 // Makes a new index from the journal. Returns the number of edits, and what `Session.commit` does.
@@ -311,18 +312,18 @@ pub fn rebuild(path: Path) -> (Int, io.Error?) {
   journal_size = pending?.journal_size else folder.open_file(:journal).size()
   entries: List<u8> = if pending is some(saved) { saved.entries } else { [] }
 
-  var index = Index.new(), marks = marks_to_pass(folder, pending)
+  var index = Index.new(), positions = positions_to_pass(folder, pending)
   end = read_journal(folder.open_if_present(:journal), journal_size, entries, (reached, entry) => {
-    marks.retain(mark => mark != reached)
+    positions.retain(position => position != reached)
     _ = mine.apply(edit index, entry.change) catch Refusal(_) {
       panic("only accepted edits are journaled")
     }
   })
 
-  if not marks.is_empty() { fail Error.journal_lost_edits }
+  if not positions.is_empty() { fail Error.journal_lost_edits }
 
   var pager = index.into_pager()
-  write_mark(edit pager, end)
+  set_journal_end(edit pager, end)
   (
     end.entries,
     publish(folder, found, Commit {
