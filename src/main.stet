@@ -6,6 +6,7 @@ import ./audit
 import ./commit
 import ./edits { Name, Refusal }
 import ./folders
+import ./header
 import ./journal
 import ./mine
 import ./pager
@@ -144,10 +145,6 @@ fn store_failure(error: store.Error) -> u8 {
   match error {
     :no_mine => stop(:refused, "there's no mine in that folder; `init` makes one")
     :already_exists => stop(:refused, "that folder already has a mine's files")
-    :unknown_format =>
-      stop(:storage_failed, "the index has a format that this version doesn't know")
-    :earlier_format =>
-      stop(:storage_failed, "the index is from an earlier version; `rebuild` makes a new one")
     :index_missing => stop(:storage_failed, "the index is missing; `rebuild` makes a new one")
     :journal_lost_edits => stop(
       :storage_failed,
@@ -157,6 +154,13 @@ fn store_failure(error: store.Error) -> u8 {
     :journal_differs =>
       stop(:storage_failed, "the journal isn't the one that the index was made from")
   }
+}
+
+fn header_failure(error: header.Error) -> u8 {
+  stop(:storage_failed, match error {
+    :unknown_format => "the index has a format that this version doesn't know"
+    :earlier_format => "the index is from an earlier version; `rebuild` makes a new one"
+  })
 }
 
 fn pager_failure(error: pager.Error) -> u8 {
@@ -192,6 +196,7 @@ fn main() -> u8 {
         :storage_failed,
         "the mine was moved or replaced during this edit; nothing was recorded",
       )
+      header.Error(error) => header_failure(error)
       pager.Error(error) => pager_failure(error)
       commit.Error(error) => commit_failure(error)
       journal.Damaged(at) =>

@@ -650,7 +650,7 @@ fn contents(path: Str) -> List<u8> {
 }
 
 // The index's layout depends on the order of several types' cases. If this fails, existing mines
-// may no longer be read correctly, and `store.format` has to change.
+// may no longer be read correctly, and `header.format` has to change.
 test "the files' format hasn't changed" with scenarios {
   with_mine(() => {
     expect xxh.xxh32(contents("pit/index")) == 1501395795

@@ -3,26 +3,14 @@ import io
 import ./commit { Commit }
 import ./edits { Edit, Refusal, Report }
 import ./folders { Access, Folder, Version }
+import ./header
 import ./index { Index }
 import ./journal { Entry, Position }
 import ./mine
 import ./pager { HeaderField, Pager, page_bytes }
 import ./queue
 
-// "CTF2", as the first bytes of the index.
-const format: u32 = 0x3246_5443
-
-// "CTF1" has the same header, but no ledgers, so it's only good for a rebuild.
-const earlier_format: u32 = 0x3146_5443
-
-pub type Error =
-  | no_mine
-  | already_exists
-  | unknown_format
-  | earlier_format
-  | index_missing
-  | journal_differs
-  | journal_lost_edits
+pub type Error = no_mine | already_exists | index_missing | journal_differs | journal_lost_edits
 
 // Saving failed, but perhaps only after the commit had taken effect.
 pub data InDoubt { cause: io.Error }
@@ -42,32 +30,6 @@ pub type Session {
 
 // The committed entries of a journal. These never change, so reading them needs no lock.
 pub type History { file: io.File?, in_file: Size, uninstalled: List<u8>, end: Position }
-
-fn read_wide(edit pager: Pager, low: HeaderField, high: HeaderField) -> Int {
-  Int(pager.header(low)) + (Int(pager.header(high)) << 32)
-}
-
-fn write_wide(edit pager: Pager, low: HeaderField, high: HeaderField, number: Int) {
-  pager.set_header(low, u32.wrap(number))
-  pager.set_header(high, u32(number >> 32))
-}
-
-// Returns the end of the journal that this index was made from.
-fn journal_end(edit pager: Pager) -> Position {
-  if not [format, earlier_format].has(pager.header(:format)) { fail Error.unknown_format }
-  Position {
-    offset: read_wide(edit pager, :journal_size_low, :journal_size_high),
-    entries: read_wide(edit pager, :journal_entries_low, :journal_entries_high),
-    checksum: pager.header(:journal_checksum),
-  }
-}
-
-fn set_journal_end(edit pager: Pager, position: Position) {
-  pager.set_header(:format, format)
-  write_wide(edit pager, :journal_size_low, :journal_size_high, position.offset)
-  write_wide(edit pager, :journal_entries_low, :journal_entries_high, position.entries)
-  pager.set_header(:journal_checksum, position.checksum)
-}
 
 // This command has taken the lock that keeps all others out.
 pub spec fn is_alone() -> Bool { io.Folder.lock(shared: false) returned _ }
@@ -116,12 +78,12 @@ fn verify_journal_end(folder: Folder, position: Position) {
 // is damaged.
 fn journal_end_in_index_file(folder: Folder) -> Position? {
   var index = Pager.open(folder.open_if_present(:index), [])
-  some(journal_end(edit index)) catch pager.Error(_) { none }
+  some(header.journal_end(edit index)) catch pager.Error(_) { none }
 }
 
 fn journal_end_in_commit(saved: Commit) -> Position {
   var pages = Pager.open(none, saved.pages)
-  journal_end(edit pages)
+  header.journal_end(edit pages)
 }
 
 fn verify_files_await(folder: Folder, saved: Commit) {
@@ -167,9 +129,9 @@ pub fn open(path: Path, access: Access) -> Session {
   if file is none and pending is none { fail Error.index_missing }
 
   var pager = Pager.open(file, if pending is some(saved) { saved.pages[..] } else { [] })
-  position = journal_end(edit pager)
+  position = header.journal_end(edit pager)
   if pending is none { verify_journal_end(folder, position) }
-  if pager.header(:format) != format { fail Error.earlier_format }
+  header.verify_current_format(edit pager)
   index_size = pager.file_pages() * page_bytes
   uninstalled: List<u8> = if pending is some(saved) { saved.entries } else { [] }
   index = Index.open(pager)
@@ -255,7 +217,7 @@ pub fn Session.commit(take self) -> io.Error? {
 
   Session { index, folder, lock: _lock, index_size, start, end, entries, .. } = take self
   var pager = index.into_pager()
-  set_journal_end(edit pager, end)
+  header.stamp(edit pager, end)
   pages = pager.into_changes()
   publish(folder, found, Commit { journal_size: start.offset, entries, index_size, pages })
 }
@@ -271,7 +233,7 @@ pub fn create(path: Path) -> io.Error? {
   if folder.has_mine_files() { fail Error.already_exists }
 
   var pager = Index.new().into_pager()
-  set_journal_end(edit pager, Position {})
+  header.stamp(edit pager, Position {})
   publish(folder, found, Commit {
     journal_size: 0,
     entries: [],
@@ -323,7 +285,7 @@ pub fn rebuild(path: Path) -> (Int, io.Error?) {
   if not positions.is_empty() { fail Error.journal_lost_edits }
 
   var pager = index.into_pager()
-  set_journal_end(edit pager, end)
+  header.stamp(edit pager, end)
   (
     end.entries,
     publish(folder, found, Commit {

@@ -202,14 +202,6 @@ test "a mine has to be created, and only once" {
   expect cut_off("mine") fails Error.index_missing
 }
 
-test "a journal's end is kept whole past 4 GB" {
-  var pager = Index.new().into_pager()
-  expect journal_end(edit pager) fails Error.unknown_format
-  position = Position { offset: (5 << 32) + 7, entries: (1 << 32) + 3, checksum: 9 }
-  set_journal_end(edit pager, position)
-  expect journal_end(edit pager) == position
-}
-
 // README.md sends the user to `journal` after a save that failed, so what it shows has to last.
 test "an edit in doubt that a reader has seen survives a power cut" {
   small_mine("mine", "stope")
