@@ -7,7 +7,6 @@ import bytes { Bytes }
 import crc
 import io
 import ./folders { Folder, MineFile, Targets, Version, reserved_journal }
-import ./journal { checksum_bytes, whole_entries }
 import ./pager { Run, page_bytes }
 
 // The two sizes are how much of each file is kept from before.
@@ -17,7 +16,7 @@ pub Commit is Bytes { is_saved = true }
 // A commit reads back as it was written.
 claim every commit: Commit { bytes.try_decode<Commit>(bytes.encode(commit)) == commit }
 
-pub type Error = damaged | does_not_follow_journal
+pub data Damaged {}
 
 // Careful: if this fails, the commit may have been saved all the same.
 pub fn save(folder: Folder, commit: Commit) {
@@ -28,34 +27,13 @@ pub fn save(folder: Folder, commit: Commit) {
   folder.handle.save(MineFile.commit.name, encoded)
 }
 
-// Returns the commit that has been saved but may not have been installed.
+// Returns the commit that has been saved but may not have been installed. matching.stet says
+// whether it belongs with the other files.
 pub fn load(folder: Folder) -> Commit? {
   saved = (try folder.open_if_present(:commit)).read_all()
-  encoded = saved.slice(0, saved.size - 4) else fail Error.damaged
-  if saved.le32(encoded.size) != crc.crc32c(0, encoded) { fail Error.damaged }
-  commit = bytes.try_decode<Commit>(encoded) else fail Error.damaged
-  if not follows_journal(folder, commit) { fail Error.does_not_follow_journal }
-  commit
-}
-
-// Returns the checksum of the journal's entries up to this offset, unless it's shorter than that.
-pub fn journal_checksum_at(folder: Folder, offset: Int) -> u32? {
-  if offset == 0 { return 0 }
-  folder.open_file(:journal).read_exact(offset - checksum_bytes, checksum_bytes)?.le32(0)
-}
-
-// A commit from an old backup, or from another copy of the mine, would replace edits that were
-// reported. So all that it may find past its start is some of its own entries, and a torn one.
-fn follows_journal(folder: Folder, commit: Commit) -> Bool {
-  Commit { journal_size: start, entries, .. } = commit
-  written = (folder.open_if_present(:journal)?.size() else 0) - start
-  if not 0 <= written <= entries.size { return false }
-
-  previous = journal_checksum_at(folder, start) else return false
-  if whole_entries(previous, entries).size != entries.size { return false }
-  if written == 0 { return true }
-  tail = folder.open_file(:journal).read_exact(start, written) else return false
-  entries.starts_with(whole_entries(previous, tail))
+  encoded = saved.slice(0, saved.size - 4) else fail Damaged {}
+  if saved.le32(encoded.size) != crc.crc32c(0, encoded) { fail Damaged {} }
+  bytes.try_decode<Commit>(encoded) else fail Damaged {}
 }
 
 // Makes a file that the mine doesn't have, unless the commit needs some of what it held.
@@ -98,8 +76,7 @@ pub fn install(folder: Folder, take targets: Targets, commit: Commit) {
 }
 
 // Finishes the work of a command that was interrupted.
-pub fn recover(folder: Folder, found: Version) {
-  commit = load(folder) else return
+pub fn recover(folder: Folder, found: Version, commit: Commit) {
   folder.handle.sync()  // That command may have been killed before the commit's name was durable.
   install(folder, folder.open_unchanged(found), commit)
 }

@@ -1,6 +1,7 @@
 import system { FakeDisk }
 import ./edits { Report }
 import ./journal { Entry, Position }
+import ./matching
 
 with Fs, Disk, FileInfo, FileControl = FakeDisk.new()
 
@@ -45,6 +46,11 @@ fn make(commit: Commit) {
   install(mine(), targets(), commit)
 }
 
+fn recover_mine() {
+  waiting = matching.commit_for_journal(mine()) else return
+  recover(mine(), mine().version(), waiting)
+}
+
 fn has_first() -> Bool {
   io.read("mine/journal") == journal_of(1) and io.read("mine/index") == pages(3, 1)
 }
@@ -66,7 +72,7 @@ test "a power cut leaves both files old or both new, and new once the commit is 
   } catch _ {}
 
   Disk.restart(each(0..10))
-  recover(mine(), mine().version())
+  recover_mine()
   expect has_second() or (has_first() and not is_saved)
   expect load(mine()) is none
 }
@@ -78,7 +84,7 @@ test "recovery repairs what a failed sync lost" {
   expect install(mine(), targets(), second_commit()) fails io.Error { .. }
 
   Disk.syncs_before_failure = none
-  recover(mine(), mine().version())
+  recover_mine()
   io.sync("mine")
   Disk.restart(each(0..10))
   expect has_second()
@@ -90,7 +96,7 @@ test "a damaged commit isn't installed" {
   var saved = io.read("mine/commit")
   if each(true, false) { saved[each(0, 20, 5000)] ^= 1 } else { saved.truncate(each(0, 3, 5000)) }
   io.save("mine/commit", saved)
-  expect recover(mine(), mine().version()) fails Error.damaged
+  expect recover_mine() fails Damaged {}
   expect has_first()
 }
 
@@ -98,6 +104,6 @@ test "an old commit can't undo later ones" {
   make(first_commit())
   make(second_commit())
   save(mine(), first_commit())
-  expect recover(mine(), mine().version()) fails Error.does_not_follow_journal
+  expect recover_mine() fails matching.Error.commit_does_not_follow_journal
   expect has_second()
 }

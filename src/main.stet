@@ -8,6 +8,7 @@ import ./edits { Name, Refusal }
 import ./folders
 import ./header
 import ./journal
+import ./matching
 import ./mine
 import ./pager
 import ./requests { BadLine, Reply, run_one }
@@ -146,13 +147,6 @@ fn store_failure(error: store.Error) -> u8 {
     :no_mine => stop(:refused, "there's no mine in that folder; `init` makes one")
     :already_exists => stop(:refused, "that folder already has a mine's files")
     :index_missing => stop(:storage_failed, "the index is missing; `rebuild` makes a new one")
-    :journal_lost_edits => stop(
-      :storage_failed,
-      "the journal doesn't match the edits that the index was made from; "
-        + "removing the index accepts this journal and may give up edits",
-    )
-    :journal_differs =>
-      stop(:storage_failed, "the journal isn't the one that the index was made from")
   }
 }
 
@@ -171,10 +165,13 @@ fn pager_failure(error: pager.Error) -> u8 {
   })
 }
 
-fn commit_failure(error: commit.Error) -> u8 {
+fn matching_failure(error: matching.Error) -> u8 {
   stop(:storage_failed, match error {
-    :damaged => "the commit file is damaged"
-    :does_not_follow_journal => "the commit file doesn't belong with this journal"
+    :journal_differs => "the journal isn't the one that the index was made from"
+    :commit_does_not_follow_journal => "the commit file doesn't belong with this journal"
+    :indexed_edits_not_in_journal =>
+      "the journal doesn't match the edits that the index was made from; "
+        + "removing the index accepts this journal and may give up edits"
   })
 }
 
@@ -198,7 +195,8 @@ fn main() -> u8 {
       )
       header.Error(error) => header_failure(error)
       pager.Error(error) => pager_failure(error)
-      commit.Error(error) => commit_failure(error)
+      matching.Error(error) => matching_failure(error)
+      commit.Damaged(_) => stop(:storage_failed, "the commit file is damaged")
       journal.Damaged(at) =>
         stop(:storage_failed, "the journal is damaged at edit #{at.entry}, byte {at.offset}")
       audit.Mismatch(found) => stop(:storage_failed, wording.mismatch(found))

@@ -6,11 +6,12 @@ import ./folders { Access, Folder, Version }
 import ./header
 import ./index { Index }
 import ./journal { Entry, Position }
+import ./matching { Checkpoints }
 import ./mine
 import ./pager { HeaderField, Pager, page_bytes }
 import ./queue
 
-pub type Error = no_mine | already_exists | index_missing | journal_differs | journal_lost_edits
+pub type Error = no_mine | already_exists | index_missing
 
 // Saving failed, but perhaps only after the commit had taken effect.
 pub data InDoubt { cause: io.Error }
@@ -66,41 +67,6 @@ fn lock_folder(path: Path, access: Access) -> (Folder, io.Lock) {
   }
 }
 
-// If either file was restored without the other, the index would answer for the wrong moment.
-fn verify_journal_end(folder: Folder, position: Position) {
-  if folder.open_if_present(:journal)?.size() != position.offset
-      or commit.journal_checksum_at(folder, position.offset) != position.checksum {
-    fail Error.journal_differs
-  }
-}
-
-// Returns where the index's own file says that the journal ends, unless it's missing or its header
-// is damaged.
-fn journal_end_in_index_file(folder: Folder) -> Position? {
-  var index = Pager.open(folder.open_if_present(:index), [])
-  some(header.journal_end(edit index)) catch pager.Error(_) { none }
-}
-
-fn journal_end_in_commit(saved: Commit) -> Position {
-  var pages = Pager.open(none, saved.pages)
-  header.journal_end(edit pages)
-}
-
-fn verify_files_await(folder: Folder, saved: Commit) {
-  end = journal_end_in_commit(saved)
-
-  // A rebuild's commit may have no entries to show which journal it follows.
-  if saved.entries.is_empty() and end.entries > 0 { verify_journal_end(folder, end) }
-
-  // Any other commit only has the pages that changed, so the rest have to be from just before it.
-  // The header may be the commit's own already, or torn, if installing it was interrupted.
-  if saved.index_size == 0 { return }
-  position = journal_end_in_index_file(folder) else return
-  is_from_before = position.offset == saved.journal_size
-    and commit.journal_checksum_at(folder, position.offset) == position.checksum
-  if position != end and not is_from_before { fail Error.journal_differs }
-}
-
 // Waits for the lock. Opening to read changes no file, even after a crash.
 pub fn open(path: Path, access: Access) -> Session {
   claim if succeeds and access is :write { is_alone() }
@@ -110,12 +76,11 @@ pub fn open(path: Path, access: Access) -> Session {
   var found = if access is :write { some(folder.version()) } else { none }
   if not folder.has_mine_files() { fail Error.no_mine }
 
-  var pending = commit.load(folder)
+  var pending = matching.commit_for_both_files(folder)
   if pending is some(saved) {
-    verify_files_await(folder, saved)
     match found {
       some(version) => {
-        commit.recover(folder, version)
+        commit.recover(folder, version, saved)
         found = folder.version()
         pending = none
       }
@@ -130,7 +95,7 @@ pub fn open(path: Path, access: Access) -> Session {
 
   var pager = Pager.open(file, if pending is some(saved) { saved.pages[..] } else { [] })
   position = header.journal_end(edit pager)
-  if pending is none { verify_journal_end(folder, position) }
+  if pending is none { matching.verify_journal_ends_at(folder, position) }
   header.verify_current_format(edit pager)
   index_size = pager.file_pages() * page_bytes
   uninstalled: List<u8> = if pending is some(saved) { saved.entries } else { [] }
@@ -196,7 +161,7 @@ pub fn History.each_entry<E>(self, visit: fn(Int, Entry) fails E) {
 
   reached =
     read_journal(@file, @in_file, @uninstalled, (position, entry) => visit(position.entries, entry))
-  if reached != @end { fail Error.journal_differs }
+  if reached != @end { fail matching.Error.journal_differs }
 }
 
 // Saves and installs a commit. Once it's saved it counts, so a failure to install it is only
@@ -242,23 +207,6 @@ pub fn create(path: Path) -> io.Error? {
   })
 }
 
-// Returns the positions that a journal has to pass, if it begins with the edits that the index has
-// seen.
-fn positions_to_pass(folder: Folder, pending: Commit?) -> List<Position> {
-  var positions = List<Position>()
-  if journal_end_in_index_file(folder) is some(position) { positions.push(position) }
-
-  // A rebuild that was interrupted has the index in its commit, with no entries to tie that to the
-  // journal. Removing the index's file gives that up too.
-  if pending is some(saved)
-      and saved.entries.is_empty()
-      and folder.open_if_present(:index) is not none {
-    positions.push(journal_end_in_commit(saved))
-  }
-
-  positions.filter(position => position.entries > 0)
-}
-
 // Makes a new index from the journal. Returns the number of edits, and what `Session.commit` does.
 pub fn rebuild(path: Path) -> (Int, io.Error?) {
   claim before publish(_, _, _) { is_alone() }
@@ -270,19 +218,19 @@ pub fn rebuild(path: Path) -> (Int, io.Error?) {
 
   // The old index may be in no state to install a commit in, so the new commit takes over its
   // entries.
-  pending = commit.load(folder)
+  pending = matching.commit_for_journal(folder)
   journal_size = pending?.journal_size else folder.open_file(:journal).size()
   entries: List<u8> = if pending is some(saved) { saved.entries } else { [] }
 
-  var index = Index.new(), positions = positions_to_pass(folder, pending)
+  var index = Index.new(), checkpoints = Checkpoints.of(folder, pending)
   end = read_journal(folder.open_if_present(:journal), journal_size, entries, (reached, entry) => {
-    positions.retain(position => position != reached)
+    checkpoints.pass(reached)
     _ = mine.apply(edit index, entry.change) catch Refusal(_) {
       panic("only accepted edits are journaled")
     }
   })
 
-  if not positions.is_empty() { fail Error.journal_lost_edits }
+  checkpoints.verify_all_passed()
 
   var pager = index.into_pager()
   header.stamp(edit pager, end)

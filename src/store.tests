@@ -155,7 +155,7 @@ test "an index is refused beside any journal but its own" {
     else => io.remove("mine/journal")
   }
 
-  expect cut_off("mine") fails Error.journal_differs
+  expect cut_off("mine") fails matching.Error.journal_differs
 }
 
 // Changes a file in place, as `cp` does.
@@ -176,7 +176,7 @@ test "a history is refused if its journal has been overwritten since the mine wa
   history = open("mine", :read).history()
   expect history.each_entry((_, _) => {}) succeeds
   overwrite("mine/journal", each(older, io.read("other/journal"), []))
-  expect history.each_entry((_, _) => {}) fails Error.journal_differs
+  expect history.each_entry((_, _) => {}) fails matching.Error.journal_differs
 }
 
 test "a history ends where it did when the mine was opened, whatever is added or swapped in" {
@@ -319,7 +319,7 @@ test "an index that's only in a waiting commit is heeded by a rebuild too" {
 fn expect_rebuild(history: Str, indexed: Str) {
   if not history.starts_with(indexed) {
     before = files_in("mine")
-    expect rebuild("mine") fails Error.journal_lost_edits
+    expect rebuild("mine") fails matching.Error.indexed_edits_not_in_journal
     expect files_in("mine") == before
     io.remove("mine/index")
   }
