@@ -6,8 +6,9 @@
 import bytes { Bytes }
 import crc
 import io
-import ./folders { Folder, MineFile, Targets, Version, reserved_journal }
+import ./folders { Folder, MineFile, reserved_journal }
 import ./pager { Run, page_bytes }
+import ./replacement { Targets, Version }
 
 // The two sizes are how much of each file is kept from before.
 pub data Commit { journal_size: Size, entries: List<u8>, index_size: Size, pages: List<Run> }
@@ -78,5 +79,5 @@ pub fn install(folder: Folder, take targets: Targets, commit: Commit) {
 // Finishes the work of a command that was interrupted.
 pub fn recover(folder: Folder, found: Version, commit: Commit) {
   folder.handle.sync()  // That command may have been killed before the commit's name was durable.
-  install(folder, folder.open_unchanged(found), commit)
+  install(folder, replacement.open_unchanged(folder, found), commit)
 }

@@ -38,7 +38,7 @@ fn second_commit() -> Commit {
 
 fn mine() -> Folder { Folder.open("mine", :write) }
 
-fn targets() -> Targets { mine().open_unchanged(mine().version()) }
+fn targets() -> Targets { replacement.open_unchanged(mine(), Version.of(mine())) }
 
 fn make(commit: Commit) {
   io.make_folders("mine")
@@ -48,7 +48,7 @@ fn make(commit: Commit) {
 
 fn recover_mine() {
   waiting = matching.commit_for_journal(mine()) else return
-  recover(mine(), mine().version(), waiting)
+  recover(mine(), Version.of(mine()), waiting)
 }
 
 fn has_first() -> Bool {

@@ -11,6 +11,7 @@ import ./journal
 import ./matching
 import ./mine
 import ./pager
+import ./replacement
 import ./requests { BadLine, Reply, run_one }
 import ./store
 import ./wording
@@ -189,7 +190,7 @@ fn main() -> u8 {
       BadLine(line) => stop(:refused, "line {line.number}: {line.message}; nothing was recorded")
       ScriptUnreadable(script) => stop(:bad_usage, "{script.cause}")
       store.Error(error) => store_failure(error)
-      folders.Replaced(_) => stop(
+      replacement.Replaced(_) => stop(
         :storage_failed,
         "the mine was moved or replaced during this edit; nothing was recorded",
       )

@@ -2,7 +2,7 @@
 import io
 import ./commit { Commit }
 import ./edits { Edit, Refusal, Report }
-import ./folders { Access, Folder, Version }
+import ./folders { Access, Folder }
 import ./header
 import ./index { Index }
 import ./journal { Entry, Position }
@@ -10,6 +10,7 @@ import ./matching { Checkpoints }
 import ./mine
 import ./pager { HeaderField, Pager, page_bytes }
 import ./queue
+import ./replacement { Version }
 
 pub type Error = no_mine | already_exists | index_missing
 
@@ -73,7 +74,7 @@ pub fn open(path: Path, access: Access) -> Session {
   claim before commit.install(_, _, _) { is_alone() }
 
   (folder, lock) = lock_folder(path, access)
-  var found = if access is :write { some(folder.version()) } else { none }
+  var found = if access is :write { some(Version.of(folder)) } else { none }
   if not folder.has_mine_files() { fail Error.no_mine }
 
   var pending = matching.commit_for_both_files(folder)
@@ -81,7 +82,7 @@ pub fn open(path: Path, access: Access) -> Session {
     match found {
       some(version) => {
         commit.recover(folder, version, saved)
-        found = folder.version()
+        found = Version.of(folder)
         pending = none
       }
       // Its writer may have stopped before the commit's name was durable, and a power cut mustn't
@@ -169,7 +170,7 @@ pub fn History.each_entry<E>(self, visit: fn(Int, Entry) fails E) {
 fn publish(folder: Folder, found: Version, changes: Commit) -> io.Error? {
   claim if succeeds { commit.save returned _ }
 
-  targets = folder.open_unchanged(found)
+  targets = replacement.open_unchanged(folder, found)
   commit.save(folder, changes) catch cause { fail InDoubt { cause } }
   commit.install(folder, targets, changes) catch cause { return cause }
   none
@@ -194,7 +195,7 @@ pub fn create(path: Path) -> io.Error? {
 
   io.make_folders(path)
   (folder, _lock) = lock_folder(path, :write)
-  found = folder.version()
+  found = Version.of(folder)
   if folder.has_mine_files() { fail Error.already_exists }
 
   var pager = Index.new().into_pager()
@@ -213,7 +214,7 @@ pub fn rebuild(path: Path) -> (Int, io.Error?) {
   claim fails InDoubt or commit.save never called or (succeeds and commit.save never failed)
 
   (folder, _lock) = lock_folder(path, :write)
-  found = folder.version()
+  found = Version.of(folder)
   if not folder.has_mine_files() { fail Error.no_mine }
 
   // The old index may be in no state to install a commit in, so the new commit takes over its

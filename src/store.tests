@@ -2,6 +2,7 @@ import file_details
 import system { FakeDisk }
 import tasks
 import ./model { Model, random_edits }
+import ./replacement { Replaced }
 
 with Fs, Disk, FileInfo, FileControl = FakeDisk.new()
 
@@ -357,7 +358,7 @@ test "an edit leaves alone the mine that has replaced its own" {
     }
   }
 
-  expect session.commit() fails folders.Replaced {}
+  expect session.commit() fails Replaced {}
   expect files_in("current") == replacement
 }
 
@@ -374,7 +375,7 @@ test "an edit notices a replacement whose files have the same sizes and times" {
   expect io.stat("mine/{name}") == before
 
   replacement = files_in("mine")
-  expect session.commit() fails folders.Replaced {}
+  expect session.commit() fails Replaced {}
   expect files_in("mine") == replacement
 }
 
@@ -399,7 +400,7 @@ test "if a mine is replaced while commands wait, an edit fails and a question as
     () => ask(after: 1s, lasting: 0s),
     () => {
       _ = tasks.sleep(2s)
-      expect record("mine", [:open("t")]) fails folders.Replaced {}
+      expect record("mine", [:open("t")]) fails Replaced {}
     },
   )
 
