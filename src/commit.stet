@@ -6,8 +6,9 @@
 import bytes { Bytes }
 import crc
 import io
-import ./folders { Folder, MineFile, reserved_journal }
+import ./folders { Folder, MineFile }
 import ./pager { Run, page_bytes }
+import ./queue { Turn }
 import ./replacement { Targets, Version }
 
 // The two sizes are how much of each file is kept from before.
@@ -41,9 +42,7 @@ pub fn load(folder: Folder) -> Commit? {
 fn create(folder: Folder, file: MineFile, kept: Size) -> io.File {
   if kept > 0 { fail folder.handle.error(file.name, :missing) }
   created = if file is :journal {
-    reserved = folder.handle.open_to_write(reserved_journal, durable: false)
-    folder.handle.rename_new(reserved_journal, file.name, durable: false)
-    reserved
+    queue.create_journal(folder)
   } else {
     folder.handle.create_new(folder.real_name(file), replacing: none)
   }
@@ -77,7 +76,8 @@ pub fn install(folder: Folder, take targets: Targets, commit: Commit) {
 }
 
 // Finishes the work of a command that was interrupted.
-pub fn recover(folder: Folder, found: Version, commit: Commit) {
-  folder.handle.sync()  // That command may have been killed before the commit's name was durable.
-  install(folder, replacement.open_unchanged(folder, found), commit)
+pub fn recover(turn: Turn, found: Version, commit: Commit) {
+  // That command may have been killed before the commit's name was durable.
+  turn.folder.handle.sync()
+  install(turn.folder, replacement.open_unchanged(turn, found), commit)
 }

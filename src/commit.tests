@@ -38,7 +38,10 @@ fn second_commit() -> Commit {
 
 fn mine() -> Folder { Folder.open("mine", :write) }
 
-fn targets() -> Targets { replacement.open_unchanged(mine(), Version.of(mine())) }
+fn targets() -> Targets {
+  turn = queue.wait_for_turn("mine", :write)
+  replacement.open_unchanged(turn, Version.of(turn))
+}
 
 fn make(commit: Commit) {
   io.make_folders("mine")
@@ -47,8 +50,9 @@ fn make(commit: Commit) {
 }
 
 fn recover_mine() {
-  waiting = matching.commit_for_journal(mine()) else return
-  recover(mine(), Version.of(mine()), waiting)
+  turn = queue.wait_for_turn("mine", :write)
+  waiting = matching.commit_for_journal(turn.folder) else return
+  recover(turn, Version.of(turn), waiting)
 }
 
 fn has_first() -> Bool {

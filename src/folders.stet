@@ -9,37 +9,18 @@ pub type Access = read | write
 
 pub type MineFile = commit | journal | index
 
-// Commands queue on the journal. So until a new mine has one, an edit that has to wait makes an
-// empty file with this name, and that becomes the journal.
-pub const reserved_journal = "journal.new"
+pub type Error = no_mine | already_exists
 
-pub type Folder {
-  path: Path,
-  pub readonly handle: io.Folder,
-  // The journal that it had when it was opened, or the file reserved for one. No command ever puts
-  // another file in its place.
-  pub readonly journal: io.File? = none,
-}
+pub type Folder { path: Path, pub readonly handle: io.Folder }
 
 pub fn Folder.open(path: Path, access: Access) -> Folder {
-  handle = if access is :read { io.Folder.open_to_read(path) } else { io.Folder.open_to_edit(path) }
-  var folder = Folder { path, handle }
-  folder.journal = folder.find_journal(access)
-  folder
-}
+  handle = {
+    if access is :read { io.Folder.open_to_read(path) } else { io.Folder.open_to_edit(path) }
+  } catch io.Error { reason: :missing, .. } {
+    fail Error.no_mine
+  }
 
-fn Folder.find_journal(self, access: Access = :read) -> io.File? {
-  // In this order, it's found even if it's renamed meanwhile.
-  reserved = some(@handle.open(reserved_journal)) catch io.Error { reason: :missing, .. } { none }
-  @open_if_present(:journal, access) else reserved
-}
-
-pub fn Folder.reserve_journal(edit self) {
-  claim never uses files except [files.read, io.Folder.open_to_write]
-  claim before io.Folder.open_to_write(_, name, create) { not create or name == reserved_journal }
-
-  _ = @handle.open_to_write(reserved_journal, durable: false)
-  @journal = @find_journal(:write)
+  Folder { path, handle }
 }
 
 pub fn Folder.has_mine_files(self) -> Bool { MineFile.all.any(file => @handle.exists(file.name)) }
@@ -67,12 +48,8 @@ pub fn Folder.open_if_present(self, file: MineFile, access: Access = :read) -> i
   @open_file(file, access) catch io.Error { reason: :missing, .. } { none }
 }
 
-// Whether the path still leads to this folder, and that still has its journal.
-pub fn Folder.is_in_place(self) -> Bool {
-  is_same_file(io.stat(@path), @handle.stat())
-    and (@journal is none or is_same_file(@find_journal()?.stat(), @journal?.stat()))
-}
+pub fn Folder.is_at_its_path(self) -> Bool { is_same_file(io.stat(@path), @handle.stat()) }
 
-fn is_same_file(first: io.Stat?, second: io.Stat?) -> Bool {
+pub fn is_same_file(first: io.Stat?, second: io.Stat?) -> Bool {
   first is some(one) and second is some(other) and one.is_same_file(other)
 }

@@ -11,6 +11,7 @@ import ./journal
 import ./matching
 import ./mine
 import ./pager
+import ./queue
 import ./replacement
 import ./requests { BadLine, Reply, run_one }
 import ./store
@@ -27,11 +28,11 @@ claim before commit.install(place, _, changes) {
 }
 
 // Whoever saves or installs a commit has taken the lock that keeps everyone else out.
-claim before commit.save(_, _) { store.is_alone() }
-claim before commit.install(_, _, _) { store.is_alone() }
+claim before commit.save(_, _) { queue.is_alone() }
+claim before commit.install(_, _, _) { queue.is_alone() }
 
 // A commit is only saved once the mine has been found to be the one that was opened.
-claim before commit.save(_, _) { last folders.Folder.is_in_place returned true }
+claim before commit.save(_, _) { last queue.Turn.is_in_place returned true }
 
 // There's no other way to change a file.
 claim never uses files except [
@@ -42,7 +43,7 @@ claim never uses files except [
   io.Folder.sync,
   system.Disk.lock,
   folders.Folder.open_file,
-  folders.Folder.reserve_journal,
+  queue.make_queue_file,
   commit.save,
   commit.install,
 ]
@@ -143,12 +144,11 @@ fn run(folder: Path, command: Command) {
   })
 }
 
-fn store_failure(error: store.Error) -> u8 {
-  match error {
-    :no_mine => stop(:refused, "there's no mine in that folder; `init` makes one")
-    :already_exists => stop(:refused, "that folder already has a mine's files")
-    :index_missing => stop(:storage_failed, "the index is missing; `rebuild` makes a new one")
-  }
+fn folder_failure(error: folders.Error) -> u8 {
+  stop(:refused, match error {
+    :no_mine => "there's no mine in that folder; `init` makes one"
+    :already_exists => "that folder already has a mine's files"
+  })
 }
 
 fn header_failure(error: header.Error) -> u8 {
@@ -189,7 +189,9 @@ fn main() -> u8 {
       Refusal(reason) => stop(:refused, wording.refusal(reason))
       BadLine(line) => stop(:refused, "line {line.number}: {line.message}; nothing was recorded")
       ScriptUnreadable(script) => stop(:bad_usage, "{script.cause}")
-      store.Error(error) => store_failure(error)
+      folders.Error(error) => folder_failure(error)
+      store.IndexMissing(_) =>
+        stop(:storage_failed, "the index is missing; `rebuild` makes a new one")
       replacement.Replaced(_) => stop(
         :storage_failed,
         "the mine was moved or replaced during this edit; nothing was recorded",

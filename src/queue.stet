@@ -1,11 +1,93 @@
-// The commands that are waiting for a mine's lock, which keeps no order of its own.
+// Waiting for a mine. Its lock keeps no order of its own, so commands first wait in a queue.
 //
-// A place in the queue is a lock on one byte of a file, far past its end. So nothing is written,
-// and a command that's killed gives up its place.
+// A place in the queue is a lock on one byte of the queue's file, far past its end. So nothing is
+// written, and a command that's killed gives up its place.
+//
+// The queue's file is the journal, since no command ever puts another file in its place. A new mine
+// has no journal until its first commit is installed. If a writer has to wait before then, it makes
+// the empty file `journal.new` to queue on. That very file is later renamed to be the journal, so
+// those who came before the rename and after it are in one queue.
 import io
 import system { Disk }
 import tasks
-import ./folders { Access }
+import ./folders { Access, Folder, MineFile, is_same_file }
+
+const future_journal = "journal.new"
+
+// A command's hold on a mine, which lasts until this is dropped.
+pub type Turn { pub readonly folder: Folder, queue_file: io.File?, lock: io.Lock }
+
+// This command has taken the lock that keeps all others out.
+pub spec fn is_alone() -> Bool { io.Folder.lock(shared: false) returned _ }
+
+pub fn wait_for_turn(path: Path, access: Access) -> Turn {
+  claim if succeeds and access is :write { is_alone() }
+
+  loop {
+    turn = lock_in_order(Folder.open(path, access), access)
+
+    // If the mine was replaced while a reader waited, it asks the new one.
+    if access is :write or turn.is_in_place() { return turn }
+  }
+}
+
+// Whether the path still leads to this folder, and that still has the file that was queued on.
+pub fn Turn.is_in_place(self) -> Bool {
+  if not @folder.is_at_its_path() { return false }
+  some(file) = @queue_file else return true
+  is_same_file(find_queue_file(@folder, :read)?.stat(), file.stat())
+}
+
+// Gives a new mine its journal, without disturbing any commands that are waiting.
+pub fn create_journal(folder: Folder) -> io.File {
+  file = folder.handle.open_to_write(future_journal, durable: false)
+  folder.handle.rename_new(future_journal, MineFile.journal.name, durable: false)
+  file
+}
+
+fn find_queue_file(folder: Folder, access: Access) -> io.File? {
+  // In this order, it's found even if it's renamed meanwhile.
+  future = some(folder.handle.open(future_journal)) catch io.Error { reason: :missing, .. } { none }
+  folder.open_if_present(:journal, access) else future
+}
+
+// This is only public so that main's claim about files can name it.
+pub fn make_queue_file(folder: Folder) -> io.File? {
+  claim never uses files except [files.read, io.Folder.open_to_write]
+  claim before io.Folder.open_to_write(_, name, create) { not create or name == future_journal }
+
+  _ = folder.handle.open_to_write(future_journal, durable: false)
+  find_queue_file(folder, :write)  // The mine may have got its journal meanwhile.
+}
+
+fn lock_in_order(take folder: Folder, access: Access) -> Turn {
+  claim if succeeds and access is :write { is_alone() }
+
+  // A writer only makes a file to queue on if it has to wait, so as not to leave one in a folder
+  // that isn't a mine. A reader never makes a file.
+  var queue_file = find_queue_file(folder, access)
+  if queue_file is none and access is :write {
+    free = some(folder.handle.lock(wait: 0s)) catch io.Error { reason: :busy, .. } { none }
+    if take free is some(lock) { return Turn { folder, queue_file, lock } }
+    queue_file = make_queue_file(folder)
+  }
+
+  lock = queue_for_lock(folder, queue_file, access)
+  Turn { folder, queue_file, lock }
+}
+
+// A command keeps its place in the queue until it has the lock, so no later one can overtake it.
+fn queue_for_lock(folder: Folder, queue_file: io.File?, access: Access) -> io.Lock {
+  claim if succeeds and access is :write { is_alone() }
+
+  some(file) = queue_file else return folder.handle.lock(shared: access is :read)
+  place = back_of_queue(file)
+  set_lock(file, place, access, :shared)
+  wait_for_those_ahead(file, place, access)
+  lock = folder.handle.lock(shared: access is :read)
+  set_lock(file, place, access, :unlock)
+  lock
+}
 
 // Places start from 0 again whenever the queue is empty.
 const places = 1 << 48
@@ -51,11 +133,8 @@ fn back_of_queue(file: io.File) -> Int {
   free
 }
 
-// Joins the queue, and waits until no writer is ahead, or for a writer, nobody. Returns its place.
-pub fn wait_for_turn(file: io.File, access: Access) -> Int {
-  place = back_of_queue(file)
-  set_lock(file, place, access, :shared)
-
+// Waits until no writer is ahead, or for a writer, nobody.
+fn wait_for_those_ahead(file: io.File, place: Int, access: Access) {
   var explain_at = Clock.monotonic() + 10s
   while is_taken(file, if access is :read { :writers } else { :everyone }, 0, place) {
     is_far_back = is_taken(file, :everyone, 0, place - front_places)
@@ -65,8 +144,4 @@ pub fn wait_for_turn(file: io.File, access: Access) -> Int {
       explain_at = MonotonicTime.distant_future()
     }
   }
-
-  place
 }
-
-pub fn leave(file: io.File, place: Int, access: Access) { set_lock(file, place, access, :unlock) }

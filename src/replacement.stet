@@ -4,6 +4,7 @@ import io
 import ./folders { Folder }
 import ./journal { checksum_bytes }
 import ./pager { page_bytes }
+import ./queue { Turn }
 
 // The mine isn't the one that this command opened.
 pub data Replaced {}
@@ -43,27 +44,27 @@ fn open_targets(folder: Folder) -> Targets {
 }
 
 // Fails unless the mine is still in place once its files have been read.
-fn read_version(folder: Folder, targets: Targets) -> Version {
-  claim if succeeds { last Folder.is_in_place returned true }
+fn read_version(turn: Turn, targets: Targets) -> Version {
+  claim if succeeds { last Turn.is_in_place returned true }
 
   version = Version {
-    commit: version_of(folder.open_if_present(:commit)),
+    commit: version_of(turn.folder.open_if_present(:commit)),
     journal: version_of(targets.journal),
     index: version_of(targets.index),
   }
 
-  if not folder.is_in_place() { fail Replaced {} }
+  if not turn.is_in_place() { fail Replaced {} }
   version
 }
 
 // This opens the files to write too, since on an overlay that can change their identity.
-pub fn Version.of(folder: Folder) -> Version { read_version(folder, open_targets(folder)) }
+pub fn Version.of(turn: Turn) -> Version { read_version(turn, open_targets(turn.folder)) }
 
 // Fails unless the mine is just as the writer found it.
-pub fn open_unchanged(folder: Folder, found: Version) -> Targets {
-  claim if succeeds { last Folder.is_in_place returned true }
+pub fn open_unchanged(turn: Turn, found: Version) -> Targets {
+  claim if succeeds { last Turn.is_in_place returned true }
 
-  targets = open_targets(folder)
-  if read_version(folder, targets) != found { fail Replaced {} }
+  targets = open_targets(turn.folder)
+  if read_version(turn, targets) != found { fail Replaced {} }
   targets
 }

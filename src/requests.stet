@@ -5,6 +5,7 @@ import ./audit
 import ./commit
 import ./edits { Refusal }
 import ./mine
+import ./queue
 import ./safety
 import ./script { Step }
 import ./store { InDoubt, Session }
@@ -85,7 +86,7 @@ pub fn run_one(folder: Path, step: Step) -> Reply {
 
   // Once a save has been tried, the only failure is one that says it may have counted.
   claim fails InDoubt or commit.save never called or (succeeds and commit.save never failed)
-  claim before commit.save(_, _) { store.is_alone() }
+  claim before commit.save(_, _) { queue.is_alone() }
 
   // The reply has a warning exactly if the commit couldn't be installed.
   claim if succeeds {
@@ -112,7 +113,7 @@ pub fn apply(folder: Path, lines: [u8]) -> Reply {
 
   // Once a save has been tried, the only failure is one that says it may have counted.
   claim fails InDoubt or commit.save never called or (succeeds and commit.save never failed)
-  claim before commit.save(_, _) { store.is_alone() }
+  claim before commit.save(_, _) { queue.is_alone() }
 
   // The reply has a warning exactly if the commit couldn't be installed.
   claim if succeeds {

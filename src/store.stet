@@ -2,17 +2,17 @@
 import io
 import ./commit { Commit }
 import ./edits { Edit, Refusal, Report }
-import ./folders { Access, Folder }
+import ./folders { Access }
 import ./header
 import ./index { Index }
 import ./journal { Entry, Position }
 import ./matching { Checkpoints }
 import ./mine
 import ./pager { HeaderField, Pager, page_bytes }
-import ./queue
+import ./queue { Turn, is_alone }
 import ./replacement { Version }
 
-pub type Error = no_mine | already_exists | index_missing
+pub data IndexMissing {}
 
 // Saving failed, but perhaps only after the commit had taken effect.
 pub data InDoubt { cause: io.Error }
@@ -20,9 +20,8 @@ pub data InDoubt { cause: io.Error }
 // An open mine. Its edits are only in memory until they're committed.
 pub type Session {
   pub index: Index,
-  folder: Folder,
-  found: Version?,  // Only a writer has this.
-  lock: io.Lock,
+  turn: Turn,
+  found: Version?,   // Only a writer has this.
   index_size: Size,  // on disk
   start: Position,   // where the journal ends on disk
   end: Position,     // where it ends with `entries`
@@ -33,56 +32,22 @@ pub type Session {
 // The committed entries of a journal. These never change, so reading them needs no lock.
 pub type History { file: io.File?, in_file: Size, uninstalled: List<u8>, end: Position }
 
-// This command has taken the lock that keeps all others out.
-pub spec fn is_alone() -> Bool { io.Folder.lock(shared: false) returned _ }
-
-// A command keeps its place in the queue until it has the lock, so no later one can overtake it.
-fn lock_in_turn(edit folder: Folder, access: Access) -> io.Lock {
-  claim if succeeds and access is :write { is_alone() }
-
-  if access is :write and folder.journal is none {
-    free = some(folder.handle.lock(wait: 0s)) catch io.Error { reason: :busy, .. } { none }
-    if take free is some(lock) { return lock }
-    folder.reserve_journal()
-  }
-
-  some(file) = folder.journal else return folder.handle.lock(shared: access is :read)
-  place = queue.wait_for_turn(file, access)
-  lock = folder.handle.lock(shared: access is :read)
-  queue.leave(file, place, access)
-  lock
-}
-
-fn lock_folder(path: Path, access: Access) -> (Folder, io.Lock) {
-  claim if succeeds and access is :write { is_alone() }
-
-  loop {
-    var folder = Folder.open(path, access) catch io.Error { reason: :missing, .. } {
-      fail Error.no_mine
-    }
-
-    lock = lock_in_turn(edit folder, access)
-
-    // If the mine was replaced while a reader waited, it asks the new one.
-    if access is :write or folder.is_in_place() { return (folder, lock) }
-  }
-}
-
 // Waits for the lock. Opening to read changes no file, even after a crash.
 pub fn open(path: Path, access: Access) -> Session {
   claim if succeeds and access is :write { is_alone() }
   claim before commit.install(_, _, _) { is_alone() }
 
-  (folder, lock) = lock_folder(path, access)
-  var found = if access is :write { some(Version.of(folder)) } else { none }
-  if not folder.has_mine_files() { fail Error.no_mine }
+  turn = queue.wait_for_turn(path, access)
+  folder = turn.folder
+  var found = if access is :write { some(Version.of(turn)) } else { none }
+  if not folder.has_mine_files() { fail folders.Error.no_mine }
 
   var pending = matching.commit_for_both_files(folder)
   if pending is some(saved) {
     match found {
       some(version) => {
-        commit.recover(folder, version, saved)
-        found = Version.of(folder)
+        commit.recover(turn, version, saved)
+        found = Version.of(turn)
         pending = none
       }
       // Its writer may have stopped before the commit's name was durable, and a power cut mustn't
@@ -92,7 +57,7 @@ pub fn open(path: Path, access: Access) -> Session {
   }
 
   file = folder.open_if_present(:index)
-  if file is none and pending is none { fail Error.index_missing }
+  if file is none and pending is none { fail IndexMissing {} }
 
   var pager = Pager.open(file, if pending is some(saved) { saved.pages[..] } else { [] })
   position = header.journal_end(edit pager)
@@ -101,7 +66,7 @@ pub fn open(path: Path, access: Access) -> Session {
   index_size = pager.file_pages() * page_bytes
   uninstalled: List<u8> = if pending is some(saved) { saved.entries } else { [] }
   index = Index.open(pager)
-  Session { index, folder, found, lock, index_size, start: position, end: position, uninstalled }
+  Session { index, turn, found, index_size, start: position, end: position, uninstalled }
 }
 
 // Returns the edit's report, or none if it changed nothing. Only a change is journaled.
@@ -133,7 +98,7 @@ pub fn Session.has_edits(self) -> Bool { not @entries.is_empty() }
 
 pub fn Session.history(self) -> History {
   in_file = @start.offset - @uninstalled.size
-  file = @folder.open_if_present(:journal)
+  file = @turn.folder.open_if_present(:journal)
   History { file, in_file, uninstalled: @uninstalled, end: @start }
 }
 
@@ -167,12 +132,12 @@ pub fn History.each_entry<E>(self, visit: fn(Int, Entry) fails E) {
 
 // Saves and installs a commit. Once it's saved it counts, so a failure to install it is only
 // returned, and the next writer will try again.
-fn publish(folder: Folder, found: Version, changes: Commit) -> io.Error? {
+fn publish(turn: Turn, found: Version, changes: Commit) -> io.Error? {
   claim if succeeds { commit.save returned _ }
 
-  targets = replacement.open_unchanged(folder, found)
-  commit.save(folder, changes) catch cause { fail InDoubt { cause } }
-  commit.install(folder, targets, changes) catch cause { return cause }
+  targets = replacement.open_unchanged(turn, found)
+  commit.save(turn.folder, changes) catch cause { fail InDoubt { cause } }
+  commit.install(turn.folder, targets, changes) catch cause { return cause }
   none
 }
 
@@ -181,11 +146,11 @@ pub fn Session.commit(take self) -> io.Error? {
   found = @found else panic("only a writer commits")
   if not @has_edits() { return none }
 
-  Session { index, folder, lock: _lock, index_size, start, end, entries, .. } = take self
+  Session { index, turn, index_size, start, end, entries, .. } = take self
   var pager = index.into_pager()
   header.stamp(edit pager, end)
   pages = pager.into_changes()
-  publish(folder, found, Commit { journal_size: start.offset, entries, index_size, pages })
+  publish(turn, found, Commit { journal_size: start.offset, entries, index_size, pages })
 }
 
 // Makes an empty mine, and its folder if that's missing. Returns what `Session.commit` does.
@@ -194,13 +159,14 @@ pub fn create(path: Path) -> io.Error? {
   claim fails InDoubt or commit.save never called or (succeeds and commit.save never failed)
 
   io.make_folders(path)
-  (folder, _lock) = lock_folder(path, :write)
-  found = Version.of(folder)
-  if folder.has_mine_files() { fail Error.already_exists }
+  turn = queue.wait_for_turn(path, :write)
+  folder = turn.folder
+  found = Version.of(turn)
+  if folder.has_mine_files() { fail folders.Error.already_exists }
 
   var pager = Index.new().into_pager()
   header.stamp(edit pager, Position {})
-  publish(folder, found, Commit {
+  publish(turn, found, Commit {
     journal_size: 0,
     entries: [],
     index_size: 0,
@@ -213,9 +179,10 @@ pub fn rebuild(path: Path) -> (Int, io.Error?) {
   claim before publish(_, _, _) { is_alone() }
   claim fails InDoubt or commit.save never called or (succeeds and commit.save never failed)
 
-  (folder, _lock) = lock_folder(path, :write)
-  found = Version.of(folder)
-  if not folder.has_mine_files() { fail Error.no_mine }
+  turn = queue.wait_for_turn(path, :write)
+  folder = turn.folder
+  found = Version.of(turn)
+  if not folder.has_mine_files() { fail folders.Error.no_mine }
 
   // The old index may be in no state to install a commit in, so the new commit takes over its
   // entries.
@@ -237,7 +204,7 @@ pub fn rebuild(path: Path) -> (Int, io.Error?) {
   header.stamp(edit pager, end)
   (
     end.entries,
-    publish(folder, found, Commit {
+    publish(turn, found, Commit {
       journal_size,
       entries,
       index_size: 0,

@@ -101,7 +101,7 @@ test "a writer only waits for the questions that came before it" (
       match writer {
         "edit" => expect record("mine", [:close("t")]) is none
         "rebuild" => expect rebuild("mine") is (3, none)
-        else => expect create("mine") fails Error.already_exists
+        else => expect create("mine") fails folders.Error.already_exists
       }
 
       Clock.monotonic() - start
@@ -192,15 +192,15 @@ test "a history ends where it did when the mine was opened, whatever is added or
 }
 
 test "a mine has to be created, and only once" {
-  expect cut_off("mine") fails Error.no_mine
+  expect cut_off("mine") fails folders.Error.no_mine
   io.make_folders("mine")
-  expect record("mine", []) fails Error.no_mine
+  expect record("mine", []) fails folders.Error.no_mine
   small_mine("mine", "stope")
-  expect create("mine") fails Error.already_exists
+  expect create("mine") fails folders.Error.already_exists
 
   io.remove("mine/index")
-  expect create("mine") fails Error.already_exists
-  expect cut_off("mine") fails Error.index_missing
+  expect create("mine") fails folders.Error.already_exists
+  expect cut_off("mine") fails IndexMissing {}
 }
 
 // README.md sends the user to `journal` after a save that failed, so what it shows has to last.
