@@ -1,11 +1,11 @@
 // Compares the index with what the journal says, without relying on the tours' own algorithms.
 import ./edits { Edit, Kind }
 import ./forest
+import ./history { History }
 import ./index { Index }
 import ./mine
 import ./records { Place }
 import ./regions { Link }
-import ./store { History }
 import ./tours { Tally, Tour }
 
 // What the index and the journal disagree about.

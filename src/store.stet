@@ -4,6 +4,7 @@ import ./commit { Commit }
 import ./edits { Edit, Refusal, Report }
 import ./folders { Access }
 import ./header
+import ./history { History, read_journal }
 import ./index { Index }
 import ./journal { Entry, Position }
 import ./matching { Checkpoints }
@@ -28,9 +29,6 @@ pub type Session {
   entries: List<u8> = [],
   uninstalled: List<u8>,  // the entries before `start` that are only in the commit file
 }
-
-// The committed entries of a journal. These never change, so reading them needs no lock.
-pub type History { file: io.File?, in_file: Size, uninstalled: List<u8>, end: Position }
 
 // Waits for the lock. Opening to read changes no file, even after a crash.
 pub fn open(path: Path, access: Access) -> Session {
@@ -96,39 +94,7 @@ pub fn Session.edit_count(self) -> Int { @end.entries }
 
 pub fn Session.has_edits(self) -> Bool { not @entries.is_empty() }
 
-pub fn Session.history(self) -> History {
-  in_file = @start.offset - @uninstalled.size
-  file = @turn.folder.open_if_present(:journal)
-  History { file, in_file, uninstalled: @uninstalled, end: @start }
-}
-
-// Reads the start of the journal's file and then the rest of its entries, and returns their end.
-fn read_journal<E>(
-  file: io.File?,
-  in_file: Size,
-  rest: [u8],
-  visit: fn(Position, Entry) fails E,
-) -> Position {
-  var reader = journal.Reader.new()
-  if file is some(start) {
-    start.read_with(max_bytes: in_file, piece => reader.add(piece, visit))
-  }
-
-  reader.add(rest, visit)
-  reader.finish()
-}
-
-// Calls `visit` with each entry's number and the entry, oldest first.
-pub fn History.each_entry<E>(self, visit: fn(Int, Entry) fails E) {
-  // It only succeeds if the entries ended just where the index says that they do.
-  claim if succeeds {
-    any read_journal(_, _, _, _) returned end { end == @end }
-  }
-
-  reached =
-    read_journal(@file, @in_file, @uninstalled, (position, entry) => visit(position.entries, entry))
-  if reached != @end { fail matching.Error.journal_differs }
-}
+pub fn Session.history(self) -> History { History.open(@turn.folder, @start, @uninstalled) }
 
 // Saves and installs a commit. Once it's saved it counts, so a failure to install it is only
 // returned, and the next writer will try again.
