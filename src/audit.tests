@@ -2,21 +2,21 @@ import io
 import system { FakeDisk }
 import ./model { Model, random_edits }
 import ./pager { Pager }
-import ./store { Session }
+import ./store { Reader }
 
 with Fs, Disk, FileInfo, FileControl = FakeDisk.new()
 
-fn mine_with(changes: [Edit]) -> Session {
+fn mine_with(changes: [Edit]) -> Reader {
   expect store.create("mine") is none
-  var session = store.open("mine", :write)
-  for change in changes { _ = session.apply(change) }
-  expect session.commit() is none
-  store.open("mine", :read)
+  var writer = store.open_to_edit("mine")
+  for change in changes { _ = writer.session.apply(change) }
+  expect writer.commit() is none
+  store.open_to_read("mine")
 }
 
 // Lets the index drift from the journal, as a bug would, and then audits it.
 fn audit_after<E>(corrupt: fn(edit Index) fails E) -> Summary {
-  var session = mine_with([
+  var reader = mine_with([
     Edit.place(:exit, "portal"),
     Edit.place(:area, "stope"),
     Edit.place(:area, "sump"),
@@ -25,10 +25,10 @@ fn audit_after<E>(corrupt: fn(edit Index) fails E) -> Summary {
     Edit.close("winze"),
   ])
 
-  corrupt(edit session.index)
-  changes = replace(edit session.index, Index.new()).into_pager().into_changes()
+  corrupt(edit reader.session.index)
+  changes = replace(edit reader.session.index, Index.new()).into_pager().into_changes()
   var index = Index.open(Pager.open(io.open("mine/index"), changes))
-  audit(edit index, session.history())
+  audit(edit index, reader.history())
 }
 
 fn tunnel(edit index: Index, name: Str) -> records.Tunnel {
@@ -37,8 +37,8 @@ fn tunnel(edit index: Index, name: Str) -> records.Tunnel {
 
 test "every mine that edits can make passes" (seed: u64) {
   var model = Model {}
-  var session = mine_with(random_edits(seed, 20, 150).filter(change => model.apply(change)))
-  summary = audit(edit session.index, session.history())
+  var reader = mine_with(random_edits(seed, 20, 150).filter(change => model.apply(change)))
+  summary = audit(edit reader.session.index, reader.history())
   expect (summary.places, summary.tunnels) == (model.kinds.size, model.tunnels.size)
 }
 
@@ -61,14 +61,14 @@ test "an edit that wasn't journaled is found" {
 }
 
 test "a tunnel that goes somewhere else is found" {
-  var session = mine_with([:place(:exit, "a"), :place(:area, "b"), :tunnel("t", "a", "b")])
+  var reader = mine_with([:place(:exit, "a"), :place(:area, "b"), :tunnel("t", "a", "b")])
   var index = Index.new()
   for change in [Edit.place(:exit, "a"), Edit.place(:area, "b"), Edit.tunnel("t", "b", "a")] {
     _ = mine.apply(edit index, change)
   }
 
   var saved = Index.open(Pager.open(none, index.into_pager().into_changes()))
-  expect audit(edit saved, session.history()) fails Mismatch.tunnel("t")
+  expect audit(edit saved, reader.history()) fails Mismatch.tunnel("t")
 }
 
 test "tours that are apart though a tunnel is open are found" {

@@ -20,6 +20,9 @@ claim every commit: Commit { bytes.try_decode<Commit>(bytes.encode(commit)) == c
 
 pub data Damaged {}
 
+// Saving failed, but perhaps only after the commit had taken effect.
+pub data InDoubt { cause: io.Error }
+
 // Careful: if this fails, the commit may have been saved all the same.
 pub fn save(folder: Folder, commit: Commit) {
   claim if succeeds { io.Folder.save(durable: true) returned _ }
@@ -73,6 +76,17 @@ pub fn install(folder: Folder, take targets: Targets, commit: Commit) {
 
   // If a power cut brings it back, it's just installed again. The next save makes this durable.
   folder.handle.remove(MineFile.commit.name, durable: false)
+}
+
+// Saves and installs a commit. Once it's saved it counts, so a failure to install it is only
+// returned, and the next writer will try again.
+pub fn publish(turn: Turn, found: Version, commit: Commit) -> io.Error? {
+  claim if succeeds { save returned _ }
+
+  targets = replacement.open_unchanged(turn, found)
+  save(turn.folder, commit) catch cause { fail InDoubt { cause } }
+  install(turn.folder, targets, commit) catch cause { return cause }
+  none
 }
 
 // Finishes the work of a command that was interrupted.

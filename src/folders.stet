@@ -25,6 +25,10 @@ pub fn Folder.open(path: Path, access: Access) -> Folder {
 
 pub fn Folder.has_mine_files(self) -> Bool { MineFile.all.any(file => @handle.exists(file.name)) }
 
+pub fn Folder.verify_has_mine(self) {
+  if not @has_mine_files() { fail Error.no_mine }
+}
+
 // The handle follows no links, but a mine's file may be a link to another in its folder.
 pub fn Folder.real_name(self, file: MineFile) -> Text {
   if @handle.stat(file.name)?.kind != :link { return file.name }

@@ -112,7 +112,7 @@ fn read_script(file: cli.File?) -> List<u8> {
 }
 
 fn print_journal(folder: Path) {
-  history = store.open(folder, :read).history()
+  history = store.open_to_read(folder).history()
   var text = ""
   history.each_entry((number, entry) => {
     text.add(wording.journaled(number, entry.change, entry.report))
@@ -204,7 +204,7 @@ fn main() -> u8 {
         stop(:storage_failed, "the journal is damaged at edit #{at.entry}, byte {at.offset}")
       audit.Mismatch(found) => stop(:storage_failed, wording.mismatch(found))
       io.Error(error) => stop(:storage_failed, "{error}")
-      store.InDoubt(doubt) =>
+      commit.InDoubt(doubt) =>
         stop(:unconfirmed, "this may or may not have been recorded: {doubt.cause}")
       OutputLost(lost) => stop(:unconfirmed, "done, but the output was lost: {lost.cause}")
     }

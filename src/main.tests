@@ -1129,9 +1129,14 @@ test "a path that ends in /. names the same mine" with scenarios {
   })
 }
 
+type Hold = reader(store.Reader) | writer(store.Writer)
+
 // Keeps `pit` open until the result is dropped, as a slow script does.
-fn hold_mine(access: folders.Access) -> store.Session {
-  scenarios.main_host().run_function(() => store.open("pit", access))
+fn hold_mine(access: folders.Access) -> Hold {
+  scenarios.main_host().run_function(() => match access {
+    :read => Hold.reader(store.open_to_read("pit"))
+    :write => Hold.writer(store.open_to_edit("pit"))
+  })
 }
 
 fn arrive(command: Str) -> scenarios.HostProcess {

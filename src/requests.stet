@@ -2,13 +2,14 @@
 // mine by then, so that a slow reader of that text holds nobody up.
 import io
 import ./audit
-import ./commit
+import ./commit { InDoubt }
 import ./edits { Refusal }
 import ./mine
 import ./queue
 import ./safety
 import ./script { Step }
-import ./store { InDoubt, Session }
+import ./sessions { Session }
+import ./store
 import ./wording
 
 pub data BadLine { number: Int, message: Text }
@@ -96,10 +97,14 @@ pub fn run_one(folder: Path, step: Step) -> Reply {
   // A question changes no file.
   claim if step is not :change(_) { commit.save never called and commit.install never called }
 
-  is_edit = step is :change(_)
-  var session = store.open(folder, if is_edit { :write } else { :read })
-  text = perform(edit session, step, is_drill: false)
-  Reply { text, not_installed: if is_edit { session.commit() } else { none } }
+  if step is :change(_) {
+    var writer = store.open_to_edit(folder)
+    text = perform(edit writer.session, step, is_drill: false)
+    Reply { text, not_installed: writer.commit() }
+  } else {
+    var reader = store.open_to_read(folder)
+    Reply { text: perform(edit reader.session, step, is_drill: false) }
+  }
 }
 
 // Records all of a script's edits, or none of them.
@@ -120,23 +125,23 @@ pub fn apply(folder: Path, lines: [u8]) -> Reply {
     (result.not_installed is none) == not commit.install failed _
   }
 
-  var session = store.open(folder, :write)
-  text = perform_all(edit session, lines, is_drill: false)
-  Reply { text, not_installed: session.commit() }
+  var writer = store.open_to_edit(folder)
+  text = perform_all(edit writer.session, lines, is_drill: false)
+  Reply { text, not_installed: writer.commit() }
 }
 
 // Says what a script would do.
 pub fn drill(folder: Path, lines: [u8]) -> Reply {
   claim commit.save never called and commit.install never called
 
-  var session = store.open(folder, :read)
-  text = perform_all(edit session, lines, is_drill: true)
+  var reader = store.open_to_read(folder)
+  text = perform_all(edit reader.session, lines, is_drill: true)
   Reply { text: text + "This was a drill, and nothing was recorded.\n" }
 }
 
 pub fn check_index(folder: Path) -> Reply {
-  var session = store.open(folder, :read)
-  Reply { text: wording.summary(audit.audit(edit session.index, session.history())) }
+  var reader = store.open_to_read(folder)
+  Reply { text: wording.summary(audit.audit(edit reader.session.index, reader.history())) }
 }
 
 pub fn rebuild(folder: Path) -> Reply {

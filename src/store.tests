@@ -1,23 +1,24 @@
 import file_details
 import system { FakeDisk }
 import tasks
+import ./edits { Edit, Name }
 import ./model { Model, random_edits }
 import ./replacement { Replaced }
 
 with Fs, Disk, FileInfo, FileControl = FakeDisk.new()
 
 fn record(folder: Path, changes: [Edit]) -> io.Error? {
-  var session = open(folder, :write)
-  for change in changes { _ = session.apply(change) }
-  session.commit()
+  var writer = open_to_edit(folder)
+  for change in changes { _ = writer.session.apply(change) }
+  writer.commit()
 }
 
 fn cut_off(folder: Path) -> List<Text> {
-  var session = open(folder, :read)
-  mine.status(edit session.index).cut_off
+  var reader = open_to_read(folder)
+  mine.status(edit reader.session.index).cut_off
 }
 
-fn small_mine(folder: Path, area: edits.Name) {
+fn small_mine(folder: Path, area: Name) {
   expect create(folder) is none
   changes = [Edit.place(:exit, "portal"), Edit.place(:area, area), Edit.tunnel("t", "portal", area)]
   expect record(folder, changes) is none
@@ -36,16 +37,16 @@ test "an index with several ledgers keeps all its pages from one edit to the nex
   small_mine("mine", "stope")
   expect record("mine", List.filled_by(300, i => Edit.place(:area, "heading-{i}"))) is none
   expect record("mine", [:close("t")]) is none and cut_off("mine").size == 301
-  var session = open("mine", :read)
-  session.index.verify_pages()
+  var reader = open_to_read("mine")
+  reader.session.index.verify_pages()
 }
 
 test "a session that isn't committed changes nothing" {
   small_mine("mine", "stope")
-  var session = open("mine", :write)
-  expect session.apply(:close("t")) is not none and session.edit_count() == 4
-  _ = take session
-  expect cut_off("mine").is_empty() and open("mine", :read).edit_count() == 3
+  var writer = open_to_edit("mine")
+  expect writer.session.apply(:close("t")) is not none and writer.session.edit_count() == 4
+  _ = take writer
+  expect cut_off("mine").is_empty() and open_to_read("mine").session.edit_count() == 3
 }
 
 test "edits that change nothing write nothing" {
@@ -57,7 +58,7 @@ test "edits that change nothing write nothing" {
 
 test "readers share a mine, and keep a writer out" {
   small_mine("mine", "stope")
-  _reader = open("mine", :read)
+  _reader = open_to_read("mine")
   expect cut_off("mine").is_empty()
   expect io.lock("mine/", wait: 1s) fails io.Error { reason: :busy, .. }
 }
@@ -65,9 +66,9 @@ test "readers share a mine, and keep a writer out" {
 // Keeps the mine open to read for a while, as a long question does, and returns what it saw.
 fn ask(after: Duration, lasting: Duration) -> List<Text> {
   _ = tasks.sleep(after)
-  var session = open("mine", :read)
+  var reader = open_to_read("mine")
   _ = tasks.sleep(lasting)
-  mine.status(edit session.index).cut_off
+  mine.status(edit reader.session.index).cut_off
 }
 
 test "a question that comes while an edit is waiting sees that edit" {
@@ -174,7 +175,7 @@ test "a history is refused if its journal has been overwritten since the mine wa
   _ = record("mine", [:close("t")])
   _ = record("other", [:close("t")])
 
-  history = open("mine", :read).history()
+  history = open_to_read("mine").history()
   expect history.each_entry((_, _) => {}) succeeds
   overwrite("mine/journal", each(older, io.read("other/journal"), []))
   expect history.each_entry((_, _) => {}) fails matching.Error.journal_differs
@@ -182,7 +183,7 @@ test "a history is refused if its journal has been overwritten since the mine wa
 
 test "a history ends where it did when the mine was opened, whatever is added or swapped in" {
   small_mine("mine", "stope")
-  history = open("mine", :read).history()
+  history = open_to_read("mine").history()
   _ = record("mine", [:close("t")])
   if each(false, true) { io.save("mine/journal", []) }
 
@@ -218,7 +219,7 @@ test "an edit in doubt that a reader has seen survives a power cut" {
 // Each letter of a history is an edit, and all edits take the same room in the journal.
 const histories: List<Text> = ["", "n", "s", "nn", "ns", "sn", "ss"]
 
-fn areas_of(history: Str) -> List<edits.Name> {
+fn areas_of(history: Str) -> List<Name> {
   List.filled_by(history.size, i => "{i}{Char(history[i])}")
 }
 
@@ -284,7 +285,7 @@ test "a commit is used with the files that it was made for, and with no others" 
 
         if is_accepted {
           expect io.read("mine/journal").starts_with(sources[2].1)
-          open("mine", :read).history().each_entry((_, _) => {})
+          open_to_read("mine").history().each_entry((_, _) => {})
         } else {
           expect sources.all(((name, bytes)) => io.read("mine/{name}") == bytes)
         }
@@ -340,8 +341,8 @@ test "an edit leaves alone the mine that has replaced its own" {
   replacement = files_in("backup")
   file_details.make_symlink("mine", "current")
 
-  var session = open("current", :write)
-  _ = session.apply(:place(:junction, "plat"))
+  var writer = open_to_edit("current")
+  _ = writer.session.apply(:place(:junction, "plat"))
   match each("folder", "link", "contents", "files") {
     "folder" => {
       io.rename("mine", "mine.old")
@@ -358,15 +359,15 @@ test "an edit leaves alone the mine that has replaced its own" {
     }
   }
 
-  expect session.commit() fails Replaced {}
+  expect writer.commit() fails Replaced {}
   expect files_in("current") == replacement
 }
 
 test "an edit notices a replacement whose files have the same sizes and times" {
   small_mine("mine", "stope-1")
   small_mine("other", "stope-2")
-  var session = open("mine", :write)
-  _ = session.apply(:close("t"))
+  var writer = open_to_edit("mine")
+  _ = writer.session.apply(:close("t"))
 
   name = each("journal", "index")
   before = io.open("mine/{name}").stat()
@@ -375,7 +376,7 @@ test "an edit notices a replacement whose files have the same sizes and times" {
   expect io.stat("mine/{name}") == before
 
   replacement = files_in("mine")
-  expect session.commit() fails Replaced {}
+  expect writer.commit() fails Replaced {}
   expect files_in("mine") == replacement
 }
 
@@ -388,7 +389,7 @@ test "if a mine is replaced while commands wait, an edit fails and a question as
 
   (_, answer, _) = tasks.all(
     () => {
-      _running = open("mine", :write)
+      _running = open_to_edit("mine")
       _ = tasks.sleep(3s)
       if swaps_folder {
         io.rename("mine", "mine.old")
