@@ -1,4 +1,4 @@
-// The command `tunnels`: its arguments, its messages and its exit codes.
+// The command `tunnels`: its arguments and its exit codes.
 import cli
 import io
 import system
@@ -13,7 +13,8 @@ import ./mine
 import ./pager
 import ./queue
 import ./replacement
-import ./requests { BadLine, Reply, run_one }
+import ./requests { Reply, run_one }
+import ./script { BadLine }
 import ./store
 import ./wording
 
@@ -99,10 +100,7 @@ fn print(text: Str) {
 }
 
 fn show(reply: Reply) {
-  if reply.not_installed is some(error) {
-    say("warning: recorded, but the next edit has to finish filing it: {error}")
-  }
-
+  if reply.not_installed is some(cause) { say(wording.not_installed(cause)) }
   print(reply.text)
 }
 
@@ -144,38 +142,6 @@ fn run(folder: Path, command: Command) {
   })
 }
 
-fn folder_failure(error: folders.Error) -> u8 {
-  stop(:refused, match error {
-    :no_mine => "there's no mine in that folder; `init` makes one"
-    :already_exists => "that folder already has a mine's files"
-  })
-}
-
-fn header_failure(error: header.Error) -> u8 {
-  stop(:storage_failed, match error {
-    :unknown_format => "the index has a format that this version doesn't know"
-    :earlier_format => "the index is from an earlier version; `rebuild` makes a new one"
-  })
-}
-
-fn pager_failure(error: pager.Error) -> u8 {
-  stop(:storage_failed, match error {
-    :damaged_page(number) => "page {number} of the index is damaged; `rebuild` makes a new index"
-    :stale_pages => "the index has pages from different versions; `rebuild` makes a new one"
-    :full => "the index has reached its largest size, 16 GB"
-  })
-}
-
-fn matching_failure(error: matching.Error) -> u8 {
-  stop(:storage_failed, match error {
-    :journal_differs => "the journal isn't the one that the index was made from"
-    :commit_does_not_follow_journal => "the commit file doesn't belong with this journal"
-    :indexed_edits_not_in_journal =>
-      "the journal doesn't match the edits that the index was made from; "
-        + "removing the index accepts this journal and may give up edits"
-  })
-}
-
 fn main() -> u8 {
   // After a refusal, a wrong command line or a storage failure, nothing was recorded.
   claim if 1 <= result <= 3 { commit.save never called }
@@ -187,26 +153,20 @@ fn main() -> u8 {
   run(options.mine.path(), options.command) catch failure {
     return match failure {
       Refusal(reason) => stop(:refused, wording.refusal(reason))
-      BadLine(line) => stop(:refused, "line {line.number}: {line.message}; nothing was recorded")
-      ScriptUnreadable(script) => stop(:bad_usage, "{script.cause}")
-      folders.Error(error) => folder_failure(error)
-      store.IndexMissing(_) =>
-        stop(:storage_failed, "the index is missing; `rebuild` makes a new one")
-      replacement.Replaced(_) => stop(
-        :storage_failed,
-        "the mine was moved or replaced during this edit; nothing was recorded",
-      )
-      header.Error(error) => header_failure(error)
-      pager.Error(error) => pager_failure(error)
-      matching.Error(error) => matching_failure(error)
-      commit.Damaged(_) => stop(:storage_failed, "the commit file is damaged")
-      journal.Damaged(at) =>
-        stop(:storage_failed, "the journal is damaged at edit #{at.entry}, byte {at.offset}")
+      BadLine(line) => stop(:refused, wording.bad_line(line))
+      folders.Error(error) => stop(:refused, wording.folder_error(error))
+      ScriptUnreadable(script) => stop(:bad_usage, wording.io_error(script.cause))
+      store.IndexMissing(_) => stop(:storage_failed, wording.index_missing)
+      header.Error(error) => stop(:storage_failed, wording.header_error(error))
+      pager.Error(error) => stop(:storage_failed, wording.pager_error(error))
+      journal.Damaged(at) => stop(:storage_failed, wording.journal_damaged(at))
+      commit.Damaged(_) => stop(:storage_failed, wording.commit_damaged)
+      matching.Error(error) => stop(:storage_failed, wording.matching_error(error))
+      replacement.Replaced(_) => stop(:storage_failed, wording.mine_replaced)
       audit.Mismatch(found) => stop(:storage_failed, wording.mismatch(found))
-      io.Error(error) => stop(:storage_failed, "{error}")
-      commit.InDoubt(doubt) =>
-        stop(:unconfirmed, "this may or may not have been recorded: {doubt.cause}")
-      OutputLost(lost) => stop(:unconfirmed, "done, but the output was lost: {lost.cause}")
+      io.Error(error) => stop(:storage_failed, wording.io_error(error))
+      commit.InDoubt(doubt) => stop(:unconfirmed, wording.in_doubt(doubt.cause))
+      OutputLost(lost) => stop(:unconfirmed, wording.output_lost(lost.cause))
     }
   }
 

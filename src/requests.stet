@@ -7,12 +7,10 @@ import ./edits { Refusal }
 import ./mine
 import ./queue
 import ./safety
-import ./script { Step }
+import ./script { BadLine, Step }
 import ./sessions { Session }
 import ./store
 import ./wording
-
-pub data BadLine { number: Int, message: Text }
 
 // `not_installed` is what kept edits that were recorded from reaching the index and the journal.
 pub data Reply { text: Text, not_installed: io.Error? = none }
@@ -69,10 +67,10 @@ fn perform_all(edit session: Session, lines: [u8], is_drill: Bool) -> Text {
     invariant session.has_edits() or not mine.apply returned some(_)
 
     number += 1
-    parsed = script.parse(line) catch problem { fail BadLine { number, message: problem.message } }
+    parsed = script.parse(line) catch problem { fail BadLine.malformed(number, problem) }
     step = parsed else continue
     text.add(perform(edit session, step, is_drill) catch Refusal(reason) {
-      fail BadLine { number, message: wording.refusal(reason) }
+      fail BadLine.refused(number, reason)
     })
   }
 
@@ -136,7 +134,7 @@ pub fn drill(folder: Path, lines: [u8]) -> Reply {
 
   var reader = store.open_to_read(folder)
   text = perform_all(edit reader.session, lines, is_drill: true)
-  Reply { text: text + "This was a drill, and nothing was recorded.\n" }
+  Reply { text: text + wording.end_of_drill }
 }
 
 pub fn check_index(folder: Path) -> Reply {
@@ -146,5 +144,5 @@ pub fn check_index(folder: Path) -> Reply {
 
 pub fn rebuild(folder: Path) -> Reply {
   (edits, not_installed) = store.rebuild(folder)
-  Reply { text: "The index was rebuilt from {edits.with_noun("edit", "edits")}.\n", not_installed }
+  Reply { text: wording.rebuilt(edits), not_installed }
 }

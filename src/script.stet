@@ -1,16 +1,14 @@
 // A script has an edit or a question on each line, in the command line's words.
 must not panic
 
-import ./edits { Edit, Kind, Name }
+import ./edits { Edit, Kind, Name, Refusal }
 
 pub type Step = change(Edit) | connected(Name, Name) | status | risks | escape(Name)
 
-pub table Problem | message: Str {
-  not_utf8        | "the line isn't UTF-8"
-  bad_line_end    | "a line has to end with LF or CR LF"
-  bad_name        | "a name must be one word, with no control characters"
-  unknown_form    | "expected area, junction, exit, open, close or escape and a name, tunnel or move and three names, connected and two, status or risks"
-}
+pub type Problem = not_utf8 | bad_line_end | bad_name | unknown_form
+
+// Why a script was refused. Its lines are numbered from 1.
+pub type BadLine = malformed(number: Int, Problem) | refused(number: Int, Refusal)
 
 fn name(word: Str) -> Name { Name.of(word) else fail Problem.bad_name }
 
