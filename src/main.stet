@@ -21,10 +21,12 @@ import ./wording
 // Nothing is saved after an edit has failed, so a cut whose search didn't finish is never saved.
 claim before commit.save(_, _) { mine.apply never failed }
 
-// The journal and the index are only written from a commit that's already durable.
+// The journal and the index are only written from a commit that's already durable. If an earlier
+// command left it, it has been found to belong with them.
 claim before commit.install(place, _, changes) {
   commit.save(place, changes) returned _
     or (commit.load(folder: place) returned some(changes)
+      and matching.commit_for_both_files(folder: place) returned some(changes)
       and io.Folder.sync(place.handle) returned _)
 }
 
