@@ -5,11 +5,11 @@
 // to one that was found earlier.
 part proofs/critical
 
-import ./contents { Contents }
-import ./meaning { has_way_out, is_critical, with_closed }
 import ./mine
 import ./records { Place, Tunnel }
-import ./routes
+import ./specs/contents { Contents }
+import ./specs/meaning { has_way_out, is_critical, with_closed }
+import ./specs/reachability
 import ./survey { Leg, Survey, is_leg }
 
 // What the search knows of a place. Orders count from 1, and an exit's is 0.

@@ -4,13 +4,13 @@
 // tunnel of the tree, one in each direction. The other open tunnels are spares.
 part proofs/forest
 
-import ./contents { Contents }
 import ./index { End, Index }
-import ./layout { Layout }
 import ./records { Place, State, Tunnel }
-import ./soundness { is_forest, is_parted_at, is_sound, sets_open, sets_state }
+import ./specs/contents { Contents }
+import ./specs/layout { Layout }
+import ./specs/soundness { is_forest, is_parted_at, is_sound, sets_open, sets_state }
+import ./specs/spanning_trees { Cut, Splice }
 import ./tours { Tally, Tour }
-import ./trees { Cut, Splice }
 
 pub type Opening = joined | already_joined
 pub type Closing = was_spare | replaced(by: Tunnel) | split
@@ -71,9 +71,9 @@ fn make_detour(edit index: Index, way_in: End, inside: Place) -> Tour? {
   claim if succeeds
       and index.has_agreed(was)
       and was.has_tunnel(way_in.tunnel)
-      and trees.can_detour(was.layout, way_in, inside) {
+      and spanning_trees.can_detour(was.layout, way_in, inside) {
     index.has_only_new_tours(was)
-      and trees.is_detour(was.layout, index.contents.layout, way_in, inside, result)
+      and spanning_trees.is_detour(was.layout, index.contents.layout, way_in, inside, result)
   }
 
   (before, rest) = index.split_before(inside)
@@ -84,9 +84,11 @@ fn make_detour(edit index: Index, way_in: End, inside: Place) -> Tour? {
 fn insert_before(edit index: Index, place: Place, detour: Tour?) {
   spec was = old index.contents
   claim if index.agrees { old index.agrees }
-  claim if succeeds and index.has_agreed(was) and trees.can_insert(was.layout, place, detour) {
+  claim if succeeds
+      and index.has_agreed(was)
+      and spanning_trees.can_insert(was.layout, place, detour) {
     index.has_only_new_tours(was)
-      and trees.is_inserted(was.layout, index.contents.layout, place, detour)
+      and spanning_trees.is_inserted(was.layout, index.contents.layout, place, detour)
   }
 
   (before, rest) = index.split_before(place)
@@ -127,7 +129,7 @@ fn link(edit index: Index, tunnel: Tunnel) {
 fn remove_stops(edit index: Index, tunnel: Tunnel) {
   spec was = old index.contents
   claim if index.agrees { old index.agrees }
-  claim if succeeds and index.has_agreed(was) and trees.can_cut(was.layout, tunnel) {
+  claim if succeeds and index.has_agreed(was) and spanning_trees.can_cut(was.layout, tunnel) {
     index.has_only_new_tours(was)
       and Cut { before: was.layout, after: index.contents.layout, tunnel }.is_done()
   }
@@ -144,7 +146,7 @@ fn remove_stops(edit index: Index, tunnel: Tunnel) {
 
   _rest = index.join(head, tail)
 
-  proof if index.has_agreed(was) and trees.can_cut(was.layout, tunnel) {
+  proof if index.has_agreed(was) and spanning_trees.can_cut(was.layout, tunnel) {
     was.layout.tells_apart(:end(first), :end(second))
     prove is_second_later == was.layout.precedes(:end(first), :end(second))
     Cut { before: was.layout, after: index.contents.layout, tunnel }.is_done_by_moving(

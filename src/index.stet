@@ -1,10 +1,10 @@
 // The index as the forest and the mine see it: places, tunnels and tours, with no addresses.
 //
 // The pager is private, so these methods are their only way to the pages. Each one notes what it
-// did and what it answered, so that a proof can compare that with the model in contents.stet.
-import ./contents { Contents }
+// did and what it answered, so that a proof can compare that with the model in specs/contents.stet.
 import ./pager { Address, Pager }
 import ./records { Place, State, Tunnel }
+import ./specs/contents { Contents }
 import ./tours { Capacity, Tally, Tour, Wanted }
 
 // One of a tunnel's two ends.

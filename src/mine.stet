@@ -1,16 +1,16 @@
 // A mine's edits and questions, by name, with the work areas that each edit affects.
 part proofs/mine
 
-import ./contents { Contents }
 import ./edits { Edit, Kind, Name, Outcome, Refusal, Report }
 import ./forest
 import ./index { End, Index }
-import ./meaning { has_way_out, is_applied, is_in_order, lists }
 import ./records { Place, Tunnel }
-import ./routes
-import ./soundness
+import ./specs/contents { Contents }
+import ./specs/meaning { has_way_out, is_applied, is_in_order, lists }
+import ./specs/reachability
+import ./specs/soundness
+import ./specs/spanning_trees
 import ./tours { Tally, Tour }
-import ./trees
 
 pub fn place_named(edit index: Index, name: Name) -> Place {
   index.find_place(name) else fail Refusal.unknown_place(name)

@@ -6,6 +6,9 @@ import ./tours { Stop }
 pub type Place = distinct Address
 pub type Tunnel = distinct Address
 
+// The places that a tunnel joins.
+pub data Link { from: Place, to: Place }
+
 // One of a tunnel's two ends.
 pub type End = distinct Address
 

@@ -1,13 +1,13 @@
 // The questions about ways out, by name.
 part proofs/safety
 
-import ./contents { Contents }
 import ./critical { Bottlenecks }
 import ./edits { Name, Refusal }
 import ./index { Index }
-import ./meaning { is_critical, is_critical_for, is_in_order }
 import ./mine
 import ./records { Place, Tunnel }
+import ./specs/contents { Contents }
+import ./specs/meaning { is_critical, is_critical_for, is_in_order }
 import ./survey { Leg, Survey, is_leg }
 import ./walks
 

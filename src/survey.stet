@@ -1,12 +1,11 @@
 // All of a mine's places and tunnels, in memory. The index can't list the tunnels at a place, so a
 // search for ways out works on this.
-import ./contents { Contents }
 import ./edits { Kind }
 import ./index { Index }
-import ./meaning { is_in_order }
 import ./mine
-import ./records { Place, Tunnel }
-import ./routes { Link }
+import ./records { Link, Place, Tunnel }
+import ./specs/contents { Contents }
+import ./specs/meaning { is_in_order }
 
 // A walk through one tunnel, and where it comes out.
 pub data Leg { tunnel: Tunnel, to: Place, is_open: Bool }

@@ -17,15 +17,15 @@ spec fn is_confirmed(found: Bottlenecks, survey: Survey, contents: Contents) -> 
 pub proof fn exit_has_way_out(contents: Contents, place: Place) {
   claim if meaning.kind_of(contents, place) == :exit { has_way_out(contents, place) }
 
-  routes.joined_to_itself(contents.open_tunnels(), place)
+  reachability.joined_to_itself(contents.open_tunnels(), place)
 }
 
 pub proof fn leg_shares_way_out(contents: Contents, from: Place, leg: Leg) {
   require is_leg(contents, from, leg), leg.is_open
   claim has_way_out(contents, from) == has_way_out(contents, leg.to)
 
-  routes.joined_to_itself(contents.open_tunnels(), from)
-  routes.links_are_two_way(contents.open_tunnels(), from)
+  reachability.joined_to_itself(contents.open_tunnels(), from)
+  reachability.links_are_two_way(contents.open_tunnels(), from)
   mine.joined_places_share_ways_out(contents, from, leg.to)
 }
 
@@ -40,7 +40,7 @@ proof fn side_has_no_way_out(contents: Contents, side: fn(Place) -> Bool, place:
   prove every exit: Place {
     if contents.are_joined(place, exit) { side(place) == side(exit) }
   } by {
-    routes.nothing_crosses(contents.open_tunnels(), side, place, exit)
+    reachability.nothing_crosses(contents.open_tunnels(), side, place, exit)
   }
 }
 

@@ -1,7 +1,7 @@
-// Why each of the forest's steps keeps the rules in soundness.stet.
+// Why each of the forest's steps keeps the rules in specs/soundness.stet.
 part of forest
 
-import ../routes
+import ../specs/reachability
 
 spec fn with_tours(contents: Contents, layout: Layout, tunnel: Tunnel, state: State) -> Contents {
   Contents { ..contents, layout, states: contents.states.with_entry(tunnel, state) }
@@ -10,12 +10,17 @@ spec fn with_tours(contents: Contents, layout: Layout, tunnel: Tunnel, state: St
 proof fn parts_can_be_spliced(was: Contents, way_in: End) {
   require is_parted_at(was, way_in.tunnel)
   claim not was.is_misused, was.has_tunnel(way_in.tunnel)
-  claim trees.can_splice(was.layout, way_in, was.place_at(way_in.opposite()), was.place_at(way_in))
+  claim spanning_trees.can_splice(
+    was.layout,
+    way_in,
+    was.place_at(way_in.opposite()),
+    was.place_at(way_in),
+  )
 }
 
 proof fn tree_can_be_cut(was: Contents, tunnel: Tunnel) {
   require is_sound(was), was.state(tunnel) == :in_tree
-  claim not was.is_misused, was.has_tunnel(tunnel), trees.can_cut(was.layout, tunnel)
+  claim not was.is_misused, was.has_tunnel(tunnel), spanning_trees.can_cut(was.layout, tunnel)
 }
 
 proof fn linking_is_sound(was: Contents, way_in: End, layout: Layout) {
@@ -94,7 +99,7 @@ proof fn spares_leave_the_forest(was: Contents, now: Contents, tunnel: Tunnel, s
   require was.state(tunnel) != :in_tree, state != :in_tree
   claim is_forest(now)
 
-  trees.same_links_have_same_tours(was.layout, soundness.tree(was), soundness.tree(now))
+  spanning_trees.same_links_have_same_tours(was.layout, soundness.tree(was), soundness.tree(now))
 }
 
 proof fn spare_inside_is_sound(was: Contents, now: Contents, tunnel: Tunnel, state: State) {
@@ -218,10 +223,10 @@ proof fn replacement_joins_the_parts(
     (link.to, link.from)
   }
 
-  trees.tours_are_exact(was.layout, tree, cut.from, near)
-  trees.tours_are_exact(was.layout, tree, far, cut.to)
-  routes.more_links_join_more(tree, open_tunnels, cut.from, near)
-  routes.more_links_join_more(tree, open_tunnels, far, cut.to)
-  routes.links_are_two_way(open_tunnels, cut.from)
-  routes.joined_in_turn(open_tunnels, cut.from, far, cut.to)
+  spanning_trees.tours_are_exact(was.layout, tree, cut.from, near)
+  spanning_trees.tours_are_exact(was.layout, tree, far, cut.to)
+  reachability.more_links_join_more(tree, open_tunnels, cut.from, near)
+  reachability.more_links_join_more(tree, open_tunnels, far, cut.to)
+  reachability.links_are_two_way(open_tunnels, cut.from)
+  reachability.joined_in_turn(open_tunnels, cut.from, far, cut.to)
 }

@@ -55,8 +55,8 @@ pub proof fn joined_places_share_ways_out(mine: Contents, first: Place, second: 
       mine.are_joined(first, exit) == mine.are_joined(second, exit)
     }
   } by {
-    routes.joined_in_turn(mine.open_tunnels(), exit, first, second)
-    routes.joined_both_ways(mine.open_tunnels(), exit, first)
+    reachability.joined_in_turn(mine.open_tunnels(), exit, first, second)
+    reachability.joined_both_ways(mine.open_tunnels(), exit, first)
   }
 }
 
@@ -75,13 +75,13 @@ proof fn tunnel_adds_a_way_out(closed: Contents, opened: Contents, tunnel: Tunne
 
   (fewer, link) = (closed.open_tunnels(), closed.links[tunnel])
   prove every exit: Place {
-    opened.are_joined(place, exit) == routes.are_joined_with(fewer, link, place, exit)
+    opened.are_joined(place, exit) == reachability.are_joined_with(fewer, link, place, exit)
   } by {
-    routes.one_more_link(fewer, opened.open_tunnels(), tunnel, link, place, exit)
+    reachability.one_more_link(fewer, opened.open_tunnels(), tunnel, link, place, exit)
   }
 
-  routes.joined_both_ways(fewer, place, link.from)
-  routes.joined_both_ways(fewer, place, link.to)
+  reachability.joined_both_ways(fewer, place, link.from)
+  reachability.joined_both_ways(fewer, place, link.to)
   joined_places_share_ways_out(closed, link.from, place)
   joined_places_share_ways_out(closed, link.to, place)
   prove every exit: Place {
@@ -134,8 +134,8 @@ pub proof fn ways_out_stay(before: Contents, after: Contents, place: Place) {
   prove every exit: Place {
     after.are_joined(place, exit) == before.are_joined(place, exit)
   } by {
-    routes.more_links_join_more(fewer, more, place, exit)
-    routes.more_links_join_more(more, fewer, place, exit)
+    reachability.more_links_join_more(fewer, more, place, exit)
+    reachability.more_links_join_more(more, fewer, place, exit)
   }
 }
 
@@ -156,7 +156,7 @@ proof fn closed_tunnel_changes_nothing(
   claim is_in_order(now), has_same_areas(was, now)
 
   unfold soundness.is_sound(was)
-  trees.same_links_have_same_tours(was.layout, soundness.tree(was), soundness.tree(now))
+  spanning_trees.same_links_have_same_tours(was.layout, soundness.tree(was), soundness.tree(now))
   prove soundness.lists_spares(now) by {
     unfold soundness.lists_spares(was)
     unfold soundness.lists_spares(now)
@@ -177,8 +177,8 @@ proof fn junction_changes_nothing(was: Contents, name: Text, place: Place, tour:
   claim is_in_order(now), has_same_areas(was, now)
 
   unfold soundness.is_sound(was)
-  trees.adds_a_place(was.layout, soundness.tree(was), place, tour)
-  trees.same_links_have_same_tours(now.layout, soundness.tree(was), soundness.tree(now))
+  spanning_trees.adds_a_place(was.layout, soundness.tree(was), place, tour)
+  spanning_trees.same_links_have_same_tours(now.layout, soundness.tree(was), soundness.tree(now))
   prove soundness.lists_spares(now) by {
     unfold soundness.lists_spares(was)
     unfold soundness.lists_spares(now)
@@ -202,13 +202,13 @@ proof fn closed_tunnel_moves_freely(was: Contents, tunnel: Tunnel, from: Place, 
   spec now = was.after(:places_set(tunnel, from, to))
   claim identical(now, Contents {
     ..was,
-    links: was.links.with_entry(tunnel, routes.Link { from, to }),
+    links: was.links.with_entry(tunnel, records.Link { from, to }),
   })
 
   claim is_in_order(now), has_same_areas(was, now)
 
   prove not now.is_misused
-  trees.same_links_have_same_tours(was.layout, soundness.tree(was), soundness.tree(now))
+  spanning_trees.same_links_have_same_tours(was.layout, soundness.tree(was), soundness.tree(now))
   prove soundness.lists_spares(now)
 
   prove soundness.is_sound(now)
@@ -280,12 +280,12 @@ proof fn kind_affects_one_region(was: Contents, place: Place, kind: Kind) {
   } by {
     joined_places_share_ways_out(was, place, other)
     joined_places_share_ways_out(now, place, other)
-    routes.joined_both_ways(was.open_tunnels(), place, other)
+    reachability.joined_both_ways(was.open_tunnels(), place, other)
     if not was.are_joined(place, other) { ways_out_stay(was, now, other) }
   }
 
   unfold soundness.is_sound(was)
-  trees.same_links_have_same_tours(was.layout, soundness.tree(was), soundness.tree(now))
+  spanning_trees.same_links_have_same_tours(was.layout, soundness.tree(was), soundness.tree(now))
   prove soundness.lists_spares(now) by {
     unfold soundness.lists_spares(was)
     unfold soundness.lists_spares(now)
@@ -293,7 +293,7 @@ proof fn kind_affects_one_region(was: Contents, place: Place, kind: Kind) {
 
   prove soundness.is_sound(now) by { unfold soundness.is_sound(now) }
   prove identical(now.open_tunnels(), was.open_tunnels())
-  routes.joined_to_itself(was.open_tunnels(), place)
+  reachability.joined_to_itself(was.open_tunnels(), place)
   unfold has_way_out(now, place)
   unfold has_way_out(was, place)
 }

@@ -2,11 +2,11 @@
 //
 // It's all that the proofs about the forest and the mine take for granted: that each of the index's
 // methods acts as it does here. index.tests tries that on real runs.
-import ./index { Answer, Change, End, Stop }
+import ../index { Answer, Change, End, Stop }
+import ../records { Link, Place, State, Tunnel }
+import ../tours { Tally, Tour, Wanted }
 import ./layout { Layout }
-import ./records { Place, State, Tunnel }
-import ./routes { Link, Links }
-import ./tours { Tally, Tour, Wanted }
+import ./reachability { Links }
 
 pub spec data Spares { ends: List<End> }
 
@@ -46,7 +46,7 @@ pub spec fn Contents.open_tunnels(self) -> Links { @links.filter((tunnel, _) => 
 
 // There's a route of open tunnels from one place to the other.
 pub spec fn Contents.are_joined(self, first: Place, last: Place) -> Bool {
-  routes.are_joined(@open_tunnels(), first, last)
+  reachability.are_joined(@open_tunnels(), first, last)
 }
 
 pub spec fn Contents.joins_ends_of(self, tunnel: Tunnel) -> Bool {

@@ -1,7 +1,7 @@
 // A plain model of the tours, for proofs. It has no pages: each stop just has a tour and a
 // position.
-import ./index { Stop }
-import ./tours { Tour }
+import ../index { Stop }
+import ../tours { Tour }
 
 pub spec data Spot { tour: Tour?, position: Int }
 pub spec data Count { stops: Int }

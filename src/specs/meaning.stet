@@ -1,9 +1,8 @@
 // What the mine's edits, answers and reports mean, in terms of names and routes of open tunnels.
 // The claims in mine.stet are written in these words.
+import ../edits { Edit, Kind, Report }
+import ../records { Link, Place, Tunnel }
 import ./contents { Contents }
-import ./edits { Edit, Kind, Report }
-import ./records { Place, Tunnel }
-import ./routes { Link }
 import ./soundness
 
 // A new index is in order, and every edit keeps it so.

@@ -1,8 +1,7 @@
 // What it means for tunnels to join two places, and the facts about that which the proofs need.
 // Nothing here knows of trees or tours.
-import ./records { Place, Tunnel }
+import ../records { Link, Place, Tunnel }
 
-pub data Link { from: Place, to: Place }
 pub type Links = SpecMap<Tunnel, Link>
 
 spec data Route { places: List<Place> }

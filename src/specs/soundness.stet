@@ -1,10 +1,10 @@
 // The rules that every edit keeps true of the index's contents, and why they make its regions
 // exact.
+import ../index { End }
+import ../records { Place, State, Tunnel }
 import ./contents { Contents }
-import ./index { End }
-import ./records { Place, State, Tunnel }
-import ./routes { Links }
-import ./trees
+import ./reachability { Links }
+import ./spanning_trees
 
 // Every place is on a tour, and nothing refers to a place or a tunnel that isn't on file.
 pub spec fn has_records(contents: Contents) -> Bool {
@@ -38,7 +38,7 @@ pub spec fn lists_spares(contents: Contents) -> Bool {
 // This much holds even between a cut and the end of its search.
 pub spec fn is_forest(contents: Contents) -> Bool {
   has_records(contents)
-    and trees.are_tours_of(contents.layout, tree(contents))
+    and spanning_trees.are_tours_of(contents.layout, tree(contents))
     and lists_spares(contents)
 }
 
@@ -57,9 +57,9 @@ pub proof fn regions_are_exact(contents: Contents, first: Place, last: Place) {
   claim (contents.region(first) == contents.region(last)) == contents.are_joined(first, last)
 
   // A region is joined by its tree, whose tunnels are open, and no open tunnel leaves a region.
-  trees.tours_are_exact(contents.layout, tree(contents), first, last)
-  routes.more_links_join_more(tree(contents), contents.open_tunnels(), first, last)
-  trees.routes_stay_on_a_tour(contents.layout, contents.open_tunnels(), first, last)
+  spanning_trees.tours_are_exact(contents.layout, tree(contents), first, last)
+  reachability.more_links_join_more(tree(contents), contents.open_tunnels(), first, last)
+  spanning_trees.routes_stay_on_a_tour(contents.layout, contents.open_tunnels(), first, last)
 }
 
 // No place or tunnel has been added, and no place has changed its kind.

@@ -1,9 +1,9 @@
 // When tours stand for the trees of a forest, and why splicing and cutting them keeps it so.
-import ./index { End, Stop }
+import ../index { End, Stop }
+import ../records { Link, Place, Tunnel }
+import ../tours { Tour }
 import ./layout { Layout, Spot }
-import ./records { Place, Tunnel }
-import ./routes { Link, Links, are_joined, has_one_more }
-import ./tours { Tour }
+import ./reachability { Links, are_joined, has_one_more }
 
 // The stop lies between the tunnel's two stops. Closing the tunnel parts those from the rest.
 spec fn is_between(layout: Layout, tunnel: Tunnel, stop: Stop) -> Bool {
@@ -66,7 +66,7 @@ pub proof fn routes_stay_on_a_tour(layout: Layout, links: Links, first: Place, l
   spec tour = layout.tour_of(:place(first))
   claim if are_joined(links, first, last) { layout.tour_of(:place(last)) == tour }
 
-  routes.nothing_crosses(links, place => layout.tour_of(:place(place)) == tour, first, last)
+  reachability.nothing_crosses(links, place => layout.tour_of(:place(place)) == tour, first, last)
 }
 
 pub proof fn tours_are_exact(layout: Layout, tree: Links, first: Place, last: Place) {
@@ -273,7 +273,7 @@ pub proof fn Splice.adds_a_link(self, fewer: Links, more: Links) {
       if @after.share_a_tour(:place(first), :place(last)) { are_joined(more, first, last) }
     }
   } by {
-    routes.one_more_link(fewer, more, @way_in.tunnel, @link(), first, last)
+    reachability.one_more_link(fewer, more, @way_in.tunnel, @link(), first, last)
   }
 }
 
@@ -403,7 +403,7 @@ pub proof fn Cut.removes_a_link(self, more: Links, fewer: Links, removed: Link) 
     }
   } by {
     @parts_sides(:place(first), :place(last))
-    routes.one_more_link(fewer, more, @tunnel, removed, first, last)
+    reachability.one_more_link(fewer, more, @tunnel, removed, first, last)
     routes_stay_on_a_tour(@after, fewer, first, removed.from)
   }
 }
@@ -434,7 +434,7 @@ pub proof fn adds_a_place(layout: Layout, tree: Links, place: Place, tour: Tour)
     two_nest(layout, tree, divider, tunnel, link)
   }
 
-  routes.joined_to_itself(tree, place)
+  reachability.joined_to_itself(tree, place)
 }
 
 pub proof fn same_links_have_same_tours(layout: Layout, tree: Links, same: Links) {
@@ -446,6 +446,6 @@ pub proof fn same_links_have_same_tours(layout: Layout, tree: Links, same: Links
       if layout.share_a_tour(:place(first), :place(last)) { are_joined(same, first, last) }
     }
   } by {
-    routes.more_links_join_more(tree, same, first, last)
+    reachability.more_links_join_more(tree, same, first, last)
   }
 }
