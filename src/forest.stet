@@ -267,12 +267,12 @@ fn find_replacement(edit index: Index, side: Tour, spare_ends: u32) -> Tunnel? {
     }
   }
 
-  var walk = index.walk(side, :spare_ends), ruled_out = 0
+  var scan = index.scan(side, :spare_ends), ruled_out = 0
   spec var last_visited: Place? = none
-  while index.next_place(edit walk) is some(place) {
+  while index.next_place(edit scan) is some(place) {
     invariant if index.agrees { old index.agrees }
-    invariant walk.visited == last_visited
-    invariant if index.agrees and can_search(mine, side) { has_searched(mine, side, walk.visited) }
+    invariant scan.visited == last_visited
+    invariant if index.agrees and can_search(mine, side) { has_searched(mine, side, scan.visited) }
 
     var next = index.first_spare(place)
     spec ends = mine.spares_at(place)

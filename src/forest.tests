@@ -29,8 +29,8 @@ fn World.reached_from(self, start: Int) -> List<Bool> {
 fn World.expect_round_trip(edit self, start: Place) {
   tour = region_of(edit @index, start)
   var pager = replace(edit @index, Index.new()).into_pager()
-  var steps = List<(Place, Place)>(), walk = tours.walk(tour, :all)
-  while walk.next_stop(edit pager) is some(stop) {
+  var steps = List<(Place, Place)>(), scan = tours.scan(tour, :all)
+  while scan.next_stop(edit pager) is some(stop) {
     place = records.place_at(stop)
     end = records.End(stop)
     steps.push(

@@ -332,32 +332,32 @@ pub fn Index.split_around(edit self, end: End) -> (Tour?, Tour?) {
   (left, right)
 }
 
-// Only places have areas or spare ends, so these are the walks that never stop at an end.
+// Only places have areas or spare ends, so these are the scans that never stop at an end.
 pub type WantedPlaces = Wanted where it != :all
 
 // Goes through the wanted places of a tour, in order.
-pub type Walk {
-  stops: tours.Walk,
+pub type Scan {
+  stops: tours.Scan,
   pub readonly tour: Tour,
   pub readonly wanted: Wanted,
   pub readonly visited: Place? = none,  // the latest
   pub readonly began_with: ProofOnly<Contents>,
 }
 
-pub fn Index.walk(self, tour: Tour, wanted: WantedPlaces) -> Walk {
-  Walk { stops: tours.walk(tour, wanted), tour, wanted, began_with: @contents }
+pub fn Index.scan(self, tour: Tour, wanted: WantedPlaces) -> Scan {
+  Scan { stops: tours.scan(tour, wanted), tour, wanted, began_with: @contents }
 }
 
-pub fn Index.next_place(edit self, edit walk: Walk) -> Place? {
-  // Nothing may change during a walk.
-  proved require identical(@contents, walk.began_with)
+pub fn Index.next_place(edit self, edit scan: Scan) -> Place? {
+  // Nothing may change during a scan.
+  proved require identical(@contents, scan.began_with)
   claim if succeeds {
-    @has_answered(:next_place(walk.tour, walk.wanted, old walk.visited, result))
-      and walk.visited == (result else old walk.visited)
+    @has_answered(:next_place(scan.tour, scan.wanted, old scan.visited, result))
+      and scan.visited == (result else old scan.visited)
   }
 
-  next = walk.stops.next_stop(edit @pager).map(stop => records.place_at(stop))
-  @note_answer(:next_place(walk.tour, walk.wanted, walk.visited, next))
-  walk.visited = next else walk.visited
+  next = scan.stops.next_stop(edit @pager).map(stop => records.place_at(stop))
+  @note_answer(:next_place(scan.tour, scan.wanted, scan.visited, next))
+  scan.visited = next else scan.visited
   next
 }

@@ -67,11 +67,11 @@ fn areas_around(edit index: Index, place: Place) -> List<Text> {
 
   region = forest.region_of(edit index, place)
   spec agreed = index.agrees
-  var names = List<Text>(), walk = index.walk(region, :areas)
-  while index.next_place(edit walk) is some(area) {
+  var names = List<Text>(), scan = index.scan(region, :areas)
+  while index.next_place(edit scan) is some(area) {
     invariant if index.agrees { agreed }
     invariant if index.agrees and is_in_order(mine) and mine.has_place(place) {
-      has_listed(mine, region, walk.visited, names)
+      has_listed(mine, region, scan.visited, names)
     }
 
     names.push(index.place_name(area))

@@ -25,10 +25,13 @@ pub type Address = u32
 pub type Page = [u8; page_bytes]
 
 // The words of page 0. Their order is part of the file format.
+//
+// Only the earlier format, CTF1, used `retired_checksum_sum`. Removing it would shift the later
+// words, which existing indexes have where they are, and which `rebuild` reads in both formats.
 pub type HeaderField =
   | format
   | page_count  // not counting ledgers
-  | unused
+  | retired_checksum_sum
   | first_free_page
   | next_record       // where the unused part of the latest page of records begins
   | node_capacity     // the most entries that a page of a tour holds

@@ -6,10 +6,10 @@ import ./edits { Name, Refusal }
 import ./index { Index }
 import ./mine
 import ./records { Place, Tunnel }
+import ./routing
 import ./specs/contents { Contents }
 import ./specs/meaning { is_critical, is_critical_for, is_in_order }
 import ./survey { Leg, Survey, is_leg }
-import ./walks
 
 // `through` is the first critical tunnel on the way out.
 pub data AreaAtRisk { name: Text, through: Text }
@@ -178,7 +178,7 @@ fn direction_for(survey: Survey, leg: Leg, critical_tunnels: Set<Tunnel>) -> Dir
 }
 
 fn directions(survey: Survey, start: Place, legs: [Leg], critical_tunnels: Set<Tunnel>) -> Route {
-  proved require walks.leads_out(survey, start, legs)
+  proved require routing.leads_out(survey, start, legs)
   claim are_directions_for(survey, legs, critical_tunnels, result)
   claim every contents: Contents {
     if survey.describes(contents) and are_critical(contents, critical_tunnels, start) {
@@ -203,15 +203,15 @@ fn escape_from(survey: Survey, start: Place) -> Escape {
   bottlenecks = critical.find(survey)
   critical_tunnels = bottlenecks.all_for(start)
   if bottlenecks.is_cut_off(start) {
-    legs = walks.best_route(survey, start) else return :cut_off(none)
+    legs = routing.best_route(survey, start) else return :cut_off(none)
     :cut_off(directions(survey, start, legs, critical_tunnels))
   } else if critical_tunnels.is_empty() {
-    (better, other) = walks.best_pair(survey, start)
+    (better, other) = routing.best_pair(survey, start)
     :two_ways_out(
       directions(survey, start, better, critical_tunnels),
       directions(survey, start, other, critical_tunnels),
     )
-  } else if walks.best_route(survey, start) is some(legs) and walks.is_open(legs) {
+  } else if routing.best_route(survey, start) is some(legs) and routing.is_open(legs) {
     route = directions(survey, start, legs, critical_tunnels)
     prove every contents: Contents {
       if survey.describes(contents) and contents.has_place(start) {

@@ -2,7 +2,7 @@
 //
 // Each tour is a B-tree of pages, with the stops in its leaves. Every page knows its parent, and
 // every entry has the totals for all that's below it. So a stop can find its tour, a tour knows
-// its totals, and a walk can skip the pages that have nothing for it.
+// its totals, and a scan can skip the pages that have nothing for it.
 import ./pager { Address, Pager, page_words }
 
 // The address of a word that the caller sets aside, where this module notes the stop's leaf.
@@ -157,10 +157,10 @@ pub fn retally(edit pager: Pager, stop: Stop, change: fn(Tally) -> Tally) -> Tal
   before
 }
 
-type End = front | back
+type Placement = front | back
 
-// Adds a tree at one end of another, which is at least as tall.
-fn graft(edit pager: Pager, take tall: Node, end: End, take short: Node) -> Tour {
+// Adds a tree at the front or the back of another, which is at least as tall.
+fn graft(edit pager: Pager, take tall: Node, placement: Placement, take short: Node) -> Tour {
   // A root that's full enough can become a child as it is. Otherwise its entries move.
   is_kept = short.height < tall.height and short.entries.size >= pager.header(:node_capacity) / 2
   height = if is_kept { short.height + 1 } else { short.height }
@@ -169,7 +169,7 @@ fn graft(edit pager: Pager, take tall: Node, end: End, take short: Node) -> Tour
 
   var node = tall
   while node.height > height {
-    at = match end {
+    at = match placement {
       :front => 0
       :back => node.entries.size - 1
     }
@@ -178,7 +178,7 @@ fn graft(edit pager: Pager, take tall: Node, end: End, take short: Node) -> Tour
   }
 
   adopt(edit pager, node.page, added)
-  node.entries = match end {
+  node.entries = match placement {
     :front => added + node.entries
     :back => node.entries + added
   }
@@ -251,11 +251,11 @@ fn Wanted.is_in(self, tally: Tally) -> Bool {
 }
 
 // Goes through the wanted stops of a tour, in order. The tour mustn't change meanwhile.
-pub type Walk { wanted: Wanted, pages: List<Address>, stops: List<Stop> = [] }
+pub type Scan { wanted: Wanted, pages: List<Address>, stops: List<Stop> = [] }
 
-pub fn walk(tour: Tour, wanted: Wanted) -> Walk { Walk { wanted, pages: [Address(tour)] } }
+pub fn scan(tour: Tour, wanted: Wanted) -> Scan { Scan { wanted, pages: [Address(tour)] } }
 
-pub fn Walk.next_stop(edit self, edit pager: Pager) -> Stop? {
+pub fn Scan.next_stop(edit self, edit pager: Pager) -> Stop? {
   while @stops.is_empty() {
     node = read_node(edit pager, try @pages.pop())
     edit pending = if node.height == 0 { @stops } else { @pages }

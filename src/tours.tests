@@ -108,7 +108,7 @@ test "splitting and joining leaks no pages" {
   expect pager.header(:page_count) < 60
 }
 
-test "a walk visits just the wanted stops, in order" (size: u8, capacity: Capacity) {
+test "a scan visits just the wanted stops, in order" (size: u8, capacity: Capacity) {
   var pager = new_pager(capacity)
   (some(tour), entries) = build(edit pager, Int(size) + 1) else panic("it has a stop")
   for (wanted, expected) in [
@@ -116,7 +116,7 @@ test "a walk visits just the wanted stops, in order" (size: u8, capacity: Capaci
     (Wanted.areas, entries.filter(entry => entry.tally.areas > 0)),
     (Wanted.spare_ends, entries.filter(entry => entry.tally.spare_ends > 0)),
   ] {
-    var stops = walk(tour, wanted)
+    var stops = scan(tour, wanted)
     for entry in expected { expect stops.next_stop(edit pager) == entry.item }
     expect stops.next_stop(edit pager) is none
   }

@@ -10,7 +10,7 @@ proof fn exit_totals_are_exact(mine: Contents, place: Place, tour: Tour, total: 
   region_is_exact(mine, place)
 }
 
-// Walking a region
+// Scanning a region
 
 // The names are those of the region's work areas, as far as the one that was visited last.
 spec fn has_listed(mine: Contents, region: Tour, visited: Place?, names: [Text]) -> Bool {

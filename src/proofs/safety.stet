@@ -86,7 +86,7 @@ proof fn directions_lead_out(
   route: [Direction],
 ) {
   require survey.describes(contents), are_critical(contents, critical_tunnels, start)
-  require walks.leads_out(survey, start, legs),
+  require routing.leads_out(survey, start, legs),
     are_directions_for(survey, legs, critical_tunnels, route)
   claim leads_out(contents, start, route)
 
@@ -97,7 +97,7 @@ proof fn directions_lead_out(
   }
 
   prove every i in 0..=legs.size {
-    place_after(contents, start, route, i) == walks.place_after(start, legs, i)
+    place_after(contents, start, route, i) == routing.place_after(start, legs, i)
   }
 }
 
@@ -110,10 +110,11 @@ proof fn unused_tunnel_does_not_trap(
   tunnel: Tunnel,
   done: Int,
 ) {
-  require survey.describes(contents), walks.leads_out(survey, start, legs), 0 <= done <= legs.size
+  require survey.describes(contents), routing.leads_out(survey, start, legs), 0 <= done <= legs.size
   require every leg in legs { leg.is_open and leg.tunnel != tunnel }
 
-  spec (usable, at) = (meaning.with_closed(contents, tunnel), walks.place_after(start, legs, done))
+  spec (usable, at) =
+    (meaning.with_closed(contents, tunnel), routing.place_after(start, legs, done))
   claim meaning.has_way_out(usable, at)
 
   decreases legs.size - done
@@ -135,7 +136,7 @@ proof fn one_way_is_right(
   route: Route,
 ) {
   require survey.describes(contents), are_critical(contents, critical_tunnels, start)
-  require walks.leads_out(survey, start, legs),
+  require routing.leads_out(survey, start, legs),
     are_directions_for(survey, legs, critical_tunnels, route)
   require not critical_tunnels.is_empty(), every leg in legs { leg.is_open }
   claim is_escape(contents, start, :one_way_out(route))

@@ -61,7 +61,7 @@ pub spec fn Contents.is_wanted(self, place: Place, tour: Tour, wanted: Wanted) -
   }
 }
 
-// The position of the last place that a walk has visited, which is -1 before it starts.
+// The position of the last place that a scan has visited, which is -1 before it starts.
 pub spec fn Contents.progress(self, visited: Place?) -> Int {
   if visited is some(place) { @layout.position(:place(place)) } else { -1 }
 }
@@ -101,7 +101,7 @@ spec fn lists_keys<K: Key, V>(keys: [K], map: SpecMap<K, V>) -> Bool {
   every key in keys { map.has(key) } and every key, _ in map { keys.count_of(key) == 1 }
 }
 
-// A walk goes on to a later place that's wanted, and passes none on its way.
+// A scan goes on to a later place that's wanted, and passes none on its way.
 spec fn Contents.is_next_place(
   self,
   tour: Tour,
