@@ -1,11 +1,11 @@
 // These tests run the real main on a simulated machine.
-import file_details
 import random
 import sim
 import xxh
 import server/scenarios {
   CommandResult, check_all_or_nothing, check_concurrent, run_command, start_command,
 }
+import ./backups { Files, Swap }
 
 fn prints(arguments: Str, output: Str) {
   expect run_command("pit {arguments}") == CommandResult { stdout: output }
@@ -1002,48 +1002,16 @@ test "of two inits at once, one makes the mine and the other is refused" with sc
   with_machine(() => check_concurrent("pit init", "pit init", reads: ["pit status"]))
 }
 
-type Files = List<(Text, List<u8>)>
-
 fn files_in(folder: Path) -> Files {
-  scenarios.main_host().run_function(() => {
-    io.list_names(folder).map(name => (name, io.read("{folder}/{name}")))
-  })
+  scenarios.main_host().run_function(() => backups.files_in(folder))
 }
 
 fn restore(files: Files, folder: Path) {
-  scenarios.main_host().run_function(() => {
-    io.make_folders(folder)
-    for name in io.list_names(folder) { io.remove("{folder}/{name}") }
-    for (name, bytes) in files { io.save("{folder}/{name}", bytes) }
-  })
+  scenarios.main_host().run_function(() => backups.restore(files, folder))
 }
 
-fn link_current_to(folder: Path) {
-  scenarios.main_host().run_function(() => {
-    io.remove("current")
-    file_details.make_symlink(folder, "current")
-  })
-}
-
-type Swap = folder | link | files
-
-// Puts other files where the link `current` has led to those of `pit`.
 fn swap_mine(how: Swap, files: Files) {
-  match how {
-    :folder => {
-      scenarios.main_host().run_function(() => {
-        io.remove_tree("pit.old")
-        io.rename("pit", "pit.old")
-      })
-
-      restore(files, "pit")
-    }
-    :link => {
-      restore(files, "other")
-      link_current_to("other")
-    }
-    :files => restore(files, "pit")
-  }
+  scenarios.main_host().run_function(() => backups.swap_mine(how, files, "pit"))
 }
 
 test "whenever a mine is replaced during an edit, the replacement is untouched" with scenarios {
@@ -1056,12 +1024,12 @@ test "whenever a mine is replaced during an edit, the replacement is untouched" 
 
     original = files_in("pit")
     command = each("current close airway", "current rebuild")
-    how = each(Swap.all)
+    how = each(Swap.folder, Swap.link, Swap.files)
     var operation = 0
     loop {
       operation += 1
       restore(original, "pit")
-      link_current_to("pit")
+      scenarios.main_host().run_function(() => backups.link_current_to("pit"))
       (result, swapped) = sim.pause_at_file_operation(
         operation,
         1m,

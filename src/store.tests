@@ -1,6 +1,7 @@
 import file_details
 import system { FakeDisk }
 import tasks
+import ./backups { Swap, files_in, overwrite, swap_mine }
 import ./edits { Edit, Name }
 import ./model { Model, random_edits }
 import ./replacement { Replaced }
@@ -158,13 +159,6 @@ test "an index is refused beside any journal but its own" {
   }
 
   expect cut_off("mine") fails matching.Error.journal_differs
-}
-
-// Changes a file in place, as `cp` does.
-fn overwrite(path: Path, bytes: [u8]) {
-  file = io.open_to_write(path)
-  file.resize(0)
-  file.add(bytes)
 }
 
 // The lock isn't held while a history is read, and every entry of these journals is sound.
@@ -330,34 +324,16 @@ fn expect_rebuild(history: Str, indexed: Str) {
   expect cut_off("mine") == areas_of(history).map(name => "{name}")
 }
 
-fn files_in(folder: Path) -> List<(Text, List<u8>)> {
-  io.list_names(folder).map(name => (name, io.read("{folder}/{name}")))
-}
-
 test "an edit leaves alone the mine that has replaced its own" {
   small_mine("mine", "stope")
   small_mine("backup", "stope")
   if each(true, false) { expect record("backup", [:close("t")]) is none }
   replacement = files_in("backup")
-  file_details.make_symlink("mine", "current")
+  backups.link_current_to("mine")
 
   var writer = open_to_edit("current")
   _ = writer.session.apply(:place(:junction, "plat"))
-  match each("folder", "link", "contents", "files") {
-    "folder" => {
-      io.rename("mine", "mine.old")
-      io.rename("backup", "mine")
-    }
-    "link" => {
-      io.remove("current")
-      file_details.make_symlink("backup", "current")
-    }
-    "contents" => for (name, bytes) in replacement { overwrite("mine/{name}", bytes) }
-    else => for (name, bytes) in replacement {
-      io.remove("mine/{name}")
-      io.save("mine/{name}", bytes)
-    }
-  }
+  swap_mine(each(Swap.all), replacement, "mine")
 
   expect writer.commit() fails Replaced {}
   expect files_in("current") == replacement
@@ -385,18 +361,13 @@ test "if a mine is replaced while commands wait, an edit fails and a question as
   small_mine("backup", "store")
   expect record("backup", [:close("t")]) is none
   replacement = files_in("backup")
-  swaps_folder = each(true, false)
+  how = each(Swap.folder, Swap.renamed_files)
 
   (_, answer, _) = tasks.all(
     () => {
       _running = open_to_edit("mine")
       _ = tasks.sleep(3s)
-      if swaps_folder {
-        io.rename("mine", "mine.old")
-        io.rename("backup", "mine")
-      } else {
-        for (name, _) in replacement { io.rename("backup/{name}", "mine/{name}") }
-      }
+      swap_mine(how, replacement, "mine")
     },
     () => ask(after: 1s, lasting: 0s),
     () => {
