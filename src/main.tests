@@ -88,13 +88,9 @@ test "a damaged journal is reported" with scenarios {
   })
 }
 
-fn mine_files() -> List<List<u8>?> {
-  ["index", "journal", "commit"].map(name => scenarios.read_file_bytes("pit/{name}"))
-}
-
 test "a refused command changes nothing" with scenarios {
   with_mine(() => {
-    before = mine_files()
+    before = files_in("pit")
     fails_with("close adit", 1, "there's no tunnel named adit")
     fails_with("connected stope Portal", 1, "there's no place named Portal")
     fails_with("tunnel loop plat plat", 1, "tunnel loop has to join two different places")
@@ -102,12 +98,17 @@ test "a refused command changes nothing" with scenarios {
     fails_with("init", 1, "that folder already has a mine's files")
     expect run_command("pit area 'two words'").exit_code == 2
     expect run_command("pit close").exit_code == 2
-    expect mine_files() == before
+    expect files_in("pit") == before
   })
 }
 
 fn run_script(command: Str, script: Str) -> CommandResult {
   run_command("pit {command}", input: script)
+}
+
+fn refuses_script(command: Str, script: Str, line: Int, message: Str) {
+  stderr = "tunnels: line {line}: {message}; nothing was recorded\n"
+  expect run_script(command, script) == CommandResult { exit_code: 1, stderr }
 }
 
 test "a script's questions see its earlier edits" with scenarios {
@@ -132,7 +133,7 @@ test "a script's questions see its earlier edits" with scenarios {
 
 test "a drill reports what would happen, and changes nothing" with scenarios {
   with_mine(() => {
-    before = mine_files()
+    before = files_in("pit")
     expect run_script("drill", "close decline\nstatus\n") == CommandResult {
       stdout: """
         close decline: region split
@@ -145,7 +146,7 @@ test "a drill reports what would happen, and changes nothing" with scenarios {
         """,
     }
 
-    expect mine_files() == before
+    expect files_in("pit") == before
   })
 }
 
@@ -212,9 +213,9 @@ test "risks answers for the mine as a script's earlier lines left it" with scena
 
 test "risks records nothing" with scenarios {
   with_planned_mine(() => {
-    before = mine_files()
+    before = files_in("pit")
     prints("risks", planned_risks)
-    expect mine_files() == before
+    expect files_in("pit") == before
   })
 }
 
@@ -282,9 +283,9 @@ test "escape has an answer for every kind of place, and records nothing" with sc
     """
 
   with_planned_mine(() => {
-    before = mine_files()
+    before = files_in("pit")
     expect run_script("apply", script) == CommandResult { stdout }
-    expect mine_files() == before
+    expect files_in("pit") == before
   })
 }
 
@@ -350,9 +351,9 @@ test "risks and escape follow a drill's edits" with scenarios {
     """
 
   with_planned_mine(() => {
-    before = mine_files()
+    before = files_in("pit")
     expect run_script("drill", script) == CommandResult { stdout }
-    expect mine_files() == before
+    expect files_in("pit") == before
   })
 }
 
@@ -397,19 +398,21 @@ test "two ways out may leave out the shortest route" with scenarios {
     """
 
   with_planned_mine(() => {
-    before = mine_files()
+    before = files_in("pit")
     expect run_script("drill", script) == CommandResult { stdout }
-    expect mine_files() == before
+    expect files_in("pit") == before
   })
 }
 
 test "escape refuses an unknown place, and the script that asks about it" with scenarios {
   with_planned_mine(() => {
     fails_with("escape nowhere", 1, "there's no place named nowhere")
-    expect run_script("apply", "close heading\nescape nowhere\n") == CommandResult {
-      exit_code: 1,
-      stderr: "tunnels: line 2: there's no place named nowhere; nothing was recorded\n",
-    }
+    refuses_script(
+      "apply",
+      "close heading\nescape nowhere\n",
+      line: 2,
+      message: "there's no place named nowhere",
+    )
 
     prints("risks", planned_risks)
   })
@@ -457,9 +460,21 @@ const mistyped_reports = """
 
 const drive_moved = "#13 move drive plat stope: moved\n  cut off: store\n  reconnected: stope\n"
 
+const corrections =
+  "move door foot store\nmove door store foot\ntunnel drive stope plat\nescape store\nstatus\n"
+
 fn with_corrected_mine(scene: fn()) {
-  script =
-    "move door foot store\nmove door store foot\ntunnel drive stope plat\nescape store\nstatus\n"
+  with_machine(() => {
+    prints("init", "")
+    for script in [mistyped_plan, "move drive plat stope", corrections] {
+      expect run_script("apply", script).exit_code == 0
+    }
+
+    scene()
+  })
+}
+
+test "moves correct a mistyped plan, and questions go by the new ends" with scenarios {
   stdout = """
     #14 move door foot store: moved
     move door store foot: already on file
@@ -482,8 +497,7 @@ fn with_corrected_mine(scene: fn()) {
     scenarios.write_file("plan.txt", mistyped_plan)
     prints("apply plan.txt", mistyped_reports)
     prints("move drive plat stope", drive_moved)
-    expect run_script("apply", script) == CommandResult { stdout }
-    scene()
+    expect run_script("apply", corrections) == CommandResult { stdout }
   })
 }
 
@@ -495,10 +509,10 @@ test "journal, check and rebuild know of moves" with scenarios {
     )
     prints("journal", "{mistyped_reports}{drive_moved}#14 move door foot store: moved\n")
 
-    before = mine_files()
+    before = files_in("pit")
     scenarios.remove_file("pit/index")
     prints("rebuild", "The index was rebuilt from 14 edits.\n")
-    expect mine_files() == before
+    expect files_in("pit") == before
   })
 }
 
@@ -534,15 +548,15 @@ test "a drill's questions follow its moves" with scenarios {
     """
 
   with_corrected_mine(() => {
-    before = mine_files()
+    before = files_in("pit")
     expect run_script("drill", script) == CommandResult { stdout }
-    expect mine_files() == before
+    expect files_in("pit") == before
   })
 }
 
 test "a move that's refused, or already on file, changes nothing" with scenarios {
   with_corrected_mine(() => {
-    before = mine_files()
+    before = files_in("pit")
     prints("move drive plat stope", "move drive plat stope: already on file\n")
     prints("move drive stope plat", "move drive stope plat: already on file\n")
     fails_with("move adit nowhere nowhere", 1, "there's no tunnel named adit")
@@ -550,39 +564,44 @@ test "a move that's refused, or already on file, changes nothing" with scenarios
     fails_with("move drive plat plat", 1, "tunnel drive has to join two different places")
     fails_with("tunnel drive plat store", 1, "tunnel drive already joins plat and stope")
     expect run_command("pit move drive plat").exit_code == 2
-    expect run_script("apply", "move drive plat store\nmove ramp plat nowhere\n") == CommandResult {
-      exit_code: 1,
-      stderr: "tunnels: line 2: there's no place named nowhere; nothing was recorded\n",
-    }
+    refuses_script(
+      "apply",
+      "move drive plat store\nmove ramp plat nowhere\n",
+      line: 2,
+      message: "there's no place named nowhere",
+    )
 
-    expect mine_files() == before
+    expect files_in("pit") == before
   })
 }
 
 test "one bad line refuses a whole script" with scenarios {
   with_mine(() => {
-    before = mine_files()
+    before = files_in("pit")
     (line, message) = each(
       ("close adit", "there's no tunnel named adit"),
       ("area \u{7}", "a name must be one word, with no control characters"),
     )
-    expect run_script(each("apply", "drill"), "close decline\n\n{line}\nclose drive\n")
-      == CommandResult {
-        exit_code: 1,
-        stderr: "tunnels: line 3: {message}; nothing was recorded\n",
-      }
+    refuses_script(
+      each("apply", "drill"),
+      "close decline\n\n{line}\nclose drive\n",
+      line: 3,
+      message: message,
+    )
 
     fails_with("apply missing", 2, "\"missing\": no such file or folder")
-    expect mine_files() == before
+    expect files_in("pit") == before
   })
 }
 
 test "a script with CR for its line ends isn't skipped as one long comment" with scenarios {
   with_mine(() => {
-    expect run_script(each("apply", "drill"), "# Rockfall\rclose decline\r") == CommandResult {
-      exit_code: 1,
-      stderr: "tunnels: line 1: a line has to end with LF or CR LF; nothing was recorded\n",
-    }
+    refuses_script(
+      each("apply", "drill"),
+      "# Rockfall\rclose decline\r",
+      line: 1,
+      message: "a line has to end with LF or CR LF",
+    )
   })
 }
 
@@ -595,20 +614,11 @@ test "a damaged file never gives a wrong answer, and check finds it" (
 ) with scenarios {
   with_mine(() => {
     prints("check", "The index agrees with the journal: 6 edits, 3 places, 3 tunnels, 1 region.\n")
-    questions = [
-      "pit status",
-      "pit risks",
-      "pit escape stope",
-      "pit connected portal stope",
-      "pit journal",
-      "pit close decline",
-    ]
+    commands = reads + ["pit close decline"]
     path = if is_index { "pit/index" } else { "pit/journal" }
-    sound = mine_files()
-    answers = questions.map(question => run_command(question))
-    for i, name in ["index", "journal"] {
-      scenarios.write_file("pit/{name}", sound[i] else panic("a mine has both files"))
-    }
+    sound = files_in("pit")
+    answers = commands.map(command => run_command(command))
+    restore(sound, "pit")
 
     var bytes = contents(path)
     at = Int(position) * 257 % bytes.size
@@ -616,8 +626,8 @@ test "a damaged file never gives a wrong answer, and check finds it" (
     scenarios.write_file(path, bytes)
 
     expect run_command("pit check").exit_code == 3
-    for i, question in questions {
-      answer = run_command(question)
+    for i, command in commands {
+      answer = run_command(command)
       expect answer == answers[i] or (answer.exit_code == 3 and answer.stdout == "")
     }
   })
@@ -632,13 +642,13 @@ test "an index with pages from before a closure doesn't say that its ends are co
     header = contents("pit/index")[..pager.page_bytes]
     scenarios.write_file("pit/index", concat([header, older[pager.page_bytes..]]))
 
-    before = mine_files()
+    before = files_in("pit")
     fails_with(
       each("connected stope portal", "status", "risks", "escape stope", "open decline", "check"),
       3,
       "the index has pages from different versions; `rebuild` makes a new one",
     )
-    expect mine_files() == before
+    expect files_in("pit") == before
 
     prints("rebuild", "The index was rebuilt from 7 edits.\n")
     prints("connected stope portal", "stope and portal are not connected\n")
@@ -662,7 +672,7 @@ test "rebuild replaces an index that's missing, damaged or out of date" with sce
   with_mine(() => {
     older = contents("pit/index")
     prints("close drive", "#7 close drive: ends still connected, through airway\n")
-    sound = mine_files()
+    sound = files_in("pit")
     match each("missing", "damaged", "out of date") {
       "missing" => scenarios.remove_file("pit/index")
       "damaged" => scenarios.write_file("pit/index", List.filled(9000, u8(7)))
@@ -671,7 +681,7 @@ test "rebuild replaces an index that's missing, damaged or out of date" with sce
 
     expect run_command("pit status").exit_code == 3
     prints("rebuild", "The index was rebuilt from 7 edits.\n")
-    expect mine_files() == sound
+    expect files_in("pit") == sound
   })
 }
 
@@ -729,14 +739,18 @@ test "whatever fails, init makes a whole mine or none" with scenarios {
   with_machine(() => check_all_or_nothing("pit init", reads: ["pit status"]))
 }
 
-const reads: List<Text> = [
-  "pit status",
-  "pit risks",
-  "pit escape stope",
-  "pit connected portal stope",
-  "pit journal",
-  "pit check",
+// Every command that only reads, for the mine of `with_mine`.
+const questions: List<Text> = [
+  "status",
+  "risks",
+  "escape stope",
+  "connected portal stope",
+  "journal",
+  "check",
 ]
+
+// The same, as whole command lines.
+const reads: List<Text> = questions.map(question => "pit {question}")
 
 test "whatever fails, a cut is seen with its replacement or not at all" with scenarios {
   with_mine(() => check_all_or_nothing("pit close drive", reads: reads))
@@ -788,13 +802,23 @@ test "an edit stays recorded if its report can't be printed" with scenarios {
   })
 }
 
-// Runs a command on a disk that fails every sync after the first few. A save syncs the commit and
-// then its folder, and installing it syncs the journal and then the index.
+// A save syncs the commit and then its folder. Installing it syncs the journal and then the index.
+const syncs_to_save = 2
+
+// Making the folder takes a sync too.
+const syncs_to_save_init = syncs_to_save + 1
+
+// Runs a command on a disk that fails every sync after the first few.
 fn run_on_failing_disk(good_syncs: Int, arguments: Str, input: Str = "") -> CommandResult {
   scenarios.set_disk_fault(:error_after(good_syncs))
   result = run_command("pit {arguments}", input)
   scenarios.set_disk_fault(:ok)
   result
+}
+
+// Runs an edit or a rebuild whose commit is saved, but can't be installed.
+fn leave_commit_waiting(arguments: Str) {
+  expect run_on_failing_disk(syncs_to_save, arguments).exit_code == 0
 }
 
 test "a save that fails exits with 4, and the journal shows whether it counted" with scenarios {
@@ -820,11 +844,12 @@ test "an edit that's saved but not installed succeeds with a warning" with scena
   with_mine(() => {
     report = "#7 close decline: region split\n  cut off: stope\n"
     command = each("close decline", "apply")
-    expect_warning(run_on_failing_disk(each(2, 3), command, "close decline"), report)
+    good_syncs = syncs_to_save + each(0, 1)
+    expect_warning(run_on_failing_disk(good_syncs, command, "close decline"), report)
 
     // Questions still work, and edits fail until the commit has been installed.
     prints("connected stope portal", "stope and portal are not connected\n")
-    expect run_on_failing_disk(1, "open decline").exit_code == 3
+    expect run_on_failing_disk(good_syncs: 1, arguments: "open decline").exit_code == 3
     expect run_command("pit journal").stdout.ends_with(report)
     prints("open decline", "#8 open decline: regions joined\n  reconnected: stope\n")
     prints("check", "The index agrees with the journal: 8 edits, 3 places, 3 tunnels, 1 region.\n")
@@ -833,25 +858,27 @@ test "an edit that's saved but not installed succeeds with a warning" with scena
 
 test "risks and escape see a commit that wasn't installed, and leave it waiting" with scenarios {
   with_mine(() => {
-    expect run_on_failing_disk(2, "close decline").exit_code == 0
-    before = mine_files()
+    leave_commit_waiting("close decline")
+    before = files_in("pit")
     prints("risks", "0 of 1 work area with one way out, 1 cut off\n  cut off: stope\n")
     prints("escape plat", "plat is cut off\n  route to portal\n    decline to portal (closed)\n")
-    expect mine_files() == before and before[2] is not none
+    expect files_in("pit") == before and scenarios.read_file_bytes("pit/commit") is not none
   })
 }
 
 test "a rebuild that's saved but not installed succeeds with a warning" with scenarios {
   with_mine(() => {
-    expect_warning(run_on_failing_disk(2, "rebuild"), "The index was rebuilt from 6 edits.\n")
+    expect_warning(
+      run_on_failing_disk(syncs_to_save, "rebuild"),
+      "The index was rebuilt from 6 edits.\n",
+    )
     prints("check", "The index agrees with the journal: 6 edits, 3 places, 3 tunnels, 1 region.\n")
   })
 }
 
 test "an init that's saved but not installed succeeds with a warning" with scenarios {
   with_machine(() => {
-    // Making the folder takes a sync too.
-    expect_warning(run_on_failing_disk(3, "init"), "")
+    expect_warning(run_on_failing_disk(syncs_to_save_init, "init"), "")
     prints("exit portal", "#1 exit portal: added\n")
   })
 }
@@ -863,7 +890,7 @@ test "another mine's journal is refused beside a commit that wasn't installed" w
       expect run_command("{folder} exit {name}").exit_code == 0
     }
 
-    expect run_on_failing_disk(2, "rebuild").exit_code == 0
+    leave_commit_waiting("rebuild")
     scenarios.write_file("pit/journal", contents("other/journal"))
     fails_with(
       each("journal", "check", "status", "area sump"),
@@ -881,16 +908,16 @@ test "an index from an older backup is refused beside a commit that wasn't insta
       == 0
     older = contents("pit/index")
     prints("close decline", "#47 close decline: region split\n  cut off: stope\n")
-    expect run_on_failing_disk(2, "junction heading-39").exit_code == 0
+    leave_commit_waiting("junction heading-39")
     scenarios.write_file("pit/index", older)
 
-    before = mine_files()
+    before = files_in("pit")
     fails_with(
       each("connected plat portal", "status", "area sump"),
       3,
       "the journal isn't the one that the index was made from",
     )
-    expect mine_files() == before
+    expect files_in("pit") == before
 
     prints("rebuild", "The index was rebuilt from 48 edits.\n")
     prints("connected plat portal", "plat and portal are not connected\n")
@@ -900,18 +927,18 @@ test "an index from an older backup is refused beside a commit that wasn't insta
 // Restoring a backup that has no commit leaves the folder's own commit where it is.
 test "a commit isn't installed over an edit that another copy of the mine made" with scenarios {
   with_mine(() => {
-    for name in ["index", "journal"] { scenarios.write_file("copy/{name}", contents("pit/{name}")) }
+    restore(files_in("pit"), "copy")
     expect run_command("copy area south").exit_code == 0
-    expect run_on_failing_disk(2, "area north").exit_code == 0
-    for name in ["index", "journal"] { scenarios.write_file("pit/{name}", contents("copy/{name}")) }
+    leave_commit_waiting("area north")
+    swap_mine(:contents, files_in("copy"))
 
-    before = mine_files()
+    before = files_in("pit")
     fails_with(
       each("area sump", "rebuild", "status", "journal", "check"),
       3,
       "the commit file doesn't belong with this journal",
     )
-    expect mine_files() == before
+    expect files_in("pit") == before
 
     scenarios.remove_file("pit/commit")
     prints("rebuild", "The index was rebuilt from 7 edits.\n")
@@ -921,26 +948,17 @@ test "a commit isn't installed over an edit that another copy of the mine made" 
 
 test "a damaged commit stops every command, until it's given up" with scenarios {
   with_mine(() => {
-    expect run_on_failing_disk(2, "close decline").exit_code == 0
+    leave_commit_waiting("close decline")
     var bytes = contents("pit/commit")
     bytes[bytes.size / 2] ^= 1
     scenarios.write_file("pit/commit", bytes)
 
-    before = mine_files()
-    for command in [
-      "connected stope portal",
-      "status",
-      "risks",
-      "escape stope",
-      "journal",
-      "check",
-      "area sump",
-      "rebuild",
-    ] {
+    before = files_in("pit")
+    for command in questions + ["area sump", "rebuild"] {
       fails_with(command, 3, "the commit file is damaged")
     }
 
-    expect mine_files() == before
+    expect files_in("pit") == before
     scenarios.remove_file("pit/commit")
     expect run_command("pit rebuild").exit_code == 0 and run_command("pit check").exit_code == 0
   })
@@ -951,7 +969,7 @@ test "a commit isn't installed over a journal that was cut short, or a missing i
   with_mine(() => {
     older = contents("pit/journal")
     prints("close airway", "#7 close airway: ends still connected\n")
-    expect run_on_failing_disk(2, "close decline").exit_code == 0
+    leave_commit_waiting("close decline")
     if each(true, false) {
       scenarios.write_file("pit/journal", older)
       fails_with("area sump", 3, "the commit file doesn't belong with this journal")
@@ -981,13 +999,13 @@ test "an index in another format is refused" with scenarios {
 
 test "an index in the earlier format has to be rebuilt, which keeps every edit" with scenarios {
   with_mine(() => {
-    (sound, history) = (mine_files(), run_command("pit journal").stdout)
+    (sound, history) = (files_in("pit"), run_command("pit journal").stdout)
     rewrite_index((edit pages) => pages.set_header(:format, "CTF1".le32(0) else panic("4 bytes")))
     command = each("status", "area sump")
     fails_with(command, 3, "the index is from an earlier version; `rebuild` makes a new one")
     prints("rebuild", "The index was rebuilt from 6 edits.\n")
     prints("journal", history)
-    expect mine_files() == sound
+    expect files_in("pit") == sound
   })
 }
 
@@ -1019,7 +1037,7 @@ test "whenever a mine is replaced during an edit, the replacement is untouched" 
   with_mine(() => {
     backup = files_in("pit")
     has_waiting_commit = each(false, true)
-    expect run_on_failing_disk(2, "close drive").exit_code == 0
+    leave_commit_waiting("close drive")
     if not has_waiting_commit { prints("close drive", "close drive: already closed\n") }
 
     original = files_in("pit")
@@ -1050,7 +1068,7 @@ test "whenever a mine is replaced during an edit, the replacement is untouched" 
           | "The index was rebuilt from 6 edits.\n"
         expect run_command("current check").exit_code == 0
       } else if how is :files and result.stderr.contains("the next edit has to finish filing it") {
-        // They were swapped during the save itself, which is the limit that README.md gives.
+        // They were swapped during the save itself, which is a limit that README.md gives.
         expect files_in("current").filter(((name, _)) => name != "commit") == backup
       } else {
         expect result.exit_code is 0 | 3 | 4
@@ -1175,7 +1193,7 @@ test "commands that wait act as if they ran as they came, without those that are
     arrivals = draw_arrivals(seed)
     has_only_a_commit = each(false, true)
     if has_only_a_commit {
-      expect_warning(run_on_failing_disk(3, "init"), "")
+      expect_warning(run_on_failing_disk(syncs_to_save_init, "init"), "")
       scenarios.remove_file("pit/journal")
     } else {
       prints("init", "")
@@ -1313,10 +1331,12 @@ test "a mine is entered from an untidy script, and outlasts refusals and a ruine
     scenarios.write_file("level5.txt", script.replace("\n", "\r\n"))
     prints("apply level5.txt", reports)
     prints("area -- -100L", "#11 area -100L: added\n  cut off: -100L\n")
-    expect run_script("apply", "open door\n# Rockfall\rclose decline\r") == CommandResult {
-      exit_code: 1,
-      stderr: "tunnels: line 2: a line has to end with LF or CR LF; nothing was recorded\n",
-    }
+    refuses_script(
+      "apply",
+      "open door\n# Rockfall\rclose decline\r",
+      line: 2,
+      message: "a line has to end with LF or CR LF",
+    )
 
     fails_with("init", 1, "that folder already has a mine's files")
 
