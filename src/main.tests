@@ -1,4 +1,4 @@
-// These tests run the real main on a simulated machine.
+// What the tests in scenes/ share. They run the real main on a simulated machine.
 import random
 import sim
 import xxh
@@ -7,19 +7,10 @@ import server/scenarios {
 }
 import ./backups { Files, Swap }
 
-fn prints(arguments: Str, output: Str) {
-  expect run_command("pit {arguments}") == CommandResult { stdout: output }
-}
-
-fn fails_with(arguments: Str, exit_code: Int, message: Str) {
-  expect run_command("pit {arguments}")
-    == CommandResult { exit_code, stderr: "tunnels: {message}\n" }
-}
-
-fn with_machine(scene: fn()) { scenarios.run(main, autostart: false, scene) }
+pub fn with_machine(scene: fn()) { scenarios.run(main, autostart: false, scene) }
 
 // portal --decline-- plat ==drive, airway== stope
-fn with_mine(scene: fn()) {
+pub fn with_mine(scene: fn()) {
   with_machine(() => {
     prints("init", "")
     prints("exit portal", "#1 exit portal: added\n")
@@ -35,48 +26,86 @@ fn with_mine(scene: fn()) {
   })
 }
 
-test "tunnels close and open, and each edit has its report" with scenarios {
-  with_mine(() => {
-    prints("close drive", "#7 close drive: ends still connected, through airway\n")
-    prints("connected stope portal", "stope and portal are connected\n")
-    prints("close airway", "#8 close airway: region split\n  cut off: stope\n")
-    prints("connected stope portal", "stope and portal are not connected\n")
-    prints(
-      "status",
-      "1 of 1 work area cut off\n  cut off: stope\n  closed tunnel: airway\n  closed tunnel: drive\n",
-    )
-    prints("open drive", "#9 open drive: regions joined\n  reconnected: stope\n")
-    prints("open airway", "#10 open airway: ends were already connected\n")
-    prints("close airway", "#11 close airway: ends still connected\n")
-    prints(
-      "status",
-      "0 of 1 work area cut off\n  reaches an exit: stope\n  closed tunnel: airway\n",
-    )
-    prints("area portal", "#12 area portal: kind changed\n  cut off: portal\n  cut off: stope\n")
-  })
+// Every command that only reads, for the mine of `with_mine`.
+pub const questions: List<Text> = [
+  "status",
+  "risks",
+  "escape stope",
+  "connected portal stope",
+  "journal",
+  "check",
+]
+
+// The same, as whole command lines.
+pub const reads: List<Text> = questions.map(question => "pit {question}")
+
+pub const five_edits = """
+  exit portal
+  junction plat
+  area stope
+  tunnel decline portal plat
+  tunnel drive plat stope
+
+  """
+
+pub fn prints(arguments: Str, output: Str) {
+  expect run_command("pit {arguments}") == CommandResult { stdout: output }
 }
 
-test "an edit that changes nothing isn't journaled" with scenarios {
-  with_mine(() => {
-    prints("open drive", "open drive: already open\n")
-    prints("area stope", "area stope: already on file\n")
-    prints("close airway", "#7 close airway: ends still connected\n")
-    prints("close airway", "close airway: already closed\n")
-  })
+pub fn fails_with(arguments: Str, exit_code: Int, message: Str) {
+  expect run_command("pit {arguments}")
+    == CommandResult { exit_code, stderr: "tunnels: {message}\n" }
 }
 
-test "the journal repeats every report" with scenarios {
-  with_machine(() => {
-    prints("init", "")
-    prints("journal", "")
-    var reports = ""
-    for change in ["exit a", "area b", "tunnel t a b", "tunnel u b a", "close t", "close u"] {
-      reports.add(run_command("pit {change}").stdout)
-      prints("journal", reports)
-    }
+pub fn run_script(command: Str, script: Str) -> CommandResult {
+  run_command("pit {command}", input: script)
+}
 
-    expect reports.ends_with("#6 close u: region split\n  cut off: b\n")
-  })
+pub fn refuses_script(command: Str, script: Str, line: Int, message: Str) {
+  stderr = "tunnels: line {line}: {message}; nothing was recorded\n"
+  expect run_script(command, script) == CommandResult { exit_code: 1, stderr }
+}
+
+pub fn contents(path: Str) -> List<u8> {
+  scenarios.read_file_bytes(path) else panic("the file is there")
+}
+
+pub fn files_in(folder: Path) -> Files {
+  scenarios.main_host().run_function(() => backups.files_in(folder))
+}
+
+pub fn restore(files: Files, folder: Path) {
+  scenarios.main_host().run_function(() => backups.restore(files, folder))
+}
+
+pub fn swap_mine(how: Swap, files: Files) {
+  scenarios.main_host().run_function(() => backups.swap_mine(how, files, "pit"))
+}
+
+// A save syncs the commit and then its folder. Installing it syncs the journal and then the index.
+pub const syncs_to_save = 2
+
+// Making the folder takes a sync too.
+pub const syncs_to_save_init = syncs_to_save + 1
+
+// Runs a command on a disk that fails every sync after the first few.
+pub fn run_on_failing_disk(good_syncs: Int, arguments: Str, input: Str = "") -> CommandResult {
+  scenarios.set_disk_fault(:error_after(good_syncs))
+  result = run_command("pit {arguments}", input)
+  scenarios.set_disk_fault(:ok)
+  result
+}
+
+// Runs an edit or a rebuild whose commit is saved, but can't be installed.
+pub fn leave_commit_waiting(arguments: Str) {
+  expect run_on_failing_disk(syncs_to_save, arguments).exit_code == 0
+}
+
+pub fn expect_warning(result: CommandResult, output: Str) {
+  expect result.exit_code == 0 and result.stdout == output
+  expect result.stderr.starts_with(
+    "tunnels: warning: recorded, but the next edit has to finish filing it: "
+  )
 }
 
 test "a damaged journal is reported" with scenarios {
@@ -85,68 +114,6 @@ test "a damaged journal is reported" with scenarios {
     bytes[10] ^= 1
     scenarios.write_file("pit/journal", bytes)
     fails_with("journal", 3, "the journal is damaged at edit #1, byte 0")
-  })
-}
-
-test "a refused command changes nothing" with scenarios {
-  with_mine(() => {
-    before = files_in("pit")
-    fails_with("close adit", 1, "there's no tunnel named adit")
-    fails_with("connected stope Portal", 1, "there's no place named Portal")
-    fails_with("tunnel loop plat plat", 1, "tunnel loop has to join two different places")
-    fails_with("tunnel drive portal stope", 1, "tunnel drive already joins plat and stope")
-    fails_with("init", 1, "that folder already has a mine's files")
-    expect run_command("pit area 'two words'").exit_code == 2
-    expect run_command("pit close").exit_code == 2
-    expect files_in("pit") == before
-  })
-}
-
-fn run_script(command: Str, script: Str) -> CommandResult {
-  run_command("pit {command}", input: script)
-}
-
-fn refuses_script(command: Str, script: Str, line: Int, message: Str) {
-  stderr = "tunnels: line {line}: {message}; nothing was recorded\n"
-  expect run_script(command, script) == CommandResult { exit_code: 1, stderr }
-}
-
-test "a script's questions see its earlier edits" with scenarios {
-  with_mine(() => {
-    script =
-      "\u{feff}# Rockfall\r\nclose airway\r\n\r\nclose drive\r\nclose drive\r\nconnected plat stope"
-    scenarios.write_file("rockfall", script)
-    prints(
-      "apply rockfall",
-      """
-        #7 close airway: ends still connected
-        #8 close drive: region split
-          cut off: stope
-        close drive: already closed
-        plat and stope are not connected
-
-        """,
-    )
-    prints("connected plat stope", "plat and stope are not connected\n")
-  })
-}
-
-test "a drill reports what would happen, and changes nothing" with scenarios {
-  with_mine(() => {
-    before = files_in("pit")
-    expect run_script("drill", "close decline\nstatus\n") == CommandResult {
-      stdout: """
-        close decline: region split
-          cut off: stope
-        1 of 1 work area cut off
-          cut off: stope
-          closed tunnel: decline
-        This was a drill, and nothing was recorded.
-
-        """,
-    }
-
-    expect files_in("pit") == before
   })
 }
 
@@ -575,36 +542,6 @@ test "a move that's refused, or already on file, changes nothing" with scenarios
   })
 }
 
-test "one bad line refuses a whole script" with scenarios {
-  with_mine(() => {
-    before = files_in("pit")
-    (line, message) = each(
-      ("close adit", "there's no tunnel named adit"),
-      ("area \u{7}", "a name must be one word, with no control characters"),
-    )
-    refuses_script(
-      each("apply", "drill"),
-      "close decline\n\n{line}\nclose drive\n",
-      line: 3,
-      message: message,
-    )
-
-    fails_with("apply missing", 2, "\"missing\": no such file or folder")
-    expect files_in("pit") == before
-  })
-}
-
-test "a script with CR for its line ends isn't skipped as one long comment" with scenarios {
-  with_mine(() => {
-    refuses_script(
-      each("apply", "drill"),
-      "# Rockfall\rclose decline\r",
-      line: 1,
-      message: "a line has to end with LF or CR LF",
-    )
-  })
-}
-
 // Either a command notices the damage, or the damage is in a part that its answer doesn't need.
 test "a damaged file never gives a wrong answer, and check finds it" (
   is_index: Bool,
@@ -653,10 +590,6 @@ test "an index with pages from before a closure doesn't say that its ends are co
     prints("rebuild", "The index was rebuilt from 7 edits.\n")
     prints("connected stope portal", "stope and portal are not connected\n")
   })
-}
-
-fn contents(path: Str) -> List<u8> {
-  scenarios.read_file_bytes(path) else panic("the file is there")
 }
 
 // The index's layout depends on the order of several types' cases. If this fails, existing mines
@@ -725,32 +658,9 @@ test "whatever fails, a rebuild happens whole or not at all" with scenarios {
   })
 }
 
-test "only init makes a mine" with scenarios {
-  with_machine(() => {
-    fails_with(
-      each("status", "risks", "escape stope", "exit portal", "rebuild"),
-      1,
-      "there's no mine in that folder; `init` makes one",
-    )
-  })
-}
-
 test "whatever fails, init makes a whole mine or none" with scenarios {
   with_machine(() => check_all_or_nothing("pit init", reads: ["pit status"]))
 }
-
-// Every command that only reads, for the mine of `with_mine`.
-const questions: List<Text> = [
-  "status",
-  "risks",
-  "escape stope",
-  "connected portal stope",
-  "journal",
-  "check",
-]
-
-// The same, as whole command lines.
-const reads: List<Text> = questions.map(question => "pit {question}")
 
 test "whatever fails, a cut is seen with its replacement or not at all" with scenarios {
   with_mine(() => check_all_or_nothing("pit close drive", reads: reads))
@@ -802,25 +712,6 @@ test "an edit stays recorded if its report can't be printed" with scenarios {
   })
 }
 
-// A save syncs the commit and then its folder. Installing it syncs the journal and then the index.
-const syncs_to_save = 2
-
-// Making the folder takes a sync too.
-const syncs_to_save_init = syncs_to_save + 1
-
-// Runs a command on a disk that fails every sync after the first few.
-fn run_on_failing_disk(good_syncs: Int, arguments: Str, input: Str = "") -> CommandResult {
-  scenarios.set_disk_fault(:error_after(good_syncs))
-  result = run_command("pit {arguments}", input)
-  scenarios.set_disk_fault(:ok)
-  result
-}
-
-// Runs an edit or a rebuild whose commit is saved, but can't be installed.
-fn leave_commit_waiting(arguments: Str) {
-  expect run_on_failing_disk(syncs_to_save, arguments).exit_code == 0
-}
-
 test "a save that fails exits with 4, and the journal shows whether it counted" with scenarios {
   with_mine(() => {
     before = run_command("pit journal").stdout
@@ -831,13 +722,6 @@ test "a save that fails exits with 4, and the journal shows whether it counted" 
     expect result.stderr.starts_with("tunnels: this may or may not have been recorded: ")
     prints("journal", before + recorded)
   })
-}
-
-fn expect_warning(result: CommandResult, output: Str) {
-  expect result.exit_code == 0 and result.stdout == output
-  expect result.stderr.starts_with(
-    "tunnels: warning: recorded, but the next edit has to finish filing it: "
-  )
 }
 
 test "an edit that's saved but not installed succeeds with a warning" with scenarios {
@@ -1020,18 +904,6 @@ test "of two inits at once, one makes the mine and the other is refused" with sc
   with_machine(() => check_concurrent("pit init", "pit init", reads: ["pit status"]))
 }
 
-fn files_in(folder: Path) -> Files {
-  scenarios.main_host().run_function(() => backups.files_in(folder))
-}
-
-fn restore(files: Files, folder: Path) {
-  scenarios.main_host().run_function(() => backups.restore(files, folder))
-}
-
-fn swap_mine(how: Swap, files: Files) {
-  scenarios.main_host().run_function(() => backups.swap_mine(how, files, "pit"))
-}
-
 test "whenever a mine is replaced during an edit, the replacement is untouched" with scenarios {
   set_time_limit(120s)
   with_mine(() => {
@@ -1074,43 +946,6 @@ test "whenever a mine is replaced during an edit, the replacement is untouched" 
         expect result.exit_code is 0 | 3 | 4
         expect files_in("current") == backup
       }
-    }
-  })
-}
-
-const five_edits = """
-  exit portal
-  junction plat
-  area stope
-  tunnel decline portal plat
-  tunnel drive plat stope
-
-  """
-
-test "a path that ends in /. names the same mine" with scenarios {
-  with_machine(() => {
-    path = each("pit/.", "pit/./.", "pit//.")
-    expect run_command("{path} status") == run_command("pit status")
-    expect run_command("{path} init") == CommandResult {}
-    expect run_command("{path} apply", input: five_edits) == run_command("pit journal")
-    expect run_command("{path} move drive portal stope")
-      == CommandResult { stdout: "#6 move drive portal stope: moved\n" }
-    expect run_command("{path} apply", input: "close drive\nescape stope\n") == CommandResult {
-      stdout: """
-        #7 close drive: region split
-          cut off: stope
-        stope is cut off
-          route to portal
-            drive to portal (closed)
-
-        """,
-    }
-
-    expect run_command("{path} rebuild")
-      == CommandResult { stdout: "The index was rebuilt from 7 edits.\n" }
-    prints("status", "1 of 1 work area cut off\n  cut off: stope\n  closed tunnel: drive\n")
-    for command in ["status", "risks", "drill", "journal", "check", "init"] {
-      expect run_command("{path} {command}") == run_command("pit {command}")
     }
   })
 }
@@ -1268,81 +1103,5 @@ test "a question that's suspended while it waits holds up no other question" wit
     _ = take script
     expect outcome(later) == (0, "stope and portal are connected\n")
     suspended.signal(:kill)
-  })
-}
-
-test "a mine is entered from an untidy script, and outlasts refusals and a ruined index"
-    with scenarios {
-  script = """
-    \u{feff}# Level 5
-    exit portal
-    junction plat
-    area stope
-    area Store
-
-    tunnel decline portal plat
-    tunnel drive plat stope
-    tunnel stope stope plat
-    tunnel door plat Store
-      # Rockfall
-    close drive
-    close drive
-    tunnel drive plat stope
-    open decline
-    close door
-    connected Store Store
-    """
-
-  reports = """
-    #1 exit portal: added
-    #2 junction plat: added
-    #3 area stope: added
-      cut off: stope
-    #4 area Store: added
-      cut off: Store
-    #5 tunnel decline portal plat: regions joined
-    #6 tunnel drive plat stope: regions joined
-      reconnected: stope
-    #7 tunnel stope stope plat: ends were already connected
-    #8 tunnel door plat Store: regions joined
-      reconnected: Store
-    #9 close drive: ends still connected, through stope
-    close drive: already closed
-    tunnel drive plat stope: already on file
-    open decline: already open
-    #10 close door: region split
-      cut off: Store
-    Store and Store are connected
-
-    """
-
-  status = """
-    2 of 3 work areas cut off
-      cut off: -100L
-      cut off: Store
-      reaches an exit: stope
-      closed tunnel: door
-      closed tunnel: drive
-
-    """
-
-  with_machine(() => {
-    prints("init", "")
-    scenarios.write_file("level5.txt", script.replace("\n", "\r\n"))
-    prints("apply level5.txt", reports)
-    prints("area -- -100L", "#11 area -100L: added\n  cut off: -100L\n")
-    refuses_script(
-      "apply",
-      "open door\n# Rockfall\rclose decline\r",
-      line: 2,
-      message: "a line has to end with LF or CR LF",
-    )
-
-    fails_with("init", 1, "that folder already has a mine's files")
-
-    scenarios.write_file("pit/index", "not an index\n")
-    fails_with("status", 3, "page 0 of the index is damaged; `rebuild` makes a new index")
-    prints("rebuild", "The index was rebuilt from 11 edits.\n")
-    prints("status", status)
   })
 }
