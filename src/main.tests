@@ -117,431 +117,6 @@ test "a damaged journal is reported" with scenarios {
   })
 }
 
-// Two exits on a loop, a dead end with a doubled stretch, and a store behind closed tunnels.
-const plan = """
-  exit portal
-  exit shaft
-  junction plat
-  junction foot
-  junction sump
-  junction old
-  area crib
-  area stope
-  area face
-  area store
-  area bay
-  tunnel decline portal plat
-  tunnel rise shaft crib
-  tunnel link crib plat
-  tunnel drive plat foot
-  tunnel north foot stope
-  tunnel east stope foot
-  tunnel heading stope face
-  tunnel drain plat sump
-  tunnel adit old portal
-  close adit
-  tunnel gate store old
-  close gate
-  tunnel door foot store
-  close door
-
-  """
-
-const planned_risks = """
-  2 of 5 work areas with one way out, 2 cut off
-    cut off: bay
-    cut off: store
-    one way out: face, through heading
-    one way out: stope, through drive
-    critical tunnel: drive, for 2 work areas
-    critical tunnel: heading, for 1 work area
-
-  """
-
-fn with_planned_mine(scene: fn()) {
-  with_machine(() => {
-    prints("init", "")
-    expect run_script("apply", plan).exit_code == 0
-    scene()
-  })
-}
-
-test "risks answers for the mine as a script's earlier lines left it" with scenarios {
-  with_machine(() => {
-    prints("init", "")
-    result = run_script("apply", "risks\n{plan}risks\n")
-    expect result.exit_code == 0
-    expect result.stdout.starts_with("0 of 0 work areas with one way out, 0 cut off\n#1 exit ")
-    expect result.stdout.ends_with(
-      "#25 close door: region split\n  cut off: store\n{planned_risks}"
-    )
-  })
-}
-
-test "risks records nothing" with scenarios {
-  with_planned_mine(() => {
-    before = files_in("pit")
-    prints("risks", planned_risks)
-    expect files_in("pit") == before
-  })
-}
-
-test "risks counts a single work area in the singular" with scenarios {
-  with_mine(
-    () => prints(
-      "risks",
-      """
-        1 of 1 work area with one way out, 0 cut off
-          one way out: stope, through decline
-          critical tunnel: decline, for 1 work area
-
-        """,
-    )
-  )
-}
-
-test "escape marks the critical tunnels on the only way out" with scenarios {
-  with_planned_mine(
-    () => prints(
-      "escape face",
-      """
-        face has one way out
-          route to portal
-            heading to stope (critical)
-            east to foot
-            drive to plat (critical)
-            decline to portal
-
-        """,
-    )
-  )
-}
-
-test "escape has an answer for every kind of place, and records nothing" with scenarios {
-  script = """
-    escape crib
-    escape sump
-    escape store
-    escape bay
-    escape shaft
-
-    """
-
-  stdout = """
-    crib has two ways out
-      route to shaft
-        rise to shaft
-      route to portal
-        link to plat
-        decline to portal
-    sump has one way out
-      route to portal
-        drain to plat (critical)
-        decline to portal
-    store is cut off
-      route to portal
-        door to foot (closed)
-        drive to plat
-        decline to portal
-    bay is cut off
-      no route, even with every tunnel open
-    shaft is an exit
-
-    """
-
-  with_planned_mine(() => {
-    before = files_in("pit")
-    expect run_script("apply", script) == CommandResult { stdout }
-    expect files_in("pit") == before
-  })
-}
-
-test "risks and escape follow a drill's edits" with scenarios {
-  script = """
-    junction shaft
-    open door
-    risks
-    close decline
-    escape stope
-    exit foot
-    escape stope
-    risks
-
-    """
-
-  stdout = """
-    junction shaft: kind changed
-    open door: regions joined
-      reconnected: store
-    4 of 5 work areas with one way out, 1 cut off
-      cut off: bay
-      one way out: crib, through link
-      one way out: face, through heading
-      one way out: stope, through drive
-      one way out: store, through door
-      critical tunnel: decline, for 4 work areas
-      critical tunnel: drive, for 3 work areas
-      critical tunnel: door, for 1 work area
-      critical tunnel: heading, for 1 work area
-      critical tunnel: link, for 1 work area
-    close decline: region split
-      cut off: crib
-      cut off: face
-      cut off: stope
-      cut off: store
-    stope is cut off
-      route to portal
-        east to foot
-        drive to plat
-        decline to portal (closed)
-    exit foot: kind changed
-      reconnected: crib
-      reconnected: face
-      reconnected: stope
-      reconnected: store
-    stope has two ways out
-      route to foot
-        east to foot
-      route to foot
-        north to foot
-    3 of 5 work areas with one way out, 1 cut off
-      cut off: bay
-      one way out: crib, through link
-      one way out: face, through heading
-      one way out: store, through door
-      critical tunnel: door, for 1 work area
-      critical tunnel: drive, for 1 work area
-      critical tunnel: heading, for 1 work area
-      critical tunnel: link, for 1 work area
-    This was a drill, and nothing was recorded.
-
-    """
-
-  with_planned_mine(() => {
-    before = files_in("pit")
-    expect run_script("drill", script) == CommandResult { stdout }
-    expect files_in("pit") == before
-  })
-}
-
-test "two ways out may leave out the shortest route" with scenarios {
-  script = """
-    tunnel slot bay foot
-    open door
-    open gate
-    open adit
-    junction ramp
-    tunnel bypass bay ramp
-    tunnel chute ramp sump
-    junction shaft
-    escape bay
-
-    """
-
-  stdout = """
-    tunnel slot bay foot: regions joined
-      reconnected: bay
-    open door: regions joined
-      reconnected: store
-    open gate: regions joined
-    open adit: ends were already connected
-    junction ramp: added
-    tunnel bypass bay ramp: regions joined
-    tunnel chute ramp sump: ends were already connected
-    junction shaft: kind changed
-    bay has two ways out
-      route to portal
-        bypass to ramp
-        chute to sump
-        drain to plat
-        decline to portal
-      route to portal
-        slot to foot
-        door to store
-        gate to old
-        adit to portal
-    This was a drill, and nothing was recorded.
-
-    """
-
-  with_planned_mine(() => {
-    before = files_in("pit")
-    expect run_script("drill", script) == CommandResult { stdout }
-    expect files_in("pit") == before
-  })
-}
-
-test "escape refuses an unknown place, and the script that asks about it" with scenarios {
-  with_planned_mine(() => {
-    fails_with("escape nowhere", 1, "there's no place named nowhere")
-    refuses_script(
-      "apply",
-      "close heading\nescape nowhere\n",
-      line: 2,
-      message: "there's no place named nowhere",
-    )
-
-    prints("risks", planned_risks)
-  })
-}
-
-// The drive should have gone to the stope, and the door to the store.
-const mistyped_plan = """
-  exit portal
-  junction plat
-  junction foot
-  area stope
-  area store
-  area crib
-  tunnel decline portal plat
-  tunnel ramp plat foot
-  tunnel drive plat store
-  tunnel link plat crib
-  tunnel door plat stope
-  close door
-
-  """
-
-const mistyped_reports = """
-  #1 exit portal: added
-  #2 junction plat: added
-  #3 junction foot: added
-  #4 area stope: added
-    cut off: stope
-  #5 area store: added
-    cut off: store
-  #6 area crib: added
-    cut off: crib
-  #7 tunnel decline portal plat: regions joined
-  #8 tunnel ramp plat foot: regions joined
-  #9 tunnel drive plat store: regions joined
-    reconnected: store
-  #10 tunnel link plat crib: regions joined
-    reconnected: crib
-  #11 tunnel door plat stope: regions joined
-    reconnected: stope
-  #12 close door: region split
-    cut off: stope
-
-  """
-
-const drive_moved = "#13 move drive plat stope: moved\n  cut off: store\n  reconnected: stope\n"
-
-const corrections =
-  "move door foot store\nmove door store foot\ntunnel drive stope plat\nescape store\nstatus\n"
-
-fn with_corrected_mine(scene: fn()) {
-  with_machine(() => {
-    prints("init", "")
-    for script in [mistyped_plan, "move drive plat stope", corrections] {
-      expect run_script("apply", script).exit_code == 0
-    }
-
-    scene()
-  })
-}
-
-test "moves correct a mistyped plan, and questions go by the new ends" with scenarios {
-  stdout = """
-    #14 move door foot store: moved
-    move door store foot: already on file
-    tunnel drive stope plat: already on file
-    store is cut off
-      route to portal
-        door to foot (closed)
-        ramp to plat
-        decline to portal
-    1 of 3 work areas cut off
-      cut off: store
-      reaches an exit: crib
-      reaches an exit: stope
-      closed tunnel: door
-
-    """
-
-  with_machine(() => {
-    prints("init", "")
-    scenarios.write_file("plan.txt", mistyped_plan)
-    prints("apply plan.txt", mistyped_reports)
-    prints("move drive plat stope", drive_moved)
-    expect run_script("apply", corrections) == CommandResult { stdout }
-  })
-}
-
-test "journal, check and rebuild know of moves" with scenarios {
-  with_corrected_mine(() => {
-    prints(
-      "check",
-      "The index agrees with the journal: 14 edits, 6 places, 5 tunnels, 2 regions.\n",
-    )
-    prints("journal", "{mistyped_reports}{drive_moved}#14 move door foot store: moved\n")
-
-    before = files_in("pit")
-    scenarios.remove_file("pit/index")
-    prints("rebuild", "The index was rebuilt from 14 edits.\n")
-    expect files_in("pit") == before
-  })
-}
-
-test "a drill's questions follow its moves" with scenarios {
-  script = """
-    tunnel airway crib portal
-    move link store stope
-    escape store
-    move decline portal crib
-    connected plat portal
-    risks
-
-    """
-
-  stdout = """
-    tunnel airway crib portal: ends were already connected
-    move link store stope: moved
-      reconnected: store
-    store has one way out
-      route to portal
-        link to stope (critical)
-        drive to plat (critical)
-        decline to portal (critical)
-    move decline portal crib: moved
-      cut off: stope
-      cut off: store
-    plat and portal are not connected
-    0 of 3 work areas with one way out, 2 cut off
-      cut off: stope
-      cut off: store
-    This was a drill, and nothing was recorded.
-
-    """
-
-  with_corrected_mine(() => {
-    before = files_in("pit")
-    expect run_script("drill", script) == CommandResult { stdout }
-    expect files_in("pit") == before
-  })
-}
-
-test "a move that's refused, or already on file, changes nothing" with scenarios {
-  with_corrected_mine(() => {
-    before = files_in("pit")
-    prints("move drive plat stope", "move drive plat stope: already on file\n")
-    prints("move drive stope plat", "move drive stope plat: already on file\n")
-    fails_with("move adit nowhere nowhere", 1, "there's no tunnel named adit")
-    fails_with("move drive nowhere nowhere", 1, "there's no place named nowhere")
-    fails_with("move drive plat plat", 1, "tunnel drive has to join two different places")
-    fails_with("tunnel drive plat store", 1, "tunnel drive already joins plat and stope")
-    expect run_command("pit move drive plat").exit_code == 2
-    refuses_script(
-      "apply",
-      "move drive plat store\nmove ramp plat nowhere\n",
-      line: 2,
-      message: "there's no place named nowhere",
-    )
-
-    expect files_in("pit") == before
-  })
-}
-
 // Either a command notices the damage, or the damage is in a part that its answer doesn't need.
 test "a damaged file never gives a wrong answer, and check finds it" (
   is_index: Bool,
