@@ -1,7 +1,6 @@
 // What the tests in scenes/ share. They run the real main on a simulated machine.
 import random
 import sim
-import xxh
 import server/scenarios {
   CommandResult, check_all_or_nothing, check_concurrent, run_command, start_command,
 }
@@ -106,124 +105,6 @@ pub fn expect_warning(result: CommandResult, output: Str) {
   expect result.stderr.starts_with(
     "tunnels: warning: recorded, but the next edit has to finish filing it: "
   )
-}
-
-test "a damaged journal is reported" with scenarios {
-  with_mine(() => {
-    var bytes = contents("pit/journal")
-    bytes[10] ^= 1
-    scenarios.write_file("pit/journal", bytes)
-    fails_with("journal", 3, "the journal is damaged at edit #1, byte 0")
-  })
-}
-
-// Either a command notices the damage, or the damage is in a part that its answer doesn't need.
-test "a damaged file never gives a wrong answer, and check finds it" (
-  is_index: Bool,
-  position: u16,
-  bit: u8,
-  is_cut_short: Bool,
-) with scenarios {
-  with_mine(() => {
-    prints("check", "The index agrees with the journal: 6 edits, 3 places, 3 tunnels, 1 region.\n")
-    commands = reads + ["pit close decline"]
-    path = if is_index { "pit/index" } else { "pit/journal" }
-    sound = files_in("pit")
-    answers = commands.map(command => run_command(command))
-    restore(sound, "pit")
-
-    var bytes = contents(path)
-    at = Int(position) * 257 % bytes.size
-    if is_cut_short { bytes.truncate(at) } else { bytes[at] ^= 1 << (bit % 8) }
-    scenarios.write_file(path, bytes)
-
-    expect run_command("pit check").exit_code == 3
-    for i, command in commands {
-      answer = run_command(command)
-      expect answer == answers[i] or (answer.exit_code == 3 and answer.stdout == "")
-    }
-  })
-}
-
-// An edit writes the header first, so a backup that's taken meanwhile can look like this.
-test "an index with pages from before a closure doesn't say that its ends are connected"
-    with scenarios {
-  with_mine(() => {
-    older = contents("pit/index")
-    prints("close decline", "#7 close decline: region split\n  cut off: stope\n")
-    header = contents("pit/index")[..pager.page_bytes]
-    scenarios.write_file("pit/index", concat([header, older[pager.page_bytes..]]))
-
-    before = files_in("pit")
-    fails_with(
-      each("connected stope portal", "status", "risks", "escape stope", "open decline", "check"),
-      3,
-      "the index has pages from different versions; `rebuild` makes a new one",
-    )
-    expect files_in("pit") == before
-
-    prints("rebuild", "The index was rebuilt from 7 edits.\n")
-    prints("connected stope portal", "stope and portal are not connected\n")
-  })
-}
-
-// The index's layout depends on the order of several types' cases. If this fails, existing mines
-// may no longer be read correctly, and `header.format` has to change.
-test "the files' format hasn't changed" with scenarios {
-  with_mine(() => {
-    expect xxh.xxh32(contents("pit/index")) == 1501395795
-    expect xxh.xxh32(contents("pit/journal")) == 2880736947
-  })
-}
-
-test "rebuild replaces an index that's missing, damaged or out of date" with scenarios {
-  with_mine(() => {
-    older = contents("pit/index")
-    prints("close drive", "#7 close drive: ends still connected, through airway\n")
-    sound = files_in("pit")
-    match each("missing", "damaged", "out of date") {
-      "missing" => scenarios.remove_file("pit/index")
-      "damaged" => scenarios.write_file("pit/index", List.filled(9000, u8(7)))
-      else => scenarios.write_file("pit/index", older)
-    }
-
-    expect run_command("pit status").exit_code == 3
-    prints("rebuild", "The index was rebuilt from 7 edits.\n")
-    expect files_in("pit") == sound
-  })
-}
-
-test "rebuild doesn't quietly drop edits that the journal has lost" with scenarios {
-  with_mine(() => {
-    older = contents("pit/journal")
-    prints("close airway", "#7 close airway: ends still connected\n")
-    (shorter, edits) = each((older, 6), (List<u8>(), 0))
-    scenarios.write_file("pit/journal", shorter)
-    fails_with("rebuild", 3, journal_mismatch)
-
-    scenarios.remove_file("pit/index")
-    prints("rebuild", "The index was rebuilt from {edits} edits.\n")
-  })
-}
-
-const journal_mismatch = "the journal doesn't match the edits that the index was made from; "
-  + "removing the index accepts this journal and may give up edits"
-
-test "rebuild doesn't drop a closure for the journal of another copy of the mine" with scenarios {
-  with_mine(() => {
-    restore(files_in("pit"), "copy")
-    prints("close decline", "#7 close decline: region split\n  cut off: stope\n")
-    expect run_command("copy area store").exit_code == 0
-    scenarios.write_file("pit/journal", contents("copy/journal"))
-
-    before = files_in("pit")
-    fails_with("rebuild", 3, journal_mismatch)
-    expect files_in("pit") == before
-
-    scenarios.remove_file("pit/index")
-    prints("rebuild", "The index was rebuilt from 7 edits.\n")
-    prints("connected stope portal", "stope and portal are connected\n")
-  })
 }
 
 test "whatever fails, a rebuild happens whole or not at all" with scenarios {
@@ -339,139 +220,6 @@ test "an init that's saved but not installed succeeds with a warning" with scena
   with_machine(() => {
     expect_warning(run_on_failing_disk(syncs_to_save_init, "init"), "")
     prints("exit portal", "#1 exit portal: added\n")
-  })
-}
-
-test "another mine's journal is refused beside a commit that wasn't installed" with scenarios {
-  with_machine(() => {
-    for (folder, name) in [("pit", "north"), ("other", "south")] {
-      expect run_command("{folder} init").exit_code == 0
-      expect run_command("{folder} exit {name}").exit_code == 0
-    }
-
-    leave_commit_waiting("rebuild")
-    scenarios.write_file("pit/journal", contents("other/journal"))
-    fails_with(
-      each("journal", "check", "status", "area sump"),
-      3,
-      "the journal isn't the one that the index was made from",
-    )
-  })
-}
-
-test "an index from an older backup is refused beside a commit that wasn't installed"
-    with scenarios {
-  with_mine(() => {
-    // These put the last edit on other pages than the closure's.
-    expect run_script("apply", List.filled_by(40, i => "area heading-{i}\n").join("")).exit_code
-      == 0
-    older = contents("pit/index")
-    prints("close decline", "#47 close decline: region split\n  cut off: stope\n")
-    leave_commit_waiting("junction heading-39")
-    scenarios.write_file("pit/index", older)
-
-    before = files_in("pit")
-    fails_with(
-      each("connected plat portal", "status", "area sump"),
-      3,
-      "the journal isn't the one that the index was made from",
-    )
-    expect files_in("pit") == before
-
-    prints("rebuild", "The index was rebuilt from 48 edits.\n")
-    prints("connected plat portal", "plat and portal are not connected\n")
-  })
-}
-
-// Restoring a backup that has no commit leaves the folder's own commit where it is.
-test "a commit isn't installed over an edit that another copy of the mine made" with scenarios {
-  with_mine(() => {
-    restore(files_in("pit"), "copy")
-    expect run_command("copy area south").exit_code == 0
-    leave_commit_waiting("area north")
-    swap_mine(:contents, files_in("copy"))
-
-    before = files_in("pit")
-    fails_with(
-      each("area sump", "rebuild", "status", "journal", "check"),
-      3,
-      "the commit file doesn't belong with this journal",
-    )
-    expect files_in("pit") == before
-
-    scenarios.remove_file("pit/commit")
-    prints("rebuild", "The index was rebuilt from 7 edits.\n")
-    prints("area south", "area south: already on file\n")
-  })
-}
-
-test "a damaged commit stops every command, until it's given up" with scenarios {
-  with_mine(() => {
-    leave_commit_waiting("close decline")
-    var bytes = contents("pit/commit")
-    bytes[bytes.size / 2] ^= 1
-    scenarios.write_file("pit/commit", bytes)
-
-    before = files_in("pit")
-    for command in questions + ["area sump", "rebuild"] {
-      fails_with(command, 3, "the commit file is damaged")
-    }
-
-    expect files_in("pit") == before
-    scenarios.remove_file("pit/commit")
-    expect run_command("pit rebuild").exit_code == 0 and run_command("pit check").exit_code == 0
-  })
-}
-
-test "a commit isn't installed over a journal that was cut short, or a missing index"
-    with scenarios {
-  with_mine(() => {
-    older = contents("pit/journal")
-    prints("close airway", "#7 close airway: ends still connected\n")
-    leave_commit_waiting("close decline")
-    if each(true, false) {
-      scenarios.write_file("pit/journal", older)
-      fails_with("area sump", 3, "the commit file doesn't belong with this journal")
-      expect contents("pit/journal") == older
-    } else {
-      scenarios.remove_file("pit/index")
-      fails_with("area sump", 3, "\"pit/index\": no such file or folder")
-      prints("rebuild", "The index was rebuilt from 8 edits.\n")
-    }
-  })
-}
-
-// Changes the index as a bug or another version would, leaving its checksums right.
-fn rewrite_index(change: fn(edit pager.Pager) fails pager.Error | io.Error) {
-  var pages = pager.Pager.open(none, [pager.Run { first_page: 0, bytes: contents("pit/index") }])
-  change(edit pages)
-  scenarios.write_file("pit/index", pages.into_changes().flat_map(run => run.bytes))
-}
-
-test "an index in another format is refused" with scenarios {
-  with_mine(() => {
-    rewrite_index((edit pages) => pages.set_header(:format, pages.header(:format) + 1))
-    command = each("status", "area sump", "rebuild")
-    fails_with(command, 3, "the index has a format that this version doesn't know")
-  })
-}
-
-test "an index in the earlier format has to be rebuilt, which keeps every edit" with scenarios {
-  with_mine(() => {
-    (sound, history) = (files_in("pit"), run_command("pit journal").stdout)
-    rewrite_index((edit pages) => pages.set_header(:format, "CTF1".le32(0) else panic("4 bytes")))
-    command = each("status", "area sump")
-    fails_with(command, 3, "the index is from an earlier version; `rebuild` makes a new one")
-    prints("rebuild", "The index was rebuilt from 6 edits.\n")
-    prints("journal", history)
-    expect files_in("pit") == sound
-  })
-}
-
-test "check exits with 3 if the index and the journal disagree" with scenarios {
-  with_mine(() => {
-    rewrite_index((edit pages) => pages.set_header(:tunnels, 0))
-    fails_with("check", 3, "the index and the journal disagree about how many tunnels there are")
   })
 }
 
