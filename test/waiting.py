@@ -1,17 +1,18 @@
 #!/usr/bin/env python3
 """Tries real locks and real copies on the built program, while a slow script is being applied."""
-import os
 import signal
 import subprocess
 import time
 from pathlib import Path
+
+import program
 
 PLAN = "exit portal\njunction plat\narea stope\ntunnel decline portal plat\ntunnel drive plat stope\n"
 started = []
 
 
 def start(command):
-    started.append(subprocess.Popen([os.environ["PROGRAM"], *command.split()], stdout=subprocess.PIPE, text=True))
+    started.append(program.start(*command.split()))
     return started[-1]
 
 
