@@ -68,9 +68,7 @@
 
 ### Waiting
 - A command that has waited for 10 seconds says so.
-- An edit whose mine is moved or replaced before it saves, even while it's waiting, exits with 3 and
-  goes into neither mine. A question that was waiting asks the new mine. But copying over a mine's
-  files without removing them only stops the edit that's running.
+- If a mine is moved or replaced while a question is waiting, the question asks the new mine.
 
 ### Files
 - A mine's journal or index may be a link to another file in its folder, but not to one outside it.
